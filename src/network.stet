@@ -1,0 +1,83 @@
+// Forms the groups. Two flights are in one group if a chain of itineraries connects them.
+import graph
+import ./itineraries { Itinerary }
+
+pub data Group {
+  name: Text,           // The name of its first flight.
+  flights: List<Text>,  // In order of name.
+  revenue: F64,         // This only ranks the groups, so it needn't be exact.
+}
+
+pub type Network {
+  pub readonly itineraries: List<Itinerary>,
+  // The name of each flight's group, in order of the flights' names.
+  pub readonly group_of: Map<Text, Text>,
+}
+  // No itinerary is split between groups.
+  claim every itinerary in @itineraries { is_in_one_group(itinerary.flights, @group_of) }
+
+pub spec fn is_in_one_group(flights: [Text], group_of: Map<Text, Text>) -> Bool {
+  every flight in flights {
+    group_of.has(flight) and group_of.get(flight) == group_of.get(flights[0])
+  }
+}
+
+pub fn Network.new(take all: List<Itinerary>) -> Network {
+  claim result.itineraries == old all
+
+  names = flight_names(all)
+  var numbers = Map<Text, Size>()
+  for number, name in names { numbers[name] = number }
+
+  firsts = connect(all, numbers).labels(names.size)
+  var group_of = Map<Text, Text>()
+  for name, number in numbers { group_of[name] = names[firsts[number]] }
+
+  Network { itineraries: all, group_of }
+}
+
+fn flight_names(all: [Itinerary]) -> List<Text> {
+  var names = Set<Text>()
+  for itinerary in all { names.extend(itinerary.flights) }
+  names.keys().sorted()
+}
+
+fn connect(all: [Itinerary], numbers: Map<Text, Size>) -> graph.UnionFind {
+  claim every itinerary in all { is_in_one_set(itinerary.flights, numbers, result) }
+
+  var sets = graph.UnionFind.new()
+  for done, itinerary in all {
+    invariant every earlier in all[..done] { is_in_one_set(earlier.flights, numbers, sets) }
+
+    for leg, flight in itinerary.flights {
+      invariant every earlier in all[..done] { is_in_one_set(earlier.flights, numbers, sets) }
+      invariant is_in_one_set(itinerary.flights[..leg], numbers, sets)
+
+      _ = sets.union(numbers[itinerary.flights[0]], numbers[flight])
+    }
+  }
+
+  sets
+}
+
+spec fn is_in_one_set(flights: [Text], numbers: Map<Text, Size>, sets: graph.UnionFind) -> Bool {
+  every flight in flights {
+    numbers.get(flight) is some(number)
+      and numbers.get(flights[0]) is some(first)
+      and sets.smallest_in_set(number) == sets.smallest_in_set(first)
+  }
+}
+
+// Returns the groups by name, in order of name.
+pub fn Network.groups(self) -> Map<Text, Group> {
+  var groups = Map<Text, Group>()
+  for flight, name in @group_of {
+    groups.get_or_insert(name, Group { name, flights: [], revenue: 0.0 }).flights.push(flight)
+  }
+
+  for itinerary in @itineraries {
+    groups[@group_of[itinerary.flights[0]]].revenue += F64(itinerary.revenue.units) / 10_000.0
+  }
+
+  groups
+}

@@ -1,0 +1,28 @@
+import ./samples { Route, network_of, network_of_routes }
+
+test "a chain of connections is one group, whose revenue counts each itinerary once" {
+  expect network_of(["D B", "E", "C A", "B C"]).groups().values() == [
+    Group { name: "A", flights: ["A", "B", "C", "D"], revenue: 300.0 },
+    Group { name: "E", flights: ["E"], revenue: 100.0 },
+  ]
+}
+
+fn reachable_from(start: Text, routes: [Route]) -> List<Text> {
+  var reached = Set.of([start])
+  for _ in routes {
+    for route in routes {
+      if route.flights().any(flight => reached.has(flight)) { reached.extend(route.flights()) }
+    }
+  }
+
+  reached.keys().sorted()
+}
+
+test "a flight's group is all that it connects to, and no more" (routes: List<Route>) {
+  few = routes.first_items(6)
+  network = network_of_routes(few)
+  groups = network.groups()
+  for flight in few.flat_map(route => route.flights()) {
+    expect groups[network.group_of[flight]].flights == reachable_from(flight, few)
+  }
+}
