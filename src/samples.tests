@@ -1,5 +1,7 @@
 // Values that the tests of several modules use.
+import time
 import ./itineraries { Itinerary }
+import ./ledger { Job, Ledger, Result, Run }
 import ./network { Network }
 
 // Each route is an itinerary's flights, such as "A B". Each itinerary earns 100.
@@ -27,4 +29,20 @@ pub fn Route.flights(self) -> List<Text> {
 
 pub fn network_of_routes(routes: [Route]) -> Network {
   network_of(routes.map(route => route.flights().join(" ")))
+}
+
+// Returns the run for a day of January 2027, or a later one.
+pub fn day(number: Int) -> Run {
+  time.Date { year: 2027, month: 1, day: 1 }.plus_days(number - 1) else panic("it's a date")
+}
+
+pub fn job(flight: Str, version: u8 = 0) -> Job { Job { flight, inputs: [version; 32] } }
+
+// Calculates and commits the flights, such as "A B", in the run for that day. Each fare is the
+// number of the day, so a test can tell where a figure really came from.
+pub fn commit_on(edit ledger: Ledger, number: Int, flights: Str) {
+  ledger.apply(:began(day(number)))
+  group = flights.words().map(flight => Result { job: job(flight), fare: "{number}" })
+  for saved in group { ledger.apply(:calculated(saved)) }
+  ledger.apply(:committed(group))
 }

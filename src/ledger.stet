@@ -1,0 +1,112 @@
+// All that outlasts a crash: tonight's results, and the figures that have been committed. It only
+// changes by events, so that replaying them after a restart gives the same ledger.
+import time
+
+// A run is one night's work, with all of its restarts. It's named by the morning that it's for.
+pub type Run = time.Date
+
+// A decimal number, kept exactly as the calculation wrote it.
+pub type Fare = Text where is_fare(it)
+
+// A hash of all the inputs of one flight's calculation.
+pub type Fingerprint = [u8; 32]
+
+pub data Job { flight: Text, inputs: Fingerprint }
+pub data Result { job: Job, fare: Fare }
+pub data Figure { run: Run, fare: Fare }
+
+pub type Event =
+  | began(Run)  // The program started, or started again.
+  | calculated(Result)
+  | committed(List<Result>)  // One event holds a whole group, so a crash can't split it.
+
+// A flight keeps more than its latest figure, because a new itinerary may join it to a flight that
+// only has one from an earlier run.
+const figures_kept = 7
+
+pub type Ledger {
+  pub readonly run: Run? = none,
+  pub readonly results: Map<Text, Result> = Map(),
+  figures: Map<Text, List<Figure>> = Map(),
+}
+
+pub fn Ledger.new() -> Ledger { Ledger {} }
+
+fn is_fare(text: Str) -> Bool {
+  (whole, fraction) = text.cut('.')
+  is_digits(whole) and is_digits(fraction else "0")
+}
+
+fn is_digits(text: Str) -> Bool { not text.is_empty() and text.bytes.all(c => c.is_digit()) }
+
+pub fn Ledger.apply(edit self, event: Event) {
+  // No result is carried from one run into another.
+  claim if @run != old @run { @results.is_empty() }
+
+  match event {
+    :began(run) => @begin(run)
+    :calculated(saved) => @results[saved.job.flight] = saved
+    :committed(group) => for saved in group { @add_figure(saved) }
+  }
+}
+
+fn Ledger.begin(edit self, run: Run) {
+  if @run != run { @results.clear() }
+  @run = run
+}
+
+fn Ledger.add_figure(edit self, saved: Result) {
+  run = @run else panic("a run begins before it commits")
+  edit figures = @figures.get_or_insert(saved.job.flight, [])
+  figures.retain(figure => figure.run != run)
+  figures.push(Figure { run, fare: saved.fare })
+  if figures.size > figures_kept { _ = figures.remove(0) }
+}
+
+// Returns the fare that this run has saved for the job, if there is one.
+pub fn Ledger.saved_fare(self, job: Job) -> Fare? {
+  // A saved result is reused if its inputs are unchanged, and only then.
+  claim (result is not none) == (@results.get(job.flight) is some(was) and was.job == job)
+  claim if result is some(fare) { @results.get(job.flight) == Result { job, fare } }
+
+  saved = try @results.get(job.flight)
+  if saved.job.inputs == job.inputs and saved.job.flight == job.flight { saved.fare } else { none }
+}
+
+// Returns what to commit for a group, or none if any of its flights is still to be calculated.
+pub fn Ledger.results_to_commit(self, jobs: [Job]) -> List<Result>? {
+  claim (result is not none) == jobs.all(job => @saved_fare(job) is not none)
+  claim if result is some(group) {
+    group.size == jobs.size and every i in 0..jobs.size {
+      group[i].job == jobs[i] and @results.get(jobs[i].flight) == group[i]
+    }
+  }
+
+  var group = List<Result>()
+  for job in jobs { group.push(Result { job, fare: try @saved_fare(job) }) }
+  group
+}
+
+// Whether this run has committed the group, with the inputs that it has now.
+pub fn Ledger.is_fresh(self, jobs: [Job]) -> Bool {
+  run = @run else return false
+  jobs.all(
+    job => @saved_fare(job) is some(fare) and @figure(job.flight, run) == Figure { run, fare }
+  )
+}
+
+pub fn Ledger.figure(self, flight: Str, run: Run) -> Figure? {
+  claim if result is some(found) { found.run == run }
+
+  try (try @figures.get(flight)).first_where(figure => figure.run == run)
+}
+
+// Returns the run that has figures for the most of these flights, and the latest of any that tie.
+pub fn Ledger.best_run(self, flights: [Text]) -> Run? {
+  var counts = Map<Run, Int>()
+  for flight in flights {
+    for figure in @figures.get(flight) else continue { counts.increment(figure.run) }
+  }
+
+  try counts.keys().max_by(run => (counts[run], run))
+}

@@ -1,0 +1,54 @@
+import ./samples { commit_on, day, job }
+
+fn with_result_for(flight: Str) -> Ledger {
+  var ledger = Ledger.new()
+  ledger.apply(:began(day(1)))
+  ledger.apply(:calculated(Result { job: job(flight), fare: "99.5" }))
+  ledger
+}
+
+test "a fare is a plain decimal number" {
+  expect is_fare(each("0", "120", "99.125"))
+  expect not is_fare(each("", ".", "1.", ".5", "-1", "1e3", "NaN", "1.2.3", "1 2"))
+}
+
+test "a result outlasts a restart, but not a change of inputs or a new run" {
+  var ledger = with_result_for("A")
+  ledger.apply(:began(day(1)))
+  expect ledger.saved_fare(job("A")) == "99.5"
+  expect ledger.saved_fare(job("A", version: 1)) is none
+  ledger.apply(:began(day(2)))
+  expect ledger.saved_fare(job("A")) is none
+}
+
+test "a result is no figure until its whole group is committed" {
+  var ledger = with_result_for("A")
+  jobs = [job("A"), job("B")]
+  expect ledger.results_to_commit(jobs) is none
+
+  ledger.apply(:calculated(Result { job: job("B"), fare: "7" }))
+  expect ledger.best_run(["A", "B"]) is none and not ledger.is_fresh(jobs)
+
+  ledger.apply(:committed(ledger.results_to_commit(jobs) else panic("both are saved")))
+  expect ledger.figure("A", day(1)) == Figure { run: day(1), fare: "99.5" }
+  expect ledger.is_fresh(jobs) and not ledger.is_fresh([job("A"), job("B", version: 1)])
+}
+
+test "flights fall back on the run that covers the most of them, and then on the latest" {
+  var ledger = Ledger.new()
+  commit_on(edit ledger, 1, "A B")
+  commit_on(edit ledger, 2, "B C")
+  expect ledger.best_run(["A", "B"]) == day(1)
+  expect ledger.best_run(["B"]) == day(2)
+  expect ledger.best_run(["A", "B", "C", "D"]) == day(2)
+}
+
+test "a flight keeps the figures of its last seven runs" {
+  var ledger = Ledger.new()
+  for number in 1..=8 {
+    commit_on(edit ledger, number, "A")
+    commit_on(edit ledger, number, "A")
+  }
+
+  expect ledger.figure("A", day(1)) is none and ledger.figure("A", day(2)) is not none
+}
