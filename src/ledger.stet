@@ -102,10 +102,14 @@ pub fn Ledger.figure(self, flight: Str, run: Run) -> Figure? {
 }
 
 // Returns the run that has figures for the most of these flights, and the latest of any that tie.
+// A run for a later morning than tonight's had a mistyped deadline, and doesn't count.
 pub fn Ledger.best_run(self, flights: [Text]) -> Run? {
+  tonight = try @run
   var counts = Map<Run, Int>()
   for flight in flights {
-    for figure in @figures.get(flight) else continue { counts.increment(figure.run) }
+    for figure in @figures.get(flight) else continue {
+      if figure.run <= tonight { counts.increment(figure.run) }
+    }
   }
 
   try counts.keys().max_by(run => (counts[run], run))

@@ -52,3 +52,10 @@ test "a flight keeps the figures of its last seven runs" {
 
   expect ledger.figure("A", day(1)) is none and ledger.figure("A", day(2)) is not none
 }
+
+test "figures that are dated in the future don't hide tonight's" {
+  var ledger = Ledger.new()
+  commit_on(edit ledger, 9000, "A")
+  commit_on(edit ledger, 1, "A")
+  expect ledger.best_run(["A"]) == day(1)
+}

@@ -3,6 +3,7 @@ import time
 import ./itineraries { Itinerary }
 import ./ledger { Job, Ledger, Result, Run }
 import ./network { Network }
+import ./night { Night }
 
 // Each route is an itinerary's flights, such as "A B". Each itinerary earns 100.
 pub fn network_of(routes: [Text]) -> Network {
@@ -45,4 +46,8 @@ pub fn commit_on(edit ledger: Ledger, number: Int, flights: Str) {
   group = flights.words().map(flight => Result { job: job(flight), fare: "{number}" })
   for saved in group { ledger.apply(:calculated(saved)) }
   ledger.apply(:committed(group))
+}
+
+pub fn night_of(number: Int, take network: Network) -> Night {
+  Night.new(day(number), network, flight => job(flight).inputs)
 }

@@ -1,0 +1,84 @@
+// The morning's output: a row for each flight, with its figure and why that isn't fresh.
+import csv
+import ./ledger { Figure, Ledger, Run }
+import ./network { Group }
+import ./night { Night }
+
+// Where the night's work stood when the report was made.
+pub table Stage | description: Str {
+  working       | "the run hasn't finished"
+  ended         | "the deadline came"
+  interrupted   | "the run was stopped by a signal"
+  failed        | "the run was stopped by an error"
+}
+
+pub type Status = fresh | older | missing
+
+pub data Row { flight: Text, group: Text, figure: Figure?, status: Status, reason: Text }
+
+pub fn rows(night: Night, ledger: Ledger, stage: Stage) -> List<Row> {
+  // No connecting itinerary ever combines figures from different runs.
+  claim every itinerary in night.network.itineraries {
+    every a in result, b in result {
+      if itinerary.flights.has(a.flight) and itinerary.flights.has(b.flight) {
+        if a.figure is some(first) and b.figure is some(second) { first.run == second.run }
+      }
+    }
+  }
+
+  // Every flight has its row.
+  claim result.map(row => row.flight) == night.network.group_of.keys()
+
+  var outcomes = Map<Text, Outcome>()
+  for name, group in night.groups { outcomes[name] = outcome_of(group, night, ledger, stage) }
+
+  night.network.group_of.keys().map(flight => {
+    group = night.network.group_of[flight]
+    row_for(flight, group, outcomes[group], ledger)
+  })
+}
+
+// The one run that a group's figures come from, and why they aren't fresh.
+data Outcome { run: Run?, reason: Text? }
+
+fn outcome_of(group: Group, night: Night, ledger: Ledger, stage: Stage) -> Outcome {
+  jobs = night.jobs[group.name]
+  if ledger.is_fresh(jobs) { return Outcome { run: ledger.run, reason: none } }
+
+  done = jobs.count(job => ledger.saved_fare(job) is not none)
+  reason = "{stage.description} with {done} of {jobs.size.with_noun("flight", "flights")} done"
+  Outcome { run: ledger.best_run(group.flights), reason }
+}
+
+fn row_for(flight: Str, group: Str, outcome: Outcome, ledger: Ledger) -> Row {
+  claim result.flight == flight
+  claim if result.figure is some(figure) { outcome.run == figure.run }
+
+  figure = if outcome.run is some(run) { ledger.figure(flight, run) } else { none }
+  reason = outcome.reason else return Row { flight, group, figure, status: :fresh, reason: "" }
+  if figure is not none { return Row { flight, group, figure, status: :older, reason } }
+
+  gap = if outcome.run is some(run) {
+    "it has no figure from {run}, the run that the rest of its group uses"
+  } else {
+    "it has no older figure"
+  }
+
+  Row { flight, group, figure, status: :missing, reason: "{reason}; {gap}" }
+}
+
+pub fn to_csv(all: [Row]) -> Text {
+  var writer = csv.Writer.for_programs(',', line_ending: :lf)
+  writer.write_row(["flight", "group", "fare", "run", "status", "reason"])
+  for row in all {
+    (fare, run) = if row.figure is some(figure) {
+      ("{figure.fare}", "{figure.run}")
+    } else {
+      ("", "")
+    }
+
+    writer.write_row([row.flight, row.group, fare, run, row.status.name, row.reason])
+  }
+
+  writer.take_text()
+}

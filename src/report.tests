@@ -1,0 +1,59 @@
+import ./ledger { Result }
+import ./samples { Route, commit_on, day, job, network_of, network_of_routes, night_of }
+
+fn lines_on(number: Int, routes: [Text], ledger: Ledger) -> List<Text> {
+  text = to_csv(rows(night_of(number, network_of(routes)), ledger, :ended))
+  text.lines()[1..].map(line => copy line)
+}
+
+test "a completed group is fresh, and a half-done one keeps all of its older figures" {
+  var ledger = Ledger.new()
+  commit_on(edit ledger, 1, "A B C")
+  commit_on(edit ledger, 2, "C")
+  ledger.apply(:calculated(Result { job: job("A"), fare: "2" }))
+  expect lines_on(2, ["A B", "C", "D"], ledger) == [
+    "A,A,1,2027-01-01,older,the deadline came with 1 of 2 flights done",
+    "B,A,1,2027-01-01,older,the deadline came with 1 of 2 flights done",
+    "C,C,2,2027-01-02,fresh,",
+    "D,D,,,missing,the deadline came with 0 of 1 flight done; it has no older figure",
+  ]
+}
+
+test "a new connection takes its flights back to a run that they share" {
+  var ledger = Ledger.new()
+  commit_on(edit ledger, 1, "A B")
+  commit_on(edit ledger, 2, "B")
+  ledger.apply(:began(day(3)))
+  expect lines_on(3, ["A B"], ledger).all(line => line.contains(",1,2027-01-01,older,"))
+}
+
+test "a flight that shares no run with its group gets no figure" {
+  var ledger = Ledger.new()
+  commit_on(edit ledger, 1, "A")
+  commit_on(edit ledger, 2, "B")
+  ledger.apply(:began(day(3)))
+  expect lines_on(3, ["A B"], ledger) == [
+    `A,A,,,missing,"the deadline came with 0 of 2 flights done; it has no figure from 2027-01-02, the run that the rest of its group uses"`,
+    "B,A,2,2027-01-02,older,the deadline came with 0 of 2 flights done",
+  ]
+}
+
+// A fare is the number of the day that it was calculated on, so this doesn't trust a figure's date.
+test "whatever was committed, an itinerary's fares were all calculated on one night" (
+  commits: List<Route>,
+  routes: List<Route>,
+) {
+  var ledger = Ledger.new()
+  for number, route in commits {
+    commit_on(edit ledger, number + 1, route.flights().join(" "))
+  }
+
+  few = routes.first_items(4)
+  all = rows(night_of(commits.size, network_of_routes(few)), ledger, :ended)
+  for route in few {
+    legs = all.filter(row => route.flights().has(row.flight))
+    expect legs.size == route.flights().size
+    expect Set.of(legs.filter_map(row => row.figure?.fare)).size <= 1
+    expect legs.all(row => row.status is :fresh) or legs.all(row => not row.reason.is_empty())
+  }
+}
