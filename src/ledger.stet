@@ -1,5 +1,6 @@
 // All that outlasts a crash: tonight's results, and the figures that have been committed. It only
 // changes by events, so that replaying them after a restart gives the same ledger.
+import bytes { Bytes }
 import time
 
 // A run is one night's work, with all of its restarts. It's named by the morning that it's for.
@@ -29,6 +30,8 @@ pub type Ledger {
   pub readonly results: Map<Text, Result> = Map(),
   figures: Map<Text, List<Figure>> = Map(),
 }
+
+pub Ledger is Bytes
 
 pub fn Ledger.new() -> Ledger { Ledger {} }
 
