@@ -82,3 +82,7 @@ pub fn to_csv(all: [Row]) -> Text {
 
   writer.take_text()
 }
+
+pub fn summary(all: [Row]) -> Text {
+  Status.all.map(status => "{all.count(row => row.status == status)} {status.name}").join(", ")
+}

@@ -1,0 +1,141 @@
+// The operator's command: what it's given for a flight, and what its answer means.
+import csv
+import exec
+import io
+import json
+import sha256
+import system
+import ./itineraries { Itinerary }
+import ./ledger { Fare, Fingerprint, Run }
+
+pub type Calculation {
+  program: Setting,
+  arguments: List<Text>,
+  run: Run,
+  // A hash of what every flight shares: the run, the command and the contents of its files.
+  shared_inputs: Fingerprint,
+  itineraries: List<Itinerary>,
+  // The positions of the itineraries that use each flight.
+  users: Map<Text, List<Size>>,
+}
+
+// The command can't be started, which is no fault of a flight's.
+pub data CannotRun { reason: Text }
+
+// The command's files are its program, any argument that names a file, and `other_files`.
+pub fn Calculation.new(
+  program: Setting,
+  arguments: [Setting],
+  other_files: [Path],
+  run: Run,
+  all: [Itinerary],
+) -> Calculation {
+  program_file = exec.which(program) else fail CannotRun { reason: "there's no such program" }
+  var files: List<Path> = [program_file]
+  for argument in arguments {
+    if is_file("{argument}") { files.push("{argument}") }
+  }
+
+  files.extend(other_files)
+
+  // JSON keeps the words apart, so that "a b" and "a", "b" don't get the same hash.
+  words: List<Text> = arguments.map(argument => Text("{argument}"))
+  var hash = sha256.Sha256.new()
+  hash.add(json.encode(("{run}", Text("{program}"), words)))
+  for file in files { hash.add(hash_of_file(file)) }
+
+  var users = Map<Text, List<Size>>()
+  for position, itinerary in all {
+    for flight in itinerary.flights { users.get_or_insert(flight, []).push(position) }
+  }
+
+  Calculation {
+    program,
+    arguments: words,
+    run,
+    shared_inputs: hash.digest(),
+    itineraries: all,
+    users,
+  }
+}
+
+// Most arguments aren't paths at all, and may be too long to be one.
+fn is_file(path: Path) -> Bool {
+  found = io.stat(path) catch io.Error { reason: :invalid | :too_large | :denied, .. } { none }
+  found is some(stat) and stat.kind is :file
+}
+
+fn hash_of_file(path: Path) -> Fingerprint {
+  var hash = sha256.Sha256.new()
+  io.open(path).read_with(chunk => hash.add(chunk))
+  hash.digest()
+}
+
+// Returns the command's standard input: the itineraries that use the flight, as CSV.
+pub fn Calculation.input_for(self, flight: Str) -> Text {
+  var writer = csv.Writer.for_programs(',', line_ending: :lf)
+  writer.write_row(["itinerary", "flights", "revenue", "demand_change"])
+  for position in @users[flight] {
+    itinerary = @itineraries[position]
+    writer.write_row([
+      itinerary.name,
+      itinerary.flights.join(" "),
+      itinerary.revenue.text().without_trailing_zeros(),
+      itinerary.demand_change.text().without_trailing_zeros(),
+    ])
+  }
+
+  writer.take_text()
+}
+
+// This hashes the very bytes that the command is sent, so no field can be left out of it.
+pub fn Calculation.fingerprint(self, flight: Str) -> Fingerprint {
+  sha256.sha256(concat([@shared_inputs, "{flight}\n", @input_for(flight)]))
+}
+
+pub fn Calculation.start(self, flight: Str) -> exec.StartResult {
+  options = exec.Start {
+    input: :pipe,
+    output: :pipe,
+    error: :inherit,
+    // Whatever the command starts dies with it, even if this program is killed.
+    group: :tree(0s),
+    env: [
+      exec.Variable { name: "FARES_FLIGHT", value: flight },
+      exec.Variable { name: "FARES_RUN", value: "{@run}" },
+    ],
+  }
+
+  exec.start(exec.any_program(@program, @arguments), options)
+}
+
+// Output beyond this is no fare, and needn't be kept.
+pub const max_output_bytes = 4096
+
+pub type Answer = fare(Fare) | crash(how: Text)
+
+pub fn answer_of(ended: exec.RunResult, output: [u8]) -> Answer {
+  // A command that didn't end well may have printed only part of a number.
+  claim if succeeds and result is :fare(_) { ended.status is :exited(0) and ended.complete }
+
+  match ended.status {
+    :exited(0) if not ended.complete => :crash("it left processes running")
+    :exited(0) => if fare_in(output) is some(fare) {
+      :fare(fare)
+    } else {
+      :crash("it printed no fare")
+    }
+    :exited(code) => :crash("it exited with code {code}")
+    :killed(signal) => :crash("it was killed by signal {signal}")
+    :timed_out => :crash("it took too long")
+    :needs_terminal => :crash("it needed the terminal")
+    :too_large | :canceled => :crash("it was stopped")
+    :not_runnable => fail CannotRun { reason: "it isn't a program" }
+    :failed(cause) => fail CannotRun { reason: "{cause}" }
+  }
+}
+
+fn fare_in(output: [u8]) -> Fare? {
+  if output.size > max_output_bytes { return none }
+  Fare.of((try output.utf8()).trim())
+}

@@ -1,0 +1,76 @@
+import file_details
+import io
+import system { FakeDisk, FakeEnv }
+import unix { FakeProcess }
+import ./samples { day }
+
+with Fs, Disk, FileInfo, FileControl = FakeDisk.new(),
+  Process = FakeProcess.new(),
+  Env = FakeEnv { vars: Map(), arguments: [] }
+
+fn install() {
+  for name in ["calc", "script", "model"] { io.save("./{name}", "first") }
+  file_details.chmod("calc", 0o755)
+}
+
+fn sample() -> List<Itinerary> {
+  [
+    Itinerary { name: "a, direct", flights: ["A"], revenue: 10 },
+    Itinerary { name: "other", flights: ["C"], revenue: 1 },
+    Itinerary { name: "via", flights: ["A", "B"], revenue: 20.5, demand_change: -3 },
+  ]
+}
+
+fn calculation_of(all: [Itinerary], arguments: [Setting] = ["script", "-x"]) -> Calculation {
+  Calculation.new("./calc", arguments, ["model"], day(1), all)
+}
+
+test "a flight is given the itineraries that use it" {
+  install()
+  expect calculation_of(sample()).input_for("A") == """
+    itinerary,flights,revenue,demand_change
+    "a, direct",A,10,0
+    via,A B,20.5,-3
+
+    """
+}
+
+test "a change to an itinerary changes the fingerprints of its flights, and no others" {
+  install()
+  var changed = sample()
+  match each(0..4) {
+    0 => changed[2].name = "way"
+    1 => changed[2].flights.push("D")
+    2 => changed[2].revenue = 20.5001
+    else => changed[2].demand_change = 3
+  }
+
+  (before, after) = (calculation_of(sample()), calculation_of(changed))
+  expect ["A", "B"].all(flight => before.fingerprint(flight) != after.fingerprint(flight))
+  expect before.fingerprint("C") == after.fingerprint("C")
+}
+
+test "a change to the command or to any of its files changes the fingerprint" {
+  install()
+  before = calculation_of(sample()).fingerprint("A")
+  expect calculation_of(sample(), ["script", "-", "x"]).fingerprint("A") != before
+  io.save("./{each("calc", "script", "model")}", "second")
+  expect calculation_of(sample()).fingerprint("A") != before
+}
+
+test "a missing program or file is refused" {
+  install()
+  expect Calculation.new("./other", [], [], day(1), sample()) fails CannotRun { .. }
+  expect Calculation.new("./calc", [], ["other"], day(1), sample()) fails io.Error { .. }
+}
+
+test "only one number, from a command that succeeded, is a fare" {
+  ok = exec.RunResult { status: :exited(0), complete: true }
+  expect answer_of(ok, " 12.50\n") == :fare("12.50")
+  expect answer_of(ok, each("", "1\n2\n", "NaN")) == :crash("it printed no fare")
+  expect answer_of(ok, "1".repeat(max_output_bytes + 1)) == :crash("it printed no fare")
+  expect answer_of(exec.RunResult { ..ok, status: :killed(11) }, "12")
+    == :crash("it was killed by signal 11")
+  expect answer_of(exec.RunResult { ..ok, complete: false }, "12") is :crash(_)
+  expect answer_of(exec.RunResult { status: :not_runnable }, "") fails CannotRun { .. }
+}

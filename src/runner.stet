@@ -1,0 +1,168 @@
+// The night's event loop. It starts calculations, saves their results and publishes the report.
+import children
+import exec
+import io
+import system
+import tasks
+import ./calculation { Calculation }
+import ./journal { Journal }
+import ./ledger { Job, Result }
+import ./night { Night }
+import ./report { Stage }
+
+pub data Options { report_file: Path, deadline: Moment, max_jobs: Size }
+
+// The report is kept nearly current, in case the program dies and nothing restarts it.
+const publish_interval = 10s
+
+// The loop looks at the wall clock this often, since the clock may be set or the machine suspended.
+const tick = 1s
+
+// How long a command has to clean up, between SIGTERM and SIGKILL.
+const grace = 2s
+
+data Attempt { job: Job, output: List<u8> = [] }
+
+unique type Runner {
+  night: Night,
+  calculation: Calculation,
+  journal: Journal,
+  options: Options,
+  published_at: MonotonicTime,
+  has_news: Bool = false,
+  queue: Deque<Job> = Deque(),
+  running: Map<Text, Attempt> = Map(),
+  commands: children.Children<Text>,
+  // How many flights each group still lacks.
+  lacking: Map<Text, Int> = Map(),
+}
+
+// Works until nothing more can be done, and returns whether every figure is fresh.
+pub fn run(
+  take night: Night,
+  take calculation: Calculation,
+  take journal: Journal,
+  options: Options,
+) -> Bool {
+  var runner = Runner {
+    night,
+    calculation,
+    journal,
+    options,
+    published_at: Clock.monotonic(),
+    commands: children.Children<Text>.new(0),
+  }
+
+  runner.work() catch e {
+    runner.publish_or_warn(:failed)
+    runner.commands.stop_all()
+    fail e
+  }
+
+  runner.finish(:ended)
+}
+
+fn Runner.work(edit self) {
+  @resume()
+  @publish_or_warn(:working)
+  @plan()
+
+  while Clock.now() < @options.deadline {
+    @start_jobs()
+    if @running.is_empty() { return }
+    if @has_news and Clock.monotonic() - @published_at >= publish_interval {
+      @publish_or_warn(:working)
+    }
+
+    tasks.limit_waits(min(tick, @options.deadline - Clock.now()), () => @commands.wait())
+    while @commands.next() is some(event) { @handle(event) }
+  }
+}
+
+fn Runner.resume(edit self) {
+  @journal.record(:began(@night.run))
+  for name in @night.groups.keys() {
+    @lacking[name] = @night.jobs[name].count(job => @journal.ledger.saved_fare(job) is none)
+
+    // A crash may have come between a group's last result and its commit.
+    if not @journal.ledger.is_fresh(@night.jobs[name]) { @commit_if_complete(name) }
+  }
+}
+
+fn Runner.plan(edit self) {
+  for _, jobs in @night.jobs {
+    for job in jobs {
+      if @journal.ledger.saved_fare(job) is none { @queue.push_back(job) }
+    }
+  }
+}
+
+fn Runner.start_jobs(edit self) {
+  while @running.size < @options.max_jobs and @queue.pop_front() is some(job) { @start(job) }
+}
+
+fn Runner.start(edit self, job: Job) {
+  started = @calculation.start(job.flight)
+  if not @commands.add(job.flight, started, forever, exec.StopOptions { grace }) {
+    panic("a flight that's running isn't queued")
+  }
+
+  // If the command has gone or didn't start, its `exited` event says so.
+  _ = @commands.send(job.flight, @calculation.input_for(job.flight))
+  @commands.close(job.flight)
+  @running[job.flight] = Attempt { job }
+}
+
+fn Runner.handle(edit self, event: children.Event<Text>) {
+  match event {
+    :output(flight, bytes) => {
+      edit output = @running[flight].output
+      if output.size <= calculation.max_output_bytes { output.extend(bytes) }
+    }
+    :exited(flight, ended) => @settle(flight, ended)
+    :error(_, _) | :writable(_) => {}
+  }
+}
+
+fn Runner.settle(edit self, flight: Str, ended: exec.RunResult) {
+  attempt = @running.swap_remove(flight) else panic("only a running flight ends")
+  match calculation.answer_of(ended, attempt.output) {
+    :fare(fare) => {
+      @journal.record(:calculated(Result { job: attempt.job, fare }))
+      group = copy @night.network.group_of[flight]
+      @lacking[group] -= 1
+      @commit_if_complete(group)
+    }
+    :crash(how) => Log.line("{flight} crashed: {system.unquoted_line(how)}")
+  }
+
+  @has_news = true
+}
+
+fn Runner.commit_if_complete(edit self, group: Str) {
+  if @lacking[group] > 0 { return }
+  results = @journal.ledger.results_to_commit(@night.jobs[group])
+    else panic("a group that lacks no flight has all of its results")
+  @journal.record(:committed(results))
+}
+
+// The report goes out before the commands are stopped, since the deadline may have come.
+fn Runner.finish(edit self, stage: Stage) -> Bool {
+  rows = report.rows(@night, @journal.ledger, stage)
+  io.save(@options.report_file, report.to_csv(rows))
+  @commands.stop_all()
+  Console.print(report.summary(rows))
+  rows.all(row => row.status is :fresh)
+}
+
+// The results are safe in the journal, so the work can go on without this report.
+fn Runner.publish_or_warn(edit self, stage: Stage) {
+  text = report.to_csv(report.rows(@night, @journal.ledger, stage))
+  @has_news = false
+  io.save(@options.report_file, text) catch e {
+    Log.line("the report wasn't updated: {e}")
+    @has_news = true
+  }
+
+  @published_at = Clock.monotonic()
+}
