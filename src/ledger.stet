@@ -16,9 +16,21 @@ pub data Job { flight: Text, inputs: Fingerprint }
 pub data Result { job: Job, fare: Fare }
 pub data Figure { run: Run, fare: Fare }
 
+// What has gone wrong with a job in this run.
+pub data Trouble {
+  job: Job,
+  crashes: Int = 0,
+  last_crash: Text = "",
+  // It was running when the whole program died, so it may have been the cause.
+  is_suspect: Bool = false,
+}
+
 pub type Event =
   | began(Run)  // The program started, or started again.
+  | started(Job)
   | calculated(Result)
+  | crashed(Job, how: Text)
+  | stopped(Job)             // It ended through no fault of its own.
   | committed(List<Result>)  // One event holds a whole group, so a crash can't split it.
 
 // A flight keeps more than its latest figure, because a new itinerary may join it to a flight that
@@ -28,6 +40,8 @@ const figures_kept = 7
 pub type Ledger {
   pub readonly run: Run? = none,
   pub readonly results: Map<Text, Result> = Map(),
+  running: Map<Text, Job> = Map(),
+  troubles: Map<Text, Trouble> = Map(),
   figures: Map<Text, List<Figure>> = Map(),
 }
 
@@ -48,14 +62,54 @@ pub fn Ledger.apply(edit self, event: Event) {
 
   match event {
     :began(run) => @begin(run)
-    :calculated(saved) => @results[saved.job.flight] = saved
+    :started(job) => @running[job.flight] = job
+    :calculated(saved) => {
+      @running.swap_remove(saved.job.flight)
+      @results[saved.job.flight] = saved
+    }
+    :crashed(job, how) => {
+      @running.swap_remove(job.flight)
+      @count_crash(job, how)
+    }
+    :stopped(job) => @running.swap_remove(job.flight)
     :committed(group) => for saved in group { @add_figure(saved) }
   }
 }
 
 fn Ledger.begin(edit self, run: Run) {
-  if @run != run { @results.clear() }
+  @blame_interrupted()
+  if @run != run {
+    @results.clear()
+    @troubles.clear()
+  }
+
   @run = run
+}
+
+// A calculation can take the whole machine down, as by using all of its memory. If several were
+// running, nobody can tell which, so each is only suspected, and will be tried again alone.
+fn Ledger.blame_interrupted(edit self) {
+  interrupted = @running.values()
+  @running.clear()
+  for job in interrupted {
+    @troubles[job.flight] = Trouble { ..@trouble(job), is_suspect: true }
+  }
+
+  if interrupted is [job] { @count_crash(job, "the whole run went down with it") }
+}
+
+fn Ledger.count_crash(edit self, job: Job, how: Str) {
+  before = @trouble(job)
+  @troubles[job.flight] = Trouble { ..before, crashes: before.crashes + 1, last_crash: how }
+}
+
+// A flight whose inputs have changed starts with a clean record, since they may have been mended.
+pub fn Ledger.trouble(self, job: Job) -> Trouble {
+  if @troubles.get(job.flight) is some(known) and known.job == job {
+    known
+  } else {
+    Trouble { job }
+  }
 }
 
 fn Ledger.add_figure(edit self, saved: Result) {

@@ -9,18 +9,21 @@ import ./itineraries { Itinerary }
 import ./journal { Journal }
 import ./ledger { Run }
 import ./network { Network }
-import ./night { Night }
+import ./night { Night, Policy }
 import ./runner
 
 // Recalculates each flight's minimum fare with PROGRAM, and writes FOLDER/fares.csv. After a crash,
 // run the same command again.
 data Arguments {
-  itineraries: cli.File,  // CSV with the columns itinerary, flights and revenue
-  demand: cli.File,       // CSV with the columns itinerary and change
-  folder: cli.File,       // where to keep the results from night to night
-  deadline: Deadline,     // when to stop, as in 2027-01-10T06:00:00+01:00
-  jobs: Positive = 1,     // how many flights to calculate at once
-  input: List<cli.File>,  // another file that PROGRAM reads
+  itineraries: cli.File,      // CSV with the columns itinerary, flights and revenue
+  demand: cli.File,           // CSV with the columns itinerary and change
+  folder: cli.File,           // where to keep the results from night to night
+  deadline: Deadline,         // when to stop, as in 2027-01-10T06:00:00+01:00
+  jobs: Positive = 1,         // how many flights to calculate at once
+  max_crashes: Positive = 3,  // set a flight aside after this many crashes
+  retry_after: Pause = 30s,   // how long a flight waits after a crash
+  timeout: Timeout?,          // count a calculation that takes longer as a crash
+  input: List<cli.File>,      // another file that PROGRAM reads
   program: cli.Setting,
   rest: cli.Rest,
 }
@@ -33,6 +36,8 @@ Arguments is cli.Cli {
 }
 
 type Positive = Size where it >= 1
+type Pause = Duration where it >= 0s
+type Timeout = Duration where it > 0s
 
 type Deadline = Text
   where parse_deadline(it) is not none, "must be a time such as 2027-01-10T06:00:00Z"
@@ -80,7 +85,8 @@ fn recalculate(arguments: Arguments) -> Exit {
     fail Refusal { message: "{e.unquoted()}" }
   }
 
-  tonight = Night.new(run, Network.new(all), flight => command.fingerprint(flight))
+  policy = Policy { max_crashes: arguments.max_crashes }
+  tonight = Night.new(run, policy, Network.new(all), flight => command.fingerprint(flight))
 
   // The system releases the lock however this process ends, so it's never left stale.
   folder = arguments.folder.path()
@@ -94,7 +100,14 @@ fn recalculate(arguments: Arguments) -> Exit {
     fail Refusal { message: "the run for {run} is over, and the one for {latest} has begun" }
   }
 
-  options = runner.Options { report_file: "{folder}/fares.csv", deadline, max_jobs: arguments.jobs }
+  options = runner.Options {
+    report_file: "{folder}/fares.csv",
+    deadline,
+    max_jobs: arguments.jobs,
+    retry_after: arguments.retry_after,
+    timeout: arguments.timeout else forever,
+  }
+
   if runner.run(tonight, command, saved, options) { :all_fresh } else { :some_older }
 }
 

@@ -2,7 +2,9 @@
 import csv
 import file_details
 import tasks
-import server/scenarios { CommandResult, checkpoint, main_host, read_file, run_command, write_file }
+import server/scenarios {
+  CommandResult, checkpoint, main_host, read_file, run_command, start_command, write_file,
+}
 
 type Starts { flights: List<Text> = [] }
 
@@ -13,14 +15,15 @@ shared port Started = Starts { add, all }
 
 with Started = Starts {}
 
-// Stands in for the calculation. It takes 10 s, and crashes if the flight's name begins with X. The
-// fare is the run's day of the month, and then the number of bytes that it was sent.
+// Stands in for the calculation. It takes 10 s, and crashes if the flight's name begins with X, or
+// for Y, only the first time. The fare is the run's day of the month, and then the number of bytes
+// that it was sent.
 fn calculator() -> u8 {
   flight = "{Env.get("FARES_FLIGHT") else ""}"
   Started.add(flight)
   input = io.read_stdin() catch _ { return 9 }
   _ = tasks.sleep(10s)
-  if flight.starts_with("X") { return 7 }
+  if flight.starts_with("X") or (flight == "Y" and started().count("Y") == 1) { return 7 }
   Console.print("{(Env.get("FARES_RUN") else "").last_bytes(2)}.{input.size}")
   0
 }
@@ -29,12 +32,17 @@ fn calculator() -> u8 {
 fn with_airline(rows: Str, scene: fn()) {
   scenarios.run(main, autostart: false, other_programs: _ => calculator(), () => {
     write_file("calc", "version 1")
-    main_host().run_function(() => file_details.chmod("calc", 0o755) catch e { panic("{e}") })
+    main_host().run_function(() => make_executable("calc") catch e { panic("{e}") })
     set_itineraries(rows)
     write_file("demand", "itinerary,change\n")
     go_to(1)
     scene()
   })
+}
+
+fn make_executable(file: Path) {
+  file_details.chmod(file, 0o755)
+  io.sync(file)
 }
 
 fn set_itineraries(rows: Str) { write_file("trips", "itinerary,flights,revenue\n{rows}\n") }
@@ -139,5 +147,67 @@ test "of two copies that start together, one works and the other gives way" with
     results = simulate(only: [], () => tasks.map_index(2, _ => run_command(command())))
     expect results.has(refused("another run is using state"))
     expect started() == "A B" and morning() == "A:fresh:01 B:fresh:01"
+  })
+}
+
+test "a flight that keeps crashing is set aside, and only its own group suffers" with scenarios {
+  with_airline("via,A X,100\ndirect,C,5", () => {
+    expect night().exit_code == 1 and started().count("X") == 3
+    expect morning() == "A:missing: C:fresh:01 X:missing:"
+    expect reason_for("A")
+      == "X was set aside after 3 crashes (it exited with code 7); it has no older figure"
+
+    // A restart remembers that, but new inputs or a new night give it another chance.
+    expect night().exit_code == 1 and started().count("X") == 3
+    write_file("calc", "version 2")
+    expect night().exit_code == 1 and started().count("X") == 6
+    expect night(2).exit_code == 1 and started().count("X") == 9
+  })
+}
+
+test "a flight that crashed is tried again after a pause, while others go on" with scenarios {
+  with_airline("first,Y,100\nsecond,Z,5", () => {
+    expect night().exit_code == 0 and started() == "Y Z Y"
+  })
+}
+
+test "a calculation that takes too long counts as a crash" with scenarios {
+  with_airline("direct,A,5", () => {
+    expect night(options: "--timeout 5s --max-crashes 1").exit_code == 1
+    expect reason_for("A").starts_with("A was set aside after 1 crash (it took too long)")
+  })
+}
+
+test "a flight that the deadline stopped isn't blamed" with scenarios {
+  with_airline("direct,A,5", () => {
+    expect night(1, "05:00:05").exit_code == 1
+    expect night(options: "--max-crashes 1").exit_code == 0
+  })
+}
+
+// Starts the first night's run, and cuts the power after this long.
+fn crash_after(time: Duration, options: Str = "") {
+  _ = start_command(command(options: options))
+  scenarios.wait(time)
+  scenarios.power_loss()
+}
+
+test "a flight that keeps bringing the machine down is set aside" with scenarios {
+  with_airline("first,A,100\nsecond,B,5", () => {
+    for _ in 0..3 { crash_after(5s) }
+    expect night().exit_code == 1 and started() == "A A A B"
+    expect reason_for("A").contains("after 3 crashes (the whole run went down with it)")
+  })
+}
+
+test "flights that went down together are tried alone, and only the culprit is blamed"
+    with scenarios {
+  with_airline("first,A,100\nsecond,B,50\nthird,C,5", () => {
+    options = "--jobs 2 --max-crashes 1"
+    crash_after(5s, options)
+    crash_after(5s, options)
+    expect started().count("A") == 2 and started().count("B") == 1
+    expect night(options: options).exit_code == 1
+    expect morning() == "A:missing: B:fresh:01 C:fresh:01"
   })
 }

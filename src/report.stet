@@ -45,9 +45,21 @@ fn outcome_of(group: Group, night: Night, ledger: Ledger, stage: Stage) -> Outco
   jobs = night.jobs[group.name]
   if ledger.is_fresh(jobs) { return Outcome { run: ledger.run, reason: none } }
 
+  Outcome {
+    run: ledger.best_run(group.flights),
+    reason: why_unfinished(group.name, night, ledger, stage),
+  }
+}
+
+fn why_unfinished(group: Str, night: Night, ledger: Ledger, stage: Stage) -> Text {
+  if night.set_aside(group, ledger) is some(trouble) {
+    crashes = trouble.crashes.with_noun("crash", "crashes")
+    return "{trouble.job.flight} was set aside after {crashes} ({trouble.last_crash})"
+  }
+
+  jobs = night.jobs[group]
   done = jobs.count(job => ledger.saved_fare(job) is not none)
-  reason = "{stage.description} with {done} of {jobs.size.with_noun("flight", "flights")} done"
-  Outcome { run: ledger.best_run(group.flights), reason }
+  "{stage.description} with {done} of {jobs.size.with_noun("flight", "flights")} done"
 }
 
 fn row_for(flight: Str, group: Str, outcome: Outcome, ledger: Ledger) -> Row {

@@ -10,7 +10,13 @@ import ./ledger { Job, Result }
 import ./night { Night }
 import ./report { Stage }
 
-pub data Options { report_file: Path, deadline: Moment, max_jobs: Size }
+pub data Options {
+  report_file: Path,
+  deadline: Moment,
+  max_jobs: Size,
+  retry_after: Duration,
+  timeout: Duration,
+}
 
 // The report is kept nearly current, in case the program dies and nothing restarts it.
 const publish_interval = 10s
@@ -35,6 +41,11 @@ unique type Runner {
   commands: children.Children<Text>,
   // How many flights each group still lacks.
   lacking: Map<Text, Int> = Map(),
+  // When each flight that crashed may be tried again. Without this pause, a brief outage of
+  // something that the command needs would set every flight aside.
+  retry_at: Map<Text, MonotonicTime> = Map(),
+  // When the queue has to be made again, if ever.
+  plan_at: MonotonicTime?,
 }
 
 // Works until nothing more can be done, and returns whether every figure is fresh.
@@ -51,9 +62,11 @@ pub fn run(
     options,
     published_at: Clock.monotonic(),
     commands: children.Children<Text>.new(0),
+    plan_at: Clock.monotonic(),
   }
 
   runner.work() catch e {
+    runner.excuse_running() catch _ {}  // The first failure is the one to report.
     runner.publish_or_warn(:failed)
     runner.commands.stop_all()
     fail e
@@ -65,11 +78,11 @@ pub fn run(
 fn Runner.work(edit self) {
   @resume()
   @publish_or_warn(:working)
-  @plan()
 
   while Clock.now() < @options.deadline {
+    if @plan_at is some(due) and due <= Clock.monotonic() { @plan() }
     @start_jobs()
-    if @running.is_empty() { return }
+    if @running.is_empty() and @plan_at is none { return }
     if @has_news and Clock.monotonic() - @published_at >= publish_interval {
       @publish_or_warn(:working)
     }
@@ -90,20 +103,46 @@ fn Runner.resume(edit self) {
 }
 
 fn Runner.plan(edit self) {
-  for _, jobs in @night.jobs {
+  now = Clock.monotonic()
+  @queue.clear()
+  @plan_at = none
+  for name, jobs in @night.jobs {
+    if @night.set_aside(name, @journal.ledger) is not none { continue }
     for job in jobs {
-      if @journal.ledger.saved_fare(job) is none { @queue.push_back(job) }
+      if @journal.ledger.saved_fare(job) is not none or @running.has(job.flight) { continue }
+      if @retry_at.get(job.flight) is some(due) and due > now {
+        @plan_at = min(@plan_at else due, due)
+      } else {
+        @queue.push_back(job)
+      }
     }
   }
 }
 
 fn Runner.start_jobs(edit self) {
-  while @running.size < @options.max_jobs and @queue.pop_front() is some(job) { @start(job) }
+  while @queue.first() is some(job) and @has_room_for(job) {
+    @start(job)
+    _ = @queue.pop_front()
+  }
+}
+
+// A suspect runs alone, so that if the program dies again, no other flight shares the blame.
+fn Runner.has_room_for(self, job: Job) -> Bool {
+  if @running.is_empty() { return true }
+  @running.size < @options.max_jobs
+    and not @journal.ledger.trouble(job).is_suspect
+    and not @running.any((_, attempt) => @journal.ledger.trouble(attempt.job).is_suspect)
 }
 
 fn Runner.start(edit self, job: Job) {
+  // The start is on disk first, so it's counted even if the command brings the machine down.
+  claim before Calculation.start(_, flight) {
+    flight == job.flight and Journal.record(_, :started(job)) returned _
+  }
+
+  @journal.record(:started(job))
   started = @calculation.start(job.flight)
-  if not @commands.add(job.flight, started, forever, exec.StopOptions { grace }) {
+  if not @commands.add(job.flight, started, @options.timeout, exec.StopOptions { grace }) {
     panic("a flight that's running isn't queued")
   }
 
@@ -125,15 +164,21 @@ fn Runner.handle(edit self, event: children.Event<Text>) {
 }
 
 fn Runner.settle(edit self, flight: Str, ended: exec.RunResult) {
+  answer = calculation.answer_of(ended, @running[flight].output)
   attempt = @running.swap_remove(flight) else panic("only a running flight ends")
-  match calculation.answer_of(ended, attempt.output) {
+  match answer {
     :fare(fare) => {
       @journal.record(:calculated(Result { job: attempt.job, fare }))
       group = copy @night.network.group_of[flight]
       @lacking[group] -= 1
       @commit_if_complete(group)
     }
-    :crash(how) => Log.line("{flight} crashed: {system.unquoted_line(how)}")
+    :crash(how) => {
+      @journal.record(:crashed(attempt.job, how))
+      Log.line("{flight} crashed: {system.unquoted_line(how)}")
+      @retry_at[flight] = Clock.monotonic() + @options.retry_after
+      @plan_at = Clock.monotonic()
+    }
   }
 
   @has_news = true
@@ -146,10 +191,16 @@ fn Runner.commit_if_complete(edit self, group: Str) {
   @journal.record(:committed(results))
 }
 
+// Keeps the next start from blaming the flights that are about to be stopped.
+fn Runner.excuse_running(edit self) {
+  for _, attempt in @running { @journal.record(:stopped(attempt.job)) }
+}
+
 // The report goes out before the commands are stopped, since the deadline may have come.
 fn Runner.finish(edit self, stage: Stage) -> Bool {
   rows = report.rows(@night, @journal.ledger, stage)
   io.save(@options.report_file, report.to_csv(rows))
+  @excuse_running()
   @commands.stop_all()
   Console.print(report.summary(rows))
   rows.all(row => row.status is :fresh)

@@ -3,7 +3,7 @@ import time
 import ./itineraries { Itinerary }
 import ./ledger { Job, Ledger, Result, Run }
 import ./network { Network }
-import ./night { Night }
+import ./night { Night, Policy }
 
 // Each route is an itinerary's flights, such as "A B". Each itinerary earns 100.
 pub fn network_of(routes: [Text]) -> Network {
@@ -49,5 +49,5 @@ pub fn commit_on(edit ledger: Ledger, number: Int, flights: Str) {
 }
 
 pub fn night_of(number: Int, take network: Network) -> Night {
-  Night.new(day(number), network, flight => job(flight).inputs)
+  Night.new(day(number), Policy { max_crashes: 3 }, network, flight => job(flight).inputs)
 }
