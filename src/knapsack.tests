@@ -1,0 +1,32 @@
+fn items_of(pairs: [(u8, u8)]) -> List<Item> {
+  pairs.map(((value, seconds)) => Item { value: F64(value), work: 1s * seconds })
+}
+
+fn best_possible(items: [Item], room: Duration) -> F64 {
+  first = items.first() else return 0.0
+  without = best_possible(items[1..], room)
+  if first.work > room { return without }
+  max(without, first.value + best_possible(items[1..], room - first.work))
+}
+
+test "a small item with a better rate doesn't crowd out a far more valuable one" {
+  expect choose(items_of([(2, 1), (100, 100)]), 100s).keys() == [1]
+}
+
+test "nothing is chosen once the time has gone" {
+  expect choose(items_of([(1, 0), (1, 1)]), -1s).is_empty()
+}
+
+test "the choice fits, and is the best or within one lesser item of it" (
+  pairs: [(u8, u8); 14],
+  count: u8,
+  seconds: u16,
+) {
+  items = items_of(pairs[..Int(count) % 15])
+  room = 1s * (seconds % 1500)
+  chosen = choose(items, room).map(position => items[position])
+  expect chosen.sum(item => item.work) <= room
+
+  allowance = items.sorted_by(item => -item.value).get(10)?.value else 0.0
+  expect chosen.sum(item => item.value) + allowance >= best_possible(items, room)
+}
