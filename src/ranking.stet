@@ -1,0 +1,83 @@
+// Decides the order in which the unfinished groups are attempted.
+import ./knapsack { Item }
+
+pub data Candidate {
+  group: Text,
+  revenue: F64,
+  // How many days old its figures will be if it isn't finished, or none if a flight has no figure.
+  age: Int?,
+  // Estimates of the work that's left, in all and for the slowest flight.
+  work: Duration,
+  longest: Duration,
+}
+
+pub data Budget { time_left: Duration, max_jobs: Size } where max_jobs >= 1
+
+// Groups are attempted in this order. One that's unlikely to finish still gets any time that's left
+// at the end, since the estimates may be wrong.
+pub type Outlook =
+  | urgent  // It has a flight so slow that it would miss the deadline if it went last.
+  | fits
+  | unlikely
+
+pub data Ranked { candidate: Candidate, outlook: Outlook }
+
+pub fn Candidate.is_stale(self, stale_after: Int) -> Bool {
+  claim result == (@age is none or (@age is some(days) and days >= stale_after))
+
+  (@age else stale_after) >= stale_after
+}
+
+pub fn rank(candidates: [Candidate], stale_after: Int, budget: Budget) -> List<Ranked> {
+  // Groups that have reached the staleness limit come before all others, whatever their revenue.
+  claim every later in 0..result.size, earlier in 0..later {
+    if result[later].candidate.is_stale(stale_after) {
+      result[earlier].candidate.is_stale(stale_after)
+    }
+  }
+
+  // No group is dropped from the plan, however little it's worth.
+  claim result.size == candidates.size
+  claim every candidate in candidates {
+    result.any(ranked => ranked.candidate.group == candidate.group)
+  }
+
+  outlooks = outlooks_of(candidates, stale_after, budget)
+  var all =
+    List.filled_by(candidates.size, i => Ranked { candidate: candidates[i], outlook: outlooks[i] })
+  all.sort_by(ranked => -ranked.candidate.item(stale_after).value_per_second())
+  all.sort_by(ranked => (not ranked.candidate.is_stale(stale_after), Int(ranked.outlook)))
+  all
+}
+
+// Finishing a group is worth more the more revenue it carries, and the older its figures are.
+fn Candidate.item(self, stale_after: Int) -> Item {
+  Item { value: @revenue * F64(max(@age else stale_after, 1)), work: @work }
+}
+
+// The stale groups compete for all of the time, and the others for what they leave.
+fn outlooks_of(candidates: [Candidate], stale_after: Int, budget: Budget) -> List<Outlook> {
+  var outlooks = List.filled(candidates.size, Outlook.unlikely)
+  var room = budget.time_left * budget.max_jobs
+  for is_stale in [true, false] {
+    var rivals = List<Size>(), tier_work = 0s
+    for position, candidate in candidates {
+      if candidate.is_stale(stale_after) != is_stale { continue }
+      tier_work += candidate.work
+      if candidate.longest <= budget.time_left { rivals.push(position) }
+    }
+
+    items = rivals.map(position => candidates[position].item(stale_after))
+    chosen = knapsack.choose(items, room).map(index => rivals[index])
+    spare = room - chosen.sum(position => candidates[position].work)
+    for position in chosen {
+      candidate = candidates[position]
+      time_if_last = (spare + candidate.work) / budget.max_jobs
+      outlooks[position] = if candidate.longest > time_if_last { :urgent } else { :fits }
+    }
+
+    room -= tier_work
+  }
+
+  outlooks
+}

@@ -1,0 +1,49 @@
+// A group whose flights take a second each.
+fn group(name: Str, revenue: Int, seconds: Int, age: Int? = 1) -> Candidate {
+  Candidate { group: name, revenue: F64(revenue), age, work: 1s * seconds, longest: 1s }
+}
+
+fn order(candidates: [Candidate], seconds: Int, max_jobs: Size = 1) -> Text {
+  ranked = rank(candidates, 3, Budget { time_left: 1s * seconds, max_jobs })
+  ranked.map(each_one => "{each_one.candidate.group}:{each_one.outlook}").join(" ")
+}
+
+test "a stale group goes first, even if it earns nothing and can't finish" {
+  stale = group("stale", 0, 500, age: each(3, 9000, none))
+  expect order([group("rich", 1_000_000, 10, age: 2), stale], 100) == "stale:unlikely rich:unlikely"
+}
+
+test "of the stale groups, those that can finish go first" {
+  candidates = [group("huge", 900, 500, age: 5), group("small", 1, 10, age: 3)]
+  expect order(candidates, 100) == "small:fits huge:unlikely"
+}
+
+test "the others compete for the time that the stale groups leave" {
+  candidates = [group("long", 900, 80), group("short", 50, 40), group("stale", 1, 50, age: 3)]
+  expect order(candidates, 100) == "stale:fits short:fits long:unlikely"
+}
+
+test "the choice depends on the time that's left" {
+  candidates = [group("hub", 1000, 100), group("spoke", 200, 10)]
+  expect order(candidates, 200) == "spoke:fits hub:fits"
+  expect order(candidates, 105) == "hub:fits spoke:unlikely"
+  expect order(candidates, 50) == "spoke:fits hub:unlikely"
+  expect order(candidates, 60, max_jobs: 2) == "spoke:fits hub:fits"
+}
+
+test "older figures outweigh a little more revenue" {
+  candidates = [group("newer", 150, 60), group("older", 100, 60, age: 2)]
+  expect order(candidates, 100) == "older:fits newer:unlikely"
+}
+
+test "a slow flight is started early, unless no number of jobs could finish it" {
+  slow = Candidate { ..group("slow", 1, 90), longest: 90s }
+  expect order([group("quick", 900, 100), slow], 100, max_jobs: 2) == "slow:urgent quick:fits"
+  expect order([group("quick", 900, 100), slow], 80, max_jobs: 9) == "quick:fits slow:unlikely"
+}
+
+test "ties keep their order, and nothing is lost when the time is up" {
+  expect order([group("a", 0, 1), group("b", 0, 1)], 9) == "a:fits b:fits"
+  expect order([group("a", 0, 1), group("b", 0, 1)], -9) == "a:unlikely b:unlikely"
+  expect order([], 9) == ""
+}
