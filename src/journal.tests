@@ -11,7 +11,7 @@ fn record_nights(checkpoint_bytes: Int) -> Ledger {
   for number in 1..=20 {
     saved = Result { job: job("A"), fare: "{number}" }
     journal.record(:began(day(number)))
-    journal.record(:calculated(saved))
+    journal.record(:calculated(saved, 10s))
     journal.record(:committed([saved]))
   }
 

@@ -40,11 +40,14 @@ pub fn choose(items: [Item], room: Duration) -> Set<Size> {
   for combination in take combinations {
     var choice = combination
     for position in lesser { _ = choice.add_if_it_fits(position, items[position]) }
-    if choice.value >= best.value { best = choice }
+    if choice.merit() > best.merit() { best = choice }
   }
 
   Set.of(best.positions)
 }
+
+// Of equally valuable choices, prefer the one that finishes more, and then the quicker one.
+fn Choice.merit(self) -> (F64, Int, Duration) { (@value, @positions.size, @room) }
 
 fn Choice.add_if_it_fits(edit self, position: Size, item: Item) -> Bool {
   if item.work > @room { return false }

@@ -13,6 +13,10 @@ test "a small item with a better rate doesn't crowd out a far more valuable one"
   expect choose(items_of([(2, 1), (100, 100)]), 100s).keys() == [1]
 }
 
+test "a tie goes to the quicker item, and spare room to one that's worth nothing" {
+  expect choose(items_of([(5, 10), (5, 20), (0, 2)]), 25s) == Set.of([0, 2])
+}
+
 test "nothing is chosen once the time has gone" {
   expect choose(items_of([(1, 0), (1, 1)]), -1s).is_empty()
 }

@@ -25,13 +25,16 @@ pub data Trouble {
   is_suspect: Bool = false,
 }
 
+// How long a flight's calculation last took, or how long it had run when it was stopped.
+type Timing = took(Duration) | at_least(Duration)
+
 pub type Event =
   | began(Run)  // The program started, or started again.
   | started(Job)
-  | calculated(Result)
+  | calculated(Result, took: Duration)
   | crashed(Job, how: Text)
-  | stopped(Job)             // It ended through no fault of its own.
-  | committed(List<Result>)  // One event holds a whole group, so a crash can't split it.
+  | stopped(Job, after: Duration)  // It ended through no fault of its own.
+  | committed(List<Result>)        // One event holds a whole group, so a crash can't split it.
 
 // A flight keeps more than its latest figure, because a new itinerary may join it to a flight that
 // only has one from an earlier run.
@@ -43,6 +46,7 @@ pub type Ledger {
   running: Map<Text, Job> = Map(),
   troubles: Map<Text, Trouble> = Map(),
   figures: Map<Text, List<Figure>> = Map(),
+  timings: Map<Text, Timing> = Map(),
 }
 
 pub Ledger is Bytes
@@ -63,15 +67,19 @@ pub fn Ledger.apply(edit self, event: Event) {
   match event {
     :began(run) => @begin(run)
     :started(job) => @running[job.flight] = job
-    :calculated(saved) => {
+    :calculated(saved, took) => {
       @running.swap_remove(saved.job.flight)
       @results[saved.job.flight] = saved
+      @timings[saved.job.flight] = :took(took)
     }
     :crashed(job, how) => {
       @running.swap_remove(job.flight)
       @count_crash(job, how)
     }
-    :stopped(job) => @running.swap_remove(job.flight)
+    :stopped(job, after) => {
+      @running.swap_remove(job.flight)
+      if after > @estimate(job.flight, 0s) { @timings[job.flight] = :at_least(after) }
+    }
     :committed(group) => for saved in group { @add_figure(saved) }
   }
 }
@@ -170,4 +178,18 @@ pub fn Ledger.best_run(self, flights: [Text]) -> Run? {
   }
 
   try counts.keys().max_by(run => (counts[run], run))
+}
+
+// Returns how long the flight is likely to take. `typical` is for one that has never finished.
+pub fn Ledger.estimate(self, flight: Str, typical: Duration) -> Duration {
+  match @timings.get(flight) else return typical {
+    :took(duration) => duration
+    :at_least(duration) => max(duration, typical)
+  }
+}
+
+pub fn Ledger.mean_duration(self) -> Duration? {
+  known =
+    @timings.filter_map((_, timing) => if timing is :took(duration) { duration } else { none })
+  if known.is_empty() { none } else { known.sum() / known.size }
 }

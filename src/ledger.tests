@@ -3,7 +3,7 @@ import ./samples { commit_on, day, job }
 fn with_result_for(flight: Str) -> Ledger {
   var ledger = Ledger.new()
   ledger.apply(:began(day(1)))
-  ledger.apply(:calculated(Result { job: job(flight), fare: "99.5" }))
+  ledger.apply(:calculated(Result { job: job(flight), fare: "99.5" }, 10s))
   ledger
 }
 
@@ -26,7 +26,7 @@ test "a result is no figure until its whole group is committed" {
   jobs = [job("A"), job("B")]
   expect ledger.results_to_commit(jobs) is none
 
-  ledger.apply(:calculated(Result { job: job("B"), fare: "7" }))
+  ledger.apply(:calculated(Result { job: job("B"), fare: "7" }, 10s))
   expect ledger.best_run(["A", "B"]) is none and not ledger.is_fresh(jobs)
 
   ledger.apply(:committed(ledger.results_to_commit(jobs) else panic("both are saved")))
@@ -58,4 +58,12 @@ test "figures that are dated in the future don't hide tonight's" {
   commit_on(edit ledger, 9000, "A")
   commit_on(edit ledger, 1, "A")
   expect ledger.best_run(["A"]) == day(1)
+}
+
+test "being stopped can raise a flight's estimate, but never lowers it" {
+  var ledger = with_result_for("A")
+  for flight in ["A", "B"] { ledger.apply(:stopped(job(flight), 1s)) }
+  expect ledger.estimate("A", 5s) == 10s and ledger.estimate("B", 5s) == 5s
+  ledger.apply(:stopped(job("A"), 1h))
+  expect ledger.estimate("A", 5s) == 1h
 }

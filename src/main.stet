@@ -20,6 +20,7 @@ data Arguments {
   folder: cli.File,           // where to keep the results from night to night
   deadline: Deadline,         // when to stop, as in 2027-01-10T06:00:00+01:00
   jobs: Positive = 1,         // how many flights to calculate at once
+  stale_after: Positive = 3,  // attempt a group first once its figures are this many days old
   max_crashes: Positive = 3,  // set a flight aside after this many crashes
   retry_after: Pause = 30s,   // how long a flight waits after a crash
   timeout: Timeout?,          // count a calculation that takes longer as a crash
@@ -31,6 +32,7 @@ data Arguments {
 Arguments is cli.Cli {
   folder as "--folder FOLDER"
   deadline as "--deadline TIME"
+  stale_after as "--stale-after DAYS"
   program as "PROGRAM"
   rest as "ARGUMENT"
 }
@@ -85,7 +87,7 @@ fn recalculate(arguments: Arguments) -> Exit {
     fail Refusal { message: "{e.unquoted()}" }
   }
 
-  policy = Policy { max_crashes: arguments.max_crashes }
+  policy = Policy { stale_after: arguments.stale_after, max_crashes: arguments.max_crashes }
   tonight = Night.new(run, policy, Network.new(all), flight => command.fingerprint(flight))
 
   // The system releases the lock however this process ends, so it's never left stale.

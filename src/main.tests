@@ -211,3 +211,33 @@ test "flights that went down together are tried alone, and only the culprit is b
     expect morning() == "A:missing: B:fresh:01 C:fresh:01"
   })
 }
+
+test "a small group is passed over until it's stale, and then goes before the rich one"
+    with scenarios {
+  with_airline("rich,A,1000000\npoor,B,0", () => {
+    expect night(1).exit_code == 0
+    for day in [2, 3] { expect night(day, "05:00:15").exit_code == 1 }
+    expect morning() == "A:fresh:03 B:older:01"
+    expect night(4, "05:00:15").exit_code == 1
+    expect morning() == "A:older:03 B:fresh:04"
+  })
+}
+
+test "after a restart, the plan suits the time that's left" with scenarios {
+  with_airline("hub,A B C D,1000\nspoke,E,10", () => {
+    expect night(1).exit_code == 0
+    go_to(2)
+    _ = start_command(command(2, "05:01:00"))
+    scenarios.wait(15s)
+    scenarios.power_loss()
+
+    // The hub went first, and has 30 s of work left. The outage decides whether that still fits.
+    (outage, expected) = each(
+      (10s, "A:fresh:02 B:fresh:02 C:fresh:02 D:fresh:02 E:older:01"),
+      (30s, "A:older:01 B:older:01 C:older:01 D:older:01 E:fresh:02"),
+    )
+    scenarios.wait(outage)
+    expect run_command(command(2, "05:01:00")).exit_code == 1
+    expect morning() == expected
+  })
+}

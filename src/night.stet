@@ -3,6 +3,7 @@ import ./ledger { Fingerprint, Job, Ledger, Run, Trouble }
 import ./network { Group, Network }
 
 pub data Policy {
+  stale_after: Int,  // Figures that are this many days old have reached the staleness limit.
   max_crashes: Int,  // A flight that has crashed this often is set aside.
 }
 

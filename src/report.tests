@@ -10,7 +10,7 @@ test "a completed group is fresh, and a half-done one keeps all of its older fig
   var ledger = Ledger.new()
   commit_on(edit ledger, 1, "A B C")
   commit_on(edit ledger, 2, "C")
-  ledger.apply(:calculated(Result { job: job("A"), fare: "2" }))
+  ledger.apply(:calculated(Result { job: job("A"), fare: "2" }, 10s))
   expect lines_on(2, ["A B", "C", "D"], ledger) == [
     "A,A,1,2027-01-01,older,the deadline came with 1 of 2 flights done",
     "B,A,1,2027-01-01,older,the deadline came with 1 of 2 flights done",

@@ -8,6 +8,8 @@ import ./calculation { Calculation }
 import ./journal { Journal }
 import ./ledger { Job, Result }
 import ./night { Night }
+import ./planner { Plan, Situation }
+import ./ranking { Budget }
 import ./report { Stage }
 
 pub data Options {
@@ -21,13 +23,16 @@ pub data Options {
 // The report is kept nearly current, in case the program dies and nothing restarts it.
 const publish_interval = 10s
 
+// A plan is made after each crash, and this often besides, since estimates turn out wrong.
+const plan_interval = 10s
+
 // The loop looks at the wall clock this often, since the clock may be set or the machine suspended.
 const tick = 1s
 
 // How long a command has to clean up, between SIGTERM and SIGKILL.
 const grace = 2s
 
-data Attempt { job: Job, output: List<u8> = [] }
+data Attempt { job: Job, began: MonotonicTime, output: List<u8> = [] }
 
 unique type Runner {
   night: Night,
@@ -36,7 +41,8 @@ unique type Runner {
   options: Options,
   published_at: MonotonicTime,
   has_news: Bool = false,
-  queue: Deque<Job> = Deque(),
+  plan: Plan = Plan {},
+  plan_at: MonotonicTime,
   running: Map<Text, Attempt> = Map(),
   commands: children.Children<Text>,
   // How many flights each group still lacks.
@@ -44,8 +50,6 @@ unique type Runner {
   // When each flight that crashed may be tried again. Without this pause, a brief outage of
   // something that the command needs would set every flight aside.
   retry_at: Map<Text, MonotonicTime> = Map(),
-  // When the queue has to be made again, if ever.
-  plan_at: MonotonicTime?,
 }
 
 // Works until nothing more can be done, and returns whether every figure is fresh.
@@ -80,9 +84,9 @@ fn Runner.work(edit self) {
   @publish_or_warn(:working)
 
   while Clock.now() < @options.deadline {
-    if @plan_at is some(due) and due <= Clock.monotonic() { @plan() }
+    if @plan_at <= Clock.monotonic() { @replan() }
     @start_jobs()
-    if @running.is_empty() and @plan_at is none { return }
+    if @running.is_empty() and not @plan.has_resting { return }
     if @has_news and Clock.monotonic() - @published_at >= publish_interval {
       @publish_or_warn(:working)
     }
@@ -102,27 +106,26 @@ fn Runner.resume(edit self) {
   }
 }
 
-fn Runner.plan(edit self) {
+fn Runner.replan(edit self) {
   now = Clock.monotonic()
-  @queue.clear()
-  @plan_at = none
-  for name, jobs in @night.jobs {
-    if @night.set_aside(name, @journal.ledger) is not none { continue }
-    for job in jobs {
-      if @journal.ledger.saved_fare(job) is not none or @running.has(job.flight) { continue }
-      if @retry_at.get(job.flight) is some(due) and due > now {
-        @plan_at = min(@plan_at else due, due)
-      } else {
-        @queue.push_back(job)
-      }
-    }
+  @retry_at.retain((_, due) => due > now)
+  situation = Situation {
+    budget: Budget { time_left: @options.deadline - Clock.now(), max_jobs: @options.max_jobs },
+    running: Map.of(@running.values(), attempt => (attempt.job.flight, now - attempt.began)),
+    resting: Set.of(@retry_at.keys()),
   }
+
+  previous = replace(edit @plan, planner.plan(@night, @journal.ledger, situation))
+  if @plan.summary != previous.summary { Log.line("plan: {system.unquoted_line(@plan.summary)}") }
+
+  @plan_at = Clock.monotonic() + plan_interval
+  for _, due in @retry_at { @plan_at = min(@plan_at, due) }
 }
 
 fn Runner.start_jobs(edit self) {
-  while @queue.first() is some(job) and @has_room_for(job) {
+  while @plan.queue.first() is some(job) and @has_room_for(job) {
     @start(job)
-    _ = @queue.pop_front()
+    _ = @plan.queue.pop_front()
   }
 }
 
@@ -149,7 +152,7 @@ fn Runner.start(edit self, job: Job) {
   // If the command has gone or didn't start, its `exited` event says so.
   _ = @commands.send(job.flight, @calculation.input_for(job.flight))
   @commands.close(job.flight)
-  @running[job.flight] = Attempt { job }
+  @running[job.flight] = Attempt { job, began: Clock.monotonic() }
 }
 
 fn Runner.handle(edit self, event: children.Event<Text>) {
@@ -168,7 +171,9 @@ fn Runner.settle(edit self, flight: Str, ended: exec.RunResult) {
   attempt = @running.swap_remove(flight) else panic("only a running flight ends")
   match answer {
     :fare(fare) => {
-      @journal.record(:calculated(Result { job: attempt.job, fare }))
+      @journal.record(
+        :calculated(Result { job: attempt.job, fare }, Clock.monotonic() - attempt.began)
+      )
       group = copy @night.network.group_of[flight]
       @lacking[group] -= 1
       @commit_if_complete(group)
@@ -193,7 +198,9 @@ fn Runner.commit_if_complete(edit self, group: Str) {
 
 // Keeps the next start from blaming the flights that are about to be stopped.
 fn Runner.excuse_running(edit self) {
-  for _, attempt in @running { @journal.record(:stopped(attempt.job)) }
+  for _, attempt in @running {
+    @journal.record(:stopped(attempt.job, Clock.monotonic() - attempt.began))
+  }
 }
 
 // The report goes out before the commands are stopped, since the deadline may have come.

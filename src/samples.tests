@@ -44,10 +44,15 @@ pub fn job(flight: Str, version: u8 = 0) -> Job { Job { flight, inputs: [version
 pub fn commit_on(edit ledger: Ledger, number: Int, flights: Str) {
   ledger.apply(:began(day(number)))
   group = flights.words().map(flight => Result { job: job(flight), fare: "{number}" })
-  for saved in group { ledger.apply(:calculated(saved)) }
+  for saved in group { ledger.apply(:calculated(saved, 10s)) }
   ledger.apply(:committed(group))
 }
 
 pub fn night_of(number: Int, take network: Network) -> Night {
-  Night.new(day(number), Policy { max_crashes: 3 }, network, flight => job(flight).inputs)
+  Night.new(
+    day(number),
+    Policy { stale_after: 3, max_crashes: 3 },
+    network,
+    flight => job(flight).inputs,
+  )
 }
