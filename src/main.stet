@@ -2,6 +2,7 @@
 import cli
 import error
 import io
+import sockets
 import system
 import time
 import ./calculation { Calculation, CannotRun }
@@ -44,11 +45,9 @@ type Timeout = Duration where it > 0s
 type Deadline = Text
   where parse_deadline(it) is not none, "must be a time such as 2027-01-10T06:00:00Z"
 
-table Exit   | code: u8 {
-  all_fresh  | 0
-  some_older | 1
-  refused    | 2  // Starting again won't help until something is mended.
-  failed     | 3
+table Failure | exit_code: u8 {
+  refused     | 2  // Starting again won't help until something is mended.
+  failed      | 3
 }
 
 data Refusal { message: Text }
@@ -74,7 +73,7 @@ fn read_input(file: cli.File) -> Text {
   io.read_text(file.path()) catch e { fail Refusal { message: "{e.unquoted()}" } }
 }
 
-fn recalculate(arguments: Arguments) -> Exit {
+fn recalculate(arguments: Arguments) -> runner.Ending {
   (run, deadline) = parse_deadline(arguments.deadline) else panic("its type has checked it")
   all = read_itineraries(arguments)
   command = Calculation.new(
@@ -110,16 +109,16 @@ fn recalculate(arguments: Arguments) -> Exit {
     timeout: arguments.timeout else forever,
   }
 
-  if runner.run(tonight, command, saved, options) { :all_fresh } else { :some_older }
+  runner.run(tonight, command, saved, options)
 }
 
-fn complain(exit: Exit, message: Str) -> u8 {
-  io.report(exit.code, "fresh-fares: {system.unquoted_line(message)}")
+fn complain(failure: Failure, message: Str) -> u8 {
+  io.report(failure.exit_code, "fresh-fares: {system.unquoted_line(message)}")
 }
 
 fn main() -> u8 {
   arguments = cli.read<Arguments>("fresh-fares") catch e { return cli.report(e) }
-  exit = recalculate(arguments) catch failure {
+  ending = recalculate(arguments) catch failure {
     return match failure {
       Refusal(e) => complain(:refused, e.message)
       CannotRun(e) => complain(:refused, "can't run {arguments.program.text()}: {e.reason}")
@@ -128,5 +127,12 @@ fn main() -> u8 {
     }
   }
 
-  exit.code
+  match ending {
+    :all_fresh => 0
+    :some_older => 1
+    :interrupted(signal) => {
+      Signals.exit_with_signal(signal)
+      signal.exit_code()
+    }
+  }
 }

@@ -241,3 +241,23 @@ test "after a restart, the plan suits the time that's left" with scenarios {
     expect morning() == expected
   })
 }
+
+test "a signal publishes what's finished, and blames no flight" with scenarios {
+  with_airline("first,A,100\nsecond,B,5", () => {
+    process = start_command(command())
+    scenarios.wait(15s)
+    process.signal(:term)
+    expect process.wait_for_exit(5s) == 143 and morning() == "A:fresh:01 B:missing:"
+    expect reason_for("B").starts_with("the run was stopped by a signal with 0 of 1 flight done")
+    expect night(options: "--max-crashes 1").exit_code == 0 and started() == "A B B"
+  })
+}
+
+test "the deadline follows the wall clock when that is set forward" with scenarios {
+  with_airline("via,A B,100", () => {
+    process = start_command(command())
+    scenarios.wait(2s)
+    scenarios.move_clock(2h)
+    expect process.wait_for_exit(2s) == 1 and started() == "A"
+  })
+}

@@ -2,8 +2,10 @@
 import children
 import exec
 import io
+import sockets
 import system
 import tasks
+import unix
 import ./calculation { Calculation }
 import ./journal { Journal }
 import ./ledger { Job, Result }
@@ -52,13 +54,15 @@ unique type Runner {
   retry_at: Map<Text, MonotonicTime> = Map(),
 }
 
-// Works until nothing more can be done, and returns whether every figure is fresh.
+pub type Ending = all_fresh | some_older | interrupted(unix.SignalKind)
+
+// Works until the deadline or a signal comes, or nothing more can be done.
 pub fn run(
   take night: Night,
   take calculation: Calculation,
   take journal: Journal,
   options: Options,
-) -> Bool {
+) -> Ending {
   var runner = Runner {
     night,
     calculation,
@@ -69,31 +73,47 @@ pub fn run(
     plan_at: Clock.monotonic(),
   }
 
-  runner.work() catch e {
-    runner.excuse_running() catch _ {}  // The first failure is the one to report.
-    runner.publish_or_warn(:failed)
-    runner.commands.stop_all()
-    fail e
-  }
+  // Signals are read between steps, so that none cuts a save short.
+  sockets.receive_signals([:term, :int, :hup], signals => {
+    signal = runner.work(signals) catch e {
+      runner.excuse_running() catch _ {}  // The first failure is the one to report.
+      runner.publish_or_warn(:failed)
+      runner.commands.stop_all()
+      fail e
+    }
 
-  runner.finish(:ended)
+    runner.finish(signal)
+  })
 }
 
-fn Runner.work(edit self) {
+// Returns the signal that ended the work, if one did.
+fn Runner.work(edit self, signals: sockets.SignalQueue) -> unix.SignalKind? {
   @resume()
   @publish_or_warn(:working)
 
   while Clock.now() < @options.deadline {
     if @plan_at <= Clock.monotonic() { @replan() }
     @start_jobs()
-    if @running.is_empty() and not @plan.has_resting { return }
+    if @running.is_empty() and not @plan.has_resting { break }
     if @has_news and Clock.monotonic() - @published_at >= publish_interval {
       @publish_or_warn(:working)
     }
 
-    tasks.limit_waits(min(tick, @options.deadline - Clock.now()), () => @commands.wait())
-    while @commands.next() is some(event) { @handle(event) }
+    pause = max(min(tick, @options.deadline - Clock.now()), 1ms)
+    (_, signal) = tasks.race(() => @commands.wait(), () => signals.next(wait: pause))
+    while @commands.next() is some(event) {
+      // A shutdown signals the commands too, and that's no crash of theirs.
+      if signal is not none and event is :exited(_, ended) and ended.status is not :exited(0) {
+        continue
+      }
+
+      @handle(event)
+    }
+
+    if signal is not none { return signal }
   }
+
+  none
 }
 
 fn Runner.resume(edit self) {
@@ -204,13 +224,17 @@ fn Runner.excuse_running(edit self) {
 }
 
 // The report goes out before the commands are stopped, since the deadline may have come.
-fn Runner.finish(edit self, stage: Stage) -> Bool {
-  rows = report.rows(@night, @journal.ledger, stage)
+fn Runner.finish(edit self, signal: unix.SignalKind?) -> Ending {
+  @excuse_running() catch e {
+    Log.line("the stopped flights may be blamed for a crash: {e}")
+  }
+
+  rows = report.rows(@night, @journal.ledger, if signal is none { :ended } else { :interrupted })
   io.save(@options.report_file, report.to_csv(rows))
-  @excuse_running()
   @commands.stop_all()
   Console.print(report.summary(rows))
-  rows.all(row => row.status is :fresh)
+  if signal is some(received) { return :interrupted(received) }
+  if rows.all(row => row.status is :fresh) { :all_fresh } else { :some_older }
 }
 
 // The results are safe in the journal, so the work can go on without this report.
