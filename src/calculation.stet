@@ -8,12 +8,16 @@ import system
 import ./itineraries { Itinerary }
 import ./ledger { Fare, Fingerprint, Run }
 
+// A file of the command's, or an argument that could become one, as it was before it was hashed.
+data Watched { path: Path, stat: io.Stat? }
+
 pub type Calculation {
   program: Setting,
   arguments: List<Text>,
   run: Run,
   // A hash of what every flight shares: the run, the command and the contents of its files.
   shared_inputs: Fingerprint,
+  watched: List<Watched>,
   itineraries: List<Itinerary>,
   // The positions of the itineraries that use each flight.
   users: Map<Text, List<Size>>,
@@ -21,6 +25,8 @@ pub type Calculation {
 
 // The command can't be started, which is no fault of a flight's.
 pub data CannotRun { reason: Text }
+
+pub data Changed { file: Text }
 
 // The command's files are its program, any argument that names a file, and `other_files`.
 pub fn Calculation.new(
@@ -31,12 +37,15 @@ pub fn Calculation.new(
   all: [Itinerary],
 ) -> Calculation {
   program_file = exec.which(program) else fail CannotRun { reason: "there's no such program" }
-  var files: List<Path> = [program_file]
-  for argument in arguments {
-    if is_file("{argument}") { files.push("{argument}") }
-  }
-
+  var files: List<Path> = [program_file], watched = List<Watched>()
   files.extend(other_files)
+  for path in files { watched.push(Watched { path, stat: file_stat(path) }) }
+  for argument in arguments {
+    path: Path = "{argument}"
+    stat = file_stat(path)
+    watched.push(Watched { path, stat })
+    if stat is not none { files.push(path) }
+  }
 
   // JSON keeps the words apart, so that "a b" and "a", "b" don't get the same hash.
   words: List<Text> = arguments.map(argument => Text("{argument}"))
@@ -54,15 +63,24 @@ pub fn Calculation.new(
     arguments: words,
     run,
     shared_inputs: hash.digest(),
+    watched,
     itineraries: all,
     users,
   }
 }
 
-// Most arguments aren't paths at all, and may be too long to be one.
-fn is_file(path: Path) -> Bool {
-  found = io.stat(path) catch io.Error { reason: :invalid | :too_large | :denied, .. } { none }
-  found is some(stat) and stat.kind is :file
+// Returns none unless it's a regular file. Most arguments aren't paths, and may be too long to be.
+fn file_stat(path: Path) -> io.Stat? {
+  stat = try (io.stat(path) catch io.Error { reason: :invalid | :too_large | :denied, .. } { none })
+  if stat.kind is :file { stat } else { none }
+}
+
+// Fails if the fingerprints may no longer describe the command. A result that was saved under them
+// would be reused by mistake once a bad release had been rolled back.
+pub fn Calculation.check_unchanged(self) {
+  for file in @watched {
+    if file_stat(file.path) != file.stat { fail Changed { file: "{file.path.display()}" } }
+  }
 }
 
 fn hash_of_file(path: Path) -> Fingerprint {

@@ -5,7 +5,7 @@ import io
 import sockets
 import system
 import time
-import ./calculation { Calculation, CannotRun }
+import ./calculation { Calculation, CannotRun, Changed }
 import ./itineraries { Itinerary }
 import ./journal { Journal }
 import ./ledger { Run }
@@ -122,6 +122,7 @@ fn main() -> u8 {
     return match failure {
       Refusal(e) => complain(:refused, e.message)
       CannotRun(e) => complain(:refused, "can't run {arguments.program.text()}: {e.reason}")
+      Changed(e) => complain(:failed, "the command's file {e.file} changed during the run")
       io.Error(e) => complain(:failed, "{e.unquoted()}")
       error.Error(e) => complain(:failed, "the journal failed: {e.operator_message()}")
     }

@@ -261,3 +261,16 @@ test "the deadline follows the wall clock when that is set forward" with scenari
     expect process.wait_for_exit(2s) == 1 and started() == "A"
   })
 }
+
+test "a result from a command that changed meanwhile isn't saved" with scenarios {
+  with_airline("via,A B,100", () => {
+    process = start_command(command())
+    scenarios.wait(15s)
+    write_file("calc", "a bad release")
+    expect process.wait_for_exit(1m) == 3 and morning() == "A:missing: B:missing:"
+    expect process.stderr().contains("changed during the run")
+
+    write_file("calc", "version 1")
+    expect night(options: "--max-crashes 1").exit_code == 0 and started() == "A B B"
+  })
+}

@@ -187,6 +187,7 @@ fn Runner.handle(edit self, event: children.Event<Text>) {
 }
 
 fn Runner.settle(edit self, flight: Str, ended: exec.RunResult) {
+  @calculation.check_unchanged()
   answer = calculation.answer_of(ended, @running[flight].output)
   attempt = @running.swap_remove(flight) else panic("only a running flight ends")
   match answer {
