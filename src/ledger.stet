@@ -35,10 +35,14 @@ pub type Event =
   | crashed(Job, how: Text)
   | stopped(Job, after: Duration)  // It ended through no fault of its own.
   | committed(List<Result>)        // One event holds a whole group, so a crash can't split it.
+  | forgot(flights: List<Text>)
 
 // A flight keeps more than its latest figure, because a new itinerary may join it to a flight that
 // only has one from an earlier run.
 const figures_kept = 7
+
+// A flight that has left the itineraries keeps its figures this long, in case it comes back.
+const days_remembered = 30
 
 pub type Ledger {
   pub readonly run: Run? = none,
@@ -81,6 +85,10 @@ pub fn Ledger.apply(edit self, event: Event) {
       if after > @estimate(job.flight, 0s) { @timings[job.flight] = :at_least(after) }
     }
     :committed(group) => for saved in group { @add_figure(saved) }
+    :forgot(flights) => for flight in flights {
+      @figures.swap_remove(flight)
+      @timings.swap_remove(flight)
+    }
   }
 }
 
@@ -192,4 +200,18 @@ pub fn Ledger.mean_duration(self) -> Duration? {
   known =
     @timings.filter_map((_, timing) => if timing is :took(duration) { duration } else { none })
   if known.is_empty() { none } else { known.sum() / known.size }
+}
+
+// Returns the flights that are no longer flown, and have no recent figure.
+pub fn Ledger.flights_to_forget(self, tonight: Run, is_flown: fn(Str) -> Bool) -> List<Text> {
+  // A flight that's still flown keeps its figures, however old they are.
+  claim every flight in result { not is_flown(flight) }
+
+  // Every flight with a figure has been timed.
+  @timings.keys().filter(flight => not is_flown(flight) and not @has_recent_figure(flight, tonight))
+}
+
+fn Ledger.has_recent_figure(self, flight: Str, tonight: Run) -> Bool {
+  figures = @figures.get(flight) else return false
+  figures.any(figure => time.days_between(figure.run, tonight) <= days_remembered)
 }

@@ -67,3 +67,14 @@ test "being stopped can raise a flight's estimate, but never lowers it" {
   ledger.apply(:stopped(job("A"), 1h))
   expect ledger.estimate("A", 5s) == 1h
 }
+
+test "a flight is forgotten once it's no longer flown and its figures are over 30 days old" {
+  var ledger = Ledger.new()
+  commit_on(edit ledger, 1, "A B")
+  expect ledger.flights_to_forget(day(31), flight => flight == "A").is_empty()
+  expect ledger.flights_to_forget(day(32), flight => flight == "A") == ["B"]
+
+  ledger.apply(:forgot(["B"]))
+  expect ledger.figure("B", day(1)) is none and ledger.figure("A", day(1)) is not none
+  expect ledger.flights_to_forget(day(32), _ => false) == ["A"]
+}

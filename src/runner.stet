@@ -118,6 +118,10 @@ fn Runner.work(edit self, signals: sockets.SignalQueue) -> unix.SignalKind? {
 
 fn Runner.resume(edit self) {
   @journal.record(:began(@night.run))
+  retired =
+    @journal.ledger.flights_to_forget(@night.run, flight => @night.network.group_of.has(flight))
+  if not retired.is_empty() { @journal.record(:forgot(retired)) }
+
   for name in @night.groups.keys() {
     @lacking[name] = @night.jobs[name].count(job => @journal.ledger.saved_fare(job) is none)
 
