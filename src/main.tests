@@ -274,3 +274,55 @@ test "a result from a command that changed meanwhile isn't saved" with scenarios
     expect night(options: "--max-crashes 1").exit_code == 0 and started() == "A B B"
   })
 }
+
+test "whatever fails, a group changes as a whole, and a restart finishes the night" with scenarios {
+  set_time_limit(120s)
+  with_airline("via,A B,100\ndirect,C,5", () => {
+    expect night(1).exit_code == 0
+    go_to(2)
+    _ = simulate(() => run_command(command(2)))
+
+    published = morning()
+    expect report_rows().size == 3
+    expect report_rows()[0][2..5] == report_rows()[1][2..5]
+
+    // What was published as fresh is safe from a power failure, so it's not calculated again.
+    scenarios.power_loss()
+    starts_of_a = started().count("A")
+    expect night(2, options: "--max-crashes 99").exit_code == 0
+    expect morning() == "A:fresh:02 B:fresh:02 C:fresh:02"
+    if published.contains("A:fresh:02") { expect started().count("A") == starts_of_a }
+  })
+}
+
+test "a power failure loses only the flight that was being calculated" with scenarios {
+  with_airline("via,A B C,100", () => {
+    crash_after(25s)
+    expect night().exit_code == 0 and started() == "A B C C"
+  })
+}
+
+test "the report has the finished groups even if nothing restarts the program" with scenarios {
+  with_airline("first,A,100\nvia,B C,5", () => {
+    crash_after(25s)
+    expect morning() == "A:fresh:01 B:missing: C:missing:"
+    expect reason_for("B").starts_with("the run hasn't finished with 1 of 2 flights done")
+  })
+}
+
+test "a restart after the deadline only publishes" with scenarios {
+  with_airline("via,A B,100", () => {
+    crash_after(15s)
+    scenarios.wait(2h)
+    expect run_command(command()).exit_code == 1 and started() == "A B"
+    expect reason_for("A").starts_with("the deadline came with 1 of 2 flights done")
+  })
+}
+
+test "a damaged journal is reported, and the report is left alone" with scenarios {
+  with_airline("via,A B,100", () => {
+    expect night(1).exit_code == 0
+    for file in ["state/journal.0", "state/journal.1"] { write_file(file, "garbage".repeat(999)) }
+    expect night(2).exit_code == 3 and morning() == "A:fresh:01 B:fresh:01"
+  })
+}
