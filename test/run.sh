@@ -1,5 +1,5 @@
 #!/bin/sh
-# Runs one night through the built program, $PROGRAM, with a real command.
+# Runs the built program, $PROGRAM, with real commands.
 set -e
 
 printf 'itinerary,flights,revenue\nvia,A B,100\ndirect,B,50\n' > itineraries.csv
@@ -15,3 +15,18 @@ flight,group,fare,run,status,reason
 A,A,102,$run,fresh,
 B,A,152,$run,fresh,
 END
+
+# Each of these commands misbehaves in its own way, and the report has to say how.
+expect_reason() {
+  code=0
+  "$PROGRAM" --itineraries itineraries.csv --demand demand.csv --folder state \
+    --deadline "$deadline" --max-crashes 1 --timeout 3s sh -c "$2" 2> log || code=$?
+  [ $code = 1 ] && grep -q "^B,A,152,$run,older,.*$1" state/fares.csv \
+    || { echo "expected '$1', but got exit code $code"; cat log state/fares.csv; exit 1; }
+}
+
+expect_reason 'killed by signal 11' 'ulimit -c 0; echo 1; kill -SEGV $$'
+expect_reason 'printed no fare' 'head -c 10000000 /dev/zero | tr "\0" 1'
+expect_reason 'took too long' 'trap "" TERM; sleep 60'
+expect_reason 'left processes running' 'sleep 60 & echo 1'
+expect_reason 'exited with code 4' "exit 4 # $(printf '%05000d' 0)"
