@@ -143,7 +143,7 @@ pub fn Ledger.saved_fare(self, job: Job) -> Fare? {
   claim if result is some(fare) { @results.get(job.flight) == Result { job, fare } }
 
   saved = try @results.get(job.flight)
-  if saved.job.inputs == job.inputs and saved.job.flight == job.flight { saved.fare } else { none }
+  if saved.job == job { saved.fare } else { none }
 }
 
 // Returns what to commit for a group, or none if any of its flights is still to be calculated.

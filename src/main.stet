@@ -38,7 +38,7 @@ Arguments is cli.Cli {
   rest as "ARGUMENT"
 }
 
-type Positive = Size where it >= 1
+type Positive = Int where it >= 1
 type Pause = Duration where it >= 0s
 type Timeout = Duration where it > 0s
 

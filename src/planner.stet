@@ -50,7 +50,10 @@ pub fn plan(night: Night, ledger: Ledger, situation: Situation) -> Plan {
   unlikely = ranked.count(entry => entry.outlook is :unlikely)
   groups = ranked.size.with_noun("group", "groups")
 
-  var planned = Plan { summary: "{groups} left, {stale} stale, {unlikely} unlikely to finish" }
+  var planned = Plan {
+    summary: "{groups} left, {stale.with_commas()} stale, {unlikely.with_commas()} unlikely to finish",
+  }
+
   for entry in ranked {
     for job in lacking[entry.candidate.group] {
       if situation.resting.has(job.flight) {

@@ -11,7 +11,7 @@ pub data Candidate {
   longest: Duration,
 }
 
-pub data Budget { time_left: Duration, max_jobs: Size } where max_jobs >= 1
+pub data Budget { time_left: Duration, max_jobs: Int } where max_jobs >= 1
 
 // Groups are attempted in this order. One that's unlikely to finish still gets any time that's left
 // at the end, since the estimates may be wrong.

@@ -17,7 +17,7 @@ import ./report { Stage }
 pub data Options {
   report_file: Path,
   deadline: Moment,
-  max_jobs: Size,
+  max_jobs: Int,
   retry_after: Duration,
   timeout: Duration,
 }
