@@ -20,3 +20,27 @@
 5. A crash loses no result that was saved, and never leaves half of the morning's output.
 6. A flight that keeps crashing is set aside, and doesn't take other groups down with it.
 7. Every flight is in the morning's output, and one that isn't fresh says why.
+
+## Other rules
+- A flight's name has only ASCII letters, digits and `-_./:`, and case matters. Amounts have at most
+  four decimal places, and revenue isn't negative.
+- An itinerary that's listed twice, a change in demand for an unknown one, or a file with no
+  itineraries refuses the whole run, and leaves the last report in place.
+- The two input files are read once at each start. To pick up a correction, restart.
+- A fare can't be negative, and is published exactly as the command printed it.
+- The command's environment, and files that it reads without being told, aren't counted as inputs.
+- A command that leaves a process running counts as a crash, and the process is killed.
+- A group is named after its first flight in order of name.
+- Age is counted in days up to tonight's morning. A group is stale if any of its flights has no figure.
+- A group that looks too long to finish still gets any time that's left at the end.
+- A flight that crashed waits `--retry-after` before its next try, and other groups go on meanwhile,
+  even if its own is stale.
+- If the whole program dies, that counts as a crash of the flight that was running. If several were,
+  none is blamed. Either way, each of them runs alone for the rest of the night.
+- A deadline or a signal is no crash. New inputs or a new run clear a flight's crashes.
+- Once a flight is set aside, no more of its group's flights are started.
+- A group that was committed tonight, and whose inputs then changed, is `older` until it's done again.
+- Each flight keeps the figures of its last seven runs. One that leaves the itineraries is forgotten
+  once those are over 30 days old.
+- A run is refused if its deadline has passed and a later run has begun. Figures that are dated after
+  tonight's morning aren't used.

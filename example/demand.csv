@@ -1,0 +1,3 @@
+itinerary,change
+OSL-JFK,12
+OSL-TOS,-4.5
