@@ -47,8 +47,6 @@ fn connect(all: [Itinerary], numbers: Map<Text, Size>) -> graph.UnionFind {
 
   var sets = graph.UnionFind.new()
   for done, itinerary in all {
-    invariant every earlier in all[..done] { is_in_one_set(earlier.flights, numbers, sets) }
-
     for leg, flight in itinerary.flights {
       invariant every earlier in all[..done] { is_in_one_set(earlier.flights, numbers, sets) }
       invariant is_in_one_set(itinerary.flights[..leg], numbers, sets)
