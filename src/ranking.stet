@@ -36,10 +36,10 @@ pub fn rank(candidates: [Candidate], stale_after: Int, budget: Budget) -> List<R
     }
   }
 
-  // No group is dropped from the plan, however little it's worth.
+  // No group is dropped or altered, however little it's worth.
   claim result.size == candidates.size
   claim every candidate in candidates {
-    result.any(ranked => ranked.candidate.group == candidate.group)
+    result.any(ranked => identical(ranked.candidate, candidate))
   }
 
   outlooks = outlooks_of(candidates, stale_after, budget)
