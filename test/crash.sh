@@ -2,7 +2,8 @@
 # Kills the built program, $PROGRAM, with real signals, and starts it again.
 set -e
 
-printf 'itinerary,flights,revenue\nvia,A B,100\ndirect,C,1\n' > itineraries.csv
+# C earns nothing, so it goes last however long the other flights really take.
+printf 'itinerary,flights,revenue\nvia,A B,100\ndirect,C,0\n' > itineraries.csv
 printf 'itinerary,change\n' > demand.csv
 
 # While the file "hang" exists, B starts a grandchild in a session of its own and never ends.
