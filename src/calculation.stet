@@ -1,15 +1,20 @@
 // The operator's command: what it's given for a flight, and what its answer means.
 import csv
 import exec
+import file_details
 import io
 import json
 import sha256
-import system
+import system { FileTime }
 import ./itineraries { Itinerary }
 import ./ledger { Fare, Fingerprint, Run }
 
 // A file of the command's, or an argument that could become one, as it was before it was hashed.
-data Watched { path: Path, stat: io.Stat? }
+data Watched { path: Path, version: Version? }
+
+// A file's size and time of modification can be put back, as by `cp -p`, but only the system sets
+// `changed`.
+data Version { device: Int, inode: Int, size: Int, modified: FileTime, changed: FileTime }
 
 pub type Calculation {
   program: Setting,
@@ -39,12 +44,12 @@ pub fn Calculation.new(
   program_file = exec.which(program) else fail CannotRun { reason: "there's no such program" }
   var files: List<Path> = [program_file], watched = List<Watched>()
   files.extend(other_files)
-  for path in files { watched.push(Watched { path, stat: file_stat(path) }) }
+  for path in files { watched.push(Watched { path, version: version_of(path) }) }
   for argument in arguments {
     path: Path = "{argument}"
-    stat = file_stat(path)
-    watched.push(Watched { path, stat })
-    if stat is not none { files.push(path) }
+    version = version_of(path)
+    watched.push(Watched { path, version })
+    if version is not none { files.push(path) }
   }
 
   // JSON keeps the words apart, so that "a b" and "a", "b" don't get the same hash.
@@ -70,16 +75,30 @@ pub fn Calculation.new(
 }
 
 // Returns none unless it's a regular file. Most arguments aren't paths, and may be too long to be.
-fn file_stat(path: Path) -> io.Stat? {
-  stat = try (io.stat(path) catch io.Error { reason: :invalid | :too_large | :denied, .. } { none })
-  if stat.kind is :file { stat } else { none }
+fn version_of(path: Path) -> Version? {
+  found = file_details.metadata(path, follow: true) catch io.Error {
+    reason: :invalid | :too_large | :denied,
+    ..,
+  } {
+    none
+  }
+
+  file = try found
+  if file.kind is not :file { return none }
+  Version {
+    device: file.device,
+    inode: file.inode,
+    size: file.size,
+    modified: file.modified,
+    changed: file.changed,
+  }
 }
 
 // Fails if the fingerprints may no longer describe the command. A result that was saved under them
 // would be reused by mistake once a bad release had been rolled back.
 pub fn Calculation.check_unchanged(self) {
   for file in @watched {
-    if file_stat(file.path) != file.stat { fail Changed { file: "{file.path.display()}" } }
+    if version_of(file.path) != file.version { fail Changed { file: "{file.path.display()}" } }
   }
 }
 

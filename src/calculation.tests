@@ -74,3 +74,40 @@ test "only one number, from a command that succeeded, is a fare" {
   expect answer_of(exec.RunResult { ..ok, complete: false }, "12") is :crash(_)
   expect answer_of(exec.RunResult { status: :not_runnable }, "") fails CannotRun { .. }
 }
+
+test "each of the command's files is watched" {
+  install()
+  calculation = calculation_of(sample())
+  expect calculation.check_unchanged() succeeds
+
+  name = each("calc", "script", "model")
+  if each(true, false) { io.save("./{name}", "second") } else { io.remove("./{name}") }
+  expect calculation.check_unchanged() fails Changed(e) and e.file.ends_with(name)
+}
+
+test "a file that was overwritten and put back has changed, though its size and time are the same" {
+  install()
+  calculation = calculation_of(sample())
+  path: Path = "./{each("calc", "script", "model")}"
+  before = io.stat(path) else panic("it's installed")
+  for contents in ["other", "first"] { io.open_to_write(path).write_at(0, contents) }
+  file_details.set_times(path, before.modified, before.modified)
+
+  expect io.stat(path) == before
+  expect calculation.check_unchanged() fails Changed { .. }
+}
+
+test "an argument that comes to name a file is a change" {
+  install()
+  calculation = calculation_of(sample(), ["extra"])
+  io.save("extra", "first")
+  expect calculation.check_unchanged() fails Changed { file: "extra" }
+}
+
+test "reading the command's files, or writing beside them, is no change" {
+  install()
+  calculation = calculation_of(sample(), ["script", ".", "--log=log"])
+  for name in ["calc", "script", "model"] { _ = io.read("./{name}") }
+  io.save("log", "started")
+  expect calculation.check_unchanged() succeeds
+}

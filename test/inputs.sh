@@ -1,0 +1,33 @@
+#!/bin/sh
+# Changes a command's file under the built program, $PROGRAM, and puts it back as `cp -p` does.
+set -e
+
+printf 'itinerary,flights,revenue\ndirect,A,100\n' > itineraries.csv
+printf 'itinerary,change\n' > demand.csv
+deadline=$(date -u -d 'tomorrow 12:00' +%FT%TZ)
+echo 11 > model
+cp -p model backup
+
+# While the file "meddle" exists, the command reads other contents than were fingerprinted.
+cat > calc <<'END'
+#!/bin/sh
+if [ -e meddle ]; then sleep 0.1; echo 99 > model; fi
+cat model
+if [ -e meddle ]; then cp -p backup model; fi
+END
+chmod +x calc
+
+night() {
+  "$PROGRAM" --itineraries itineraries.csv --demand demand.csv --folder state \
+    --deadline "$deadline" --input model ./calc
+}
+
+touch meddle
+code=0
+night || code=$?
+[ $code = 3 ]
+grep -q '^A,A,,,missing,the run was stopped by an error' state/fares.csv
+
+rm meddle
+night
+grep -q '^A,A,11,.*,fresh,$' state/fares.csv
