@@ -1,28 +1,22 @@
 // The operator's command: what it's given for a flight, and what its answer means.
 import csv
 import exec
-import file_details
 import io
 import json
 import sha256
-import system { FileTime }
+import system
 import ./itineraries { Itinerary }
 import ./ledger { Fare, Fingerprint, Run }
-
-// A file of the command's, or an argument that could become one, as it was before it was hashed.
-data Watched { path: Path, version: Version? }
-
-// A file's size and time of modification can be put back, as by `cp -p`, but only the system sets
-// `changed`.
-data Version { device: Int, inode: Int, size: Int, modified: FileTime, changed: FileTime }
+import ./watch { Changed, Watch }
 
 pub type Calculation {
   program: Setting,
+  program_file: Text,  // Where the program was found.
   arguments: List<Text>,
   run: Run,
   // A hash of what every flight shares: the run, the command and the contents of its files.
   shared_inputs: Fingerprint,
-  watched: List<Watched>,
+  watch: Watch,
   itineraries: List<Itinerary>,
   // The positions of the itineraries that use each flight.
   users: Map<Text, List<Size>>,
@@ -30,8 +24,6 @@ pub type Calculation {
 
 // The command can't be started, which is no fault of a flight's.
 pub data CannotRun { reason: Text }
-
-pub data Changed { file: Text }
 
 // The command's files are its program, any argument that names a file, and `other_files`.
 pub fn Calculation.new(
@@ -42,14 +34,12 @@ pub fn Calculation.new(
   all: [Itinerary],
 ) -> Calculation {
   program_file = exec.which(program) else fail CannotRun { reason: "there's no such program" }
-  var files: List<Path> = [program_file], watched = List<Watched>()
+  var files: List<Path> = [program_file], watch = Watch.new()
   files.extend(other_files)
-  for path in files { watched.push(Watched { path, version: version_of(path) }) }
+  for path in files { _ = watch.add(path) }
   for argument in arguments {
     path: Path = "{argument}"
-    version = version_of(path)
-    watched.push(Watched { path, version })
-    if version is not none { files.push(path) }
+    if watch.add(path) { files.push(path) }
   }
 
   // JSON keeps the words apart, so that "a b" and "a", "b" don't get the same hash.
@@ -65,41 +55,23 @@ pub fn Calculation.new(
 
   Calculation {
     program,
+    program_file: program_file.display(),
     arguments: words,
     run,
     shared_inputs: hash.digest(),
-    watched,
+    watch,
     itineraries: all,
     users,
-  }
-}
-
-// Returns none unless it's a regular file. Most arguments aren't paths, and may be too long to be.
-fn version_of(path: Path) -> Version? {
-  found = file_details.metadata(path, follow: true) catch io.Error {
-    reason: :invalid | :too_large | :denied,
-    ..,
-  } {
-    none
-  }
-
-  file = try found
-  if file.kind is not :file { return none }
-  Version {
-    device: file.device,
-    inode: file.inode,
-    size: file.size,
-    modified: file.modified,
-    changed: file.changed,
   }
 }
 
 // Fails if the fingerprints may no longer describe the command. A result that was saved under them
 // would be reused by mistake once a bad release had been rolled back.
 pub fn Calculation.check_unchanged(self) {
-  for file in @watched {
-    if version_of(file.path) != file.version { fail Changed { file: "{file.path.display()}" } }
-  }
+  @watch.check_unchanged()
+
+  // Each start looks the program up again, and might find another one earlier in PATH.
+  if exec.which(@program)?.display() != @program_file { fail Changed { file: "{@program}" } }
 }
 
 fn hash_of_file(path: Path) -> Fingerprint {

@@ -8,9 +8,14 @@ with Fs, Disk, FileInfo, FileControl = FakeDisk.new(),
   Process = FakeProcess.new(),
   Env = FakeEnv { vars: Map(), arguments: [] }
 
+fn install_program(path: Path) {
+  io.save(path, "first")
+  file_details.chmod(path, 0o755)
+}
+
 fn install() {
-  for name in ["calc", "script", "model"] { io.save("./{name}", "first") }
-  file_details.chmod("calc", 0o755)
+  install_program("calc")
+  for name in ["script", "model"] { io.save("./{name}", "first") }
 }
 
 fn sample() -> List<Itinerary> {
@@ -110,4 +115,44 @@ test "reading the command's files, or writing beside them, is no change" {
   for name in ["calc", "script", "model"] { _ = io.read("./{name}") }
   io.save("log", "started")
   expect calculation.check_unchanged() succeeds
+}
+
+fn point_link(link: Path, target: Path) {
+  io.remove(link)
+  file_details.make_symlink(target, link)
+}
+
+test "a link that was pointed at another release and back is a change" {
+  install()
+  io.make_folders("live")
+  for release in ["good", "bad"] {
+    io.make_folders("./{release}/data")
+    io.save("./{release}/data/model", release)
+  }
+
+  point_link("current", "good")
+  point_link("live/model", "../good/data/model")
+  calculation = calculation_of(sample(), ["current/data/model", "live/model"])
+  expect calculation.check_unchanged() succeeds
+
+  if each("folder", "file") == "folder" {
+    point_link("current", "bad")
+    point_link("current", "good")
+  } else {
+    point_link("live/model", "../bad/data/model")
+    point_link("live/model", "../good/data/model")
+  }
+
+  expect calculation.check_unchanged() fails Changed { .. }
+}
+
+test "a program that comes to hide the command's in PATH is a change"
+    with Env = FakeEnv { vars: Map.of_pairs([("PATH", "/new:/old")]), arguments: [] } {
+  for folder in ["new", "old"] { io.make_folders("/{folder}") }
+  install_program("/old/calc")
+  calculation = Calculation.new("calc", [], [], day(1), sample())
+  expect calculation.check_unchanged() succeeds
+
+  install_program("/new/calc")
+  expect calculation.check_unchanged() fails Changed { file: "calc" }
 }

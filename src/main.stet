@@ -5,13 +5,14 @@ import io
 import sockets
 import system
 import time
-import ./calculation { Calculation, CannotRun, Changed }
+import ./calculation { Calculation, CannotRun }
 import ./itineraries { Itinerary }
 import ./journal { Journal }
 import ./ledger { Run }
 import ./network { Network }
 import ./night { Night, Policy }
 import ./runner
+import ./watch { Changed }
 
 // Recalculates each flight's minimum fare with PROGRAM, and writes FOLDER/fares.csv. After a crash,
 // run the same command again.
