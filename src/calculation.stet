@@ -37,15 +37,19 @@ pub fn Calculation.new(
   var files: List<Path> = [program_file], watch = Watch.new()
   files.extend(other_files)
   for path in files { _ = watch.add(path) }
-  for argument in arguments {
+  var file_positions = List<Int>()
+  for position, argument in arguments {
     path: Path = "{argument}"
-    if watch.add(path) { files.push(path) }
+    if watch.add(path) {
+      files.push(path)
+      file_positions.push(position)
+    }
   }
 
   // JSON keeps the words apart, so that "a b" and "a", "b" don't get the same hash.
   words: List<Text> = arguments.map(argument => Text("{argument}"))
   var hash = sha256.Sha256.new()
-  hash.add(json.encode(("{run}", Text("{program}"), words)))
+  hash.add(json.encode(("{run}", Text("{program}"), words, file_positions)))
   for file in files { hash.add(hash_of_file(file)) }
 
   var users = Map<Text, List<Size>>()

@@ -63,6 +63,22 @@ test "a change to the command or to any of its files changes the fingerprint" {
   expect calculation_of(sample()).fingerprint("A") != before
 }
 
+test "the fingerprint depends on which argument names a file" {
+  install()
+  before = calculation_of(sample(), ["script", "spare"]).fingerprint("A")
+  io.rename("script", "spare")
+  expect calculation_of(sample(), ["script", "spare"]).fingerprint("A") != before
+}
+
+test "the fingerprint covers the run and the flight, since the command is told both" {
+  install()
+  shared_route = [Itinerary { name: "via", flights: ["A", "B"], revenue: 1 }]
+  first = Calculation.new("./calc", [], [], day(1), shared_route)
+  second = Calculation.new("./calc", [], [], day(2), shared_route)
+  expect first.fingerprint("A") != first.fingerprint("B")
+  expect first.fingerprint("A") != second.fingerprint("A")
+}
+
 test "a missing program or file is refused" {
   install()
   expect Calculation.new("./other", [], [], day(1), sample()) fails CannotRun { .. }
