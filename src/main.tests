@@ -5,25 +5,32 @@ import tasks
 import server/scenarios {
   CommandResult, checkpoint, main_host, read_file, run_command, start_command, write_file,
 }
+import ./samples
 
-type Starts { flights: List<Text> = [] }
+data Start { flight: Text, at: Moment }
 
-fn Starts.add(edit self, flight: Str) { @flights.push(flight) }
-fn Starts.all(self) -> Text { @flights.join(" ") }
+type Starts { list: List<Start> = [] }
 
-shared port Started = Starts { add, all }
+fn Starts.add(edit self, start: Start) { @list.push(start) }
+fn Starts.clear(edit self) { @list.clear() }
+fn Starts.all(self) -> List<Start> { @list }
+
+shared port Started = Starts { add, clear, all }
 
 with Started = Starts {}
 
-// Stands in for the calculation. It takes 10 s, and crashes if the flight's name begins with X, or
-// for Y, only the first time. The fare is the run's day of the month, and then the number of bytes
-// that it was sent.
+// Stands in for the calculation. It takes as many seconds as the digit that ends the flight's name,
+// or else 10. It crashes if the name begins with X, or for Y, only the first time. The fare is the
+// run's day of the month, and then the number of bytes that it was sent.
 fn calculator() -> u8 {
   flight = "{Env.get("FARES_FLIGHT") else ""}"
-  Started.add(flight)
+  Started.add(Start { flight, at: Clock.now() })
   input = io.read_stdin() catch _ { return 9 }
-  _ = tasks.sleep(10s)
-  if flight.starts_with("X") or (flight == "Y" and started().count("Y") == 1) { return 7 }
+  _ = tasks.sleep(1s * (flight.last_bytes(1).to_int() else 10))
+  if flight.starts_with("X") or (flight.starts_with("Y") and started().count(flight) == 1) {
+    return 7
+  }
+
   Console.print("{(Env.get("FARES_RUN") else "").last_bytes(2)}.{input.size}")
   0
 }
@@ -48,12 +55,12 @@ fn make_executable(file: Path) {
 fn set_itineraries(rows: Str) { write_file("trips", "itinerary,flights,revenue\n{rows}\n") }
 
 fn go_to(day: Int) {
-  moment = time.parse("2027-01-{day.zero_pad(2)}T05:00:00Z") else panic("it's a time")
+  moment = time.parse("{samples.day(day)}T05:00:00Z") else panic("it's a time")
   scenarios.move_clock(moment - Moment.from_ms(checkpoint().at))
 }
 
 fn command(day: Int = 1, until: Str = "06:00:00", options: Str = "") -> Text {
-  deadline = "2027-01-{day.zero_pad(2)}T{until}Z"
+  deadline = "{samples.day(day)}T{until}Z"
   "--itineraries trips --demand demand --folder state --deadline {deadline} {options} ./calc"
 }
 
@@ -63,7 +70,13 @@ fn night(day: Int = 1, until: Str = "06:00:00", options: Str = "") -> CommandRes
 }
 
 // Every flight that has been started so far, in order.
-fn started() -> Text { Started.all() }
+fn started() -> Text { Started.all().map(start => start.flight).join(" ") }
+
+// The same, with the whole seconds since the first start, as in "A@0 B@10".
+fn timeline() -> Text {
+  all = Started.all()
+  all.map(start => "{start.flight}@{(start.at - all[0].at).seconds()}").join(" ")
+}
 
 fn report_rows() -> List<List<Text>> {
   text = read_file("state/fares.csv") else return []
@@ -104,6 +117,17 @@ test "the deadline stops the work, and a half-done group keeps its older figures
 
 test "several flights are calculated at once" with scenarios {
   with_airline("via,A B C D,100", () => { expect night(1, "05:00:25", "--jobs 2").exit_code == 0 })
+}
+
+test "a flight starts as soon as one of the jobs is free, and no sooner" with scenarios {
+  with_airline("via,A2 B5 C4 D3 E3,100", () => {
+    (jobs, expected) = each(
+      (1, "A2@0 B5@2 C4@7 D3@11 E3@14"),
+      (2, "A2@0 B5@0 C4@2 D3@5 E3@6"),
+      (3, "A2@0 B5@0 C4@0 D3@2 E3@4"),
+    )
+    expect night(options: "--jobs {jobs}").exit_code == 0 and timeline() == expected
+  })
 }
 
 test "a restart calculates only the flights whose inputs have changed" with scenarios {
@@ -171,6 +195,31 @@ test "a flight that crashed is tried again after a pause, while others go on" wi
   })
 }
 
+// The next three crashes come well before the plan that's made every 10 s anyway.
+test "a crash of the last flight doesn't end the night" with scenarios {
+  with_airline("direct,Y1,5", () => {
+    expect night(options: "--retry-after 2s").exit_code == 0 and timeline() == "Y1@0 Y1@3"
+  })
+}
+
+test "once a flight is set aside, no more of its group is started" with scenarios {
+  with_airline("via,X1 Z1,100\ndirect,C1,5", () => {
+    expect night(options: "--max-crashes 1").exit_code == 1 and timeline() == "X1@0 C1@1"
+  })
+}
+
+test "after a flight crashes, the plan suits the time that's left" with scenarios {
+  with_airline("hub,Y4 Z4,1000\nspoke,E4,10", () => {
+    expect night(1).exit_code == 0
+    Started.clear()  // So Y4 will crash again.
+
+    // The hub goes first, until its crash leaves too little time for it.
+    expect night(2, "05:00:10", "--retry-after 0s").exit_code == 1
+    expect timeline() == "Y4@0 E4@4 Y4@8"
+    expect morning() == "E4:fresh:02 Y4:older:01 Z4:older:01"
+  })
+}
+
 test "a calculation that takes too long counts as a crash" with scenarios {
   with_airline("direct,A,5", () => {
     expect night(options: "--timeout 5s --max-crashes 1").exit_code == 1
@@ -209,6 +258,37 @@ test "flights that went down together are tried alone, and only the culprit is b
     expect started().count("A") == 2 and started().count("B") == 1
     expect night(options: options).exit_code == 1
     expect morning() == "A:missing: B:fresh:01 C:fresh:01"
+  })
+}
+
+test "nothing starts beside a suspect, and the other flights still share the jobs" with scenarios {
+  with_airline("first,A,100\nsecond,B,50\nthird,C D,5", () => {
+    crash_after(5s, "--jobs 2")
+    Started.clear()
+    expect night(options: "--jobs 2").exit_code == 0 and timeline() == "A@0 B@10 C@20 D@20"
+  })
+}
+
+test "a suspect waits for the flights that are running to end" with scenarios {
+  with_airline("first,A,100\nsecond,B,50", () => {
+    crash_after(5s, "--jobs 2")
+    Started.clear()
+    set_itineraries("first,A,100\nsecond,B,50\nnew,C,900")
+    expect night(options: "--jobs 2").exit_code == 0 and timeline() == "C@0 A@10 B@20"
+  })
+}
+
+test "a flight that comes back has its figures, unless it was away and they passed 30 days"
+    with scenarios {
+  both = "first,A,100\nsecond,B,5"
+  with_airline(both, () => {
+    expect night(1).exit_code == 0
+    (last_night_away, expected) = each((31, "A:older:01 B:older:01"), (32, "A:older:01 B:missing:"))
+    set_itineraries("first,A,100")
+    expect night(last_night_away, "05:00:05").exit_code == 1
+
+    set_itineraries(both)
+    expect night(33, "05:00:05").exit_code == 1 and morning() == expected
   })
 }
 
