@@ -40,7 +40,9 @@
   even if its own is stale.
 - If the whole program dies, that counts as a crash of the flight that was running. If several were,
   none is blamed. Either way, each of them runs alone for the rest of the night.
-- A deadline or a signal is no crash. New inputs or a new run clear a flight's crashes.
+- A deadline or a signal is no crash. Nor is a command's death by SIGTERM, SIGINT or SIGHUP, if this
+  program gets one of those within 200 ms, as in a shutdown.
+- New inputs or a new run clear a flight's crashes.
 - Once a flight is set aside, no more of its group's flights are started.
 - A group that was committed tonight, and whose inputs then changed, is `older` until it's done again.
 - Each flight keeps the figures of its last seven runs. One that leaves the itineraries is forgotten

@@ -148,6 +148,15 @@ pub fn answer_of(ended: exec.RunResult, output: [u8]) -> Answer {
   }
 }
 
+pub fn gave_fare(ended: exec.RunResult, output: [u8]) -> Bool {
+  (answer_of(ended, output) catch _ { return false }) is :fare(_)
+}
+
+// Whether SIGHUP, SIGINT or SIGTERM ended it. A shell reports a signal as 128 plus its number.
+pub fn was_asked_to_stop(ended: exec.RunResult) -> Bool {
+  ended.status is :killed(1 | 2 | 15) | :exited(129 | 130 | 143)
+}
+
 fn fare_in(output: [u8]) -> Fare? {
   if output.size > max_output_bytes { return none }
   Fare.of((try output.utf8()).trim())

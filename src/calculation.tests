@@ -172,3 +172,8 @@ test "a program that comes to hide the command's in PATH is a change"
   install_program("/new/calc")
   expect calculation.check_unchanged() fails Changed { file: "calc" }
 }
+
+test "only the signals of a shutdown ask a command to stop" {
+  expect was_asked_to_stop(exec.RunResult { status: each(:killed(15), :killed(1), :exited(130)) })
+  expect not was_asked_to_stop(exec.RunResult { status: each(:killed(9), :exited(15), :timed_out) })
+}

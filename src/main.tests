@@ -1,13 +1,15 @@
 // These tests run the real main on a simulated machine. test/ has the ones with real processes.
 import csv
 import file_details
+import sockets
 import tasks
+import unix
 import server/scenarios {
   CommandResult, checkpoint, main_host, read_file, run_command, start_command, write_file,
 }
 import ./samples
 
-data Start { flight: Text, at: Moment }
+data Start { flight: Text, at: Moment, pid: Int }
 
 type Starts { list: List<Start> = [] }
 
@@ -20,13 +22,19 @@ shared port Started = Starts { add, clear, all }
 with Started = Starts {}
 
 // Stands in for the calculation. It takes as many seconds as the digit that ends the flight's name,
-// or else 10. It crashes if the name begins with X, or for Y, only the first time. The fare is the
-// run's day of the month, and then the number of bytes that it was sent.
+// or else 10. It crashes if the name begins with X, or for Y, only the first time. T traps SIGTERM,
+// and exits with 0. The fare is the run's day of the month, and then the number of bytes that it
+// was sent.
 fn calculator() -> u8 {
   flight = "{Env.get("FARES_FLIGHT") else ""}"
-  Started.add(Start { flight, at: Clock.now() })
+  Started.add(Start { flight, at: Clock.now(), pid: Process.pid() })
   input = io.read_stdin() catch _ { return 9 }
-  _ = tasks.sleep(1s * (flight.last_bytes(1).to_int() else 10))
+  duration = 1s * (flight.last_bytes(1).to_int() else 10)
+  (_, signal) = sockets.until_signal(if flight == "T" { [:term] } else { [] }, 1s, () => {
+    tasks.sleep(duration)
+  })
+
+  if signal is not none { return 0 }
   if flight.starts_with("X") or (flight.starts_with("Y") and started().count(flight) == 1) {
     return 7
   }
@@ -330,6 +338,37 @@ test "a signal publishes what's finished, and blames no flight" with scenarios {
     expect process.wait_for_exit(5s) == 143 and morning() == "A:fresh:01 B:missing:"
     expect reason_for("B").starts_with("the run was stopped by a signal with 0 of 1 flight done")
     expect night(options: "--max-crashes 1").exit_code == 0 and started() == "A B B"
+  })
+}
+
+test "a shutdown that signals the command too is no crash, whichever gets it first" with scenarios {
+  (flight, gap) = each(("A", 0s), ("A", 50ms), ("T", 0s))
+  is_command_first = each(false, true)
+  with_airline("direct,{flight},5", () => {
+    options = "--max-crashes 1"
+    program = start_command(command(options: options))
+    scenarios.wait(2500ms)
+    var processes = [program, scenarios.process_with_pid(Started.all()[0].pid)]
+    if is_command_first { processes.reverse() }
+    exit_code = simulate(only: [], () => {
+      processes[0].signal(:term)
+      if gap > 0s { scenarios.wait(gap) }
+      processes[1].signal(:term)
+      program.wait_for_exit(5s)
+    })
+
+    expect exit_code == 143 and reason_for(flight).starts_with("the run was stopped by a signal")
+    expect night(options: options).exit_code == 0
+  })
+}
+
+test "a signal to the command alone is a crash" with scenarios {
+  with_airline("direct,A,5", () => {
+    program = start_command(command(options: "--max-crashes 1"))
+    scenarios.wait(2500ms)
+    scenarios.process_with_pid(Started.all()[0].pid).signal(:term)
+    expect program.wait_for_exit(5s) == 1
+    expect reason_for("A").starts_with("A was set aside after 1 crash (it was killed by signal 15)")
   })
 }
 

@@ -34,6 +34,9 @@ const tick = 1s
 // How long a command has to clean up, between SIGTERM and SIGKILL.
 const grace = 2s
 
+// How long after a command this program may get a shutdown's signal.
+const shutdown_lag = 200ms
+
 data Attempt { job: Job, began: MonotonicTime, output: List<u8> = [] }
 
 unique type Runner {
@@ -100,20 +103,33 @@ fn Runner.work(edit self, signals: sockets.SignalQueue) -> unix.SignalKind? {
     }
 
     pause = max(min(tick, @options.deadline - Clock.now()), 1ms)
-    (_, signal) = tasks.race(() => @commands.wait(), () => signals.next(wait: pause))
-    while @commands.next() is some(event) {
-      // A shutdown signals the commands too, and that's no crash of theirs.
-      if signal is not none and event is :exited(_, ended) and ended.status is not :exited(0) {
-        continue
-      }
-
-      @handle(event)
-    }
-
-    if signal is not none { return signal }
+    if @handle_events(signals, pause) is some(signal) { return signal }
   }
 
   none
+}
+
+// Waits up to `pause` for news from the commands. Returns the signal that came, if one did.
+fn Runner.handle_events(
+  edit self,
+  signals: sockets.SignalQueue,
+  pause: Duration,
+) -> unix.SignalKind? {
+  (_, received) = tasks.race(() => @commands.wait(), () => signals.next(wait: pause))
+  var signal = received
+  while @commands.next() is some(event) {
+    // A shutdown signals the commands too, perhaps first, and that's no crash of theirs.
+    if event is :exited(flight, ended)
+        and not calculation.gave_fare(ended, @running[flight].output) {
+      wait = if calculation.was_asked_to_stop(ended) { shutdown_lag } else { 0s }
+      if signal is none { signal = signals.next(wait) }
+      if signal is not none { continue }
+    }
+
+    @handle(event)
+  }
+
+  signal
 }
 
 fn Runner.resume(edit self) {
