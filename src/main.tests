@@ -1,6 +1,6 @@
 // These tests run the real main on a simulated machine. test/ has the ones with real processes.
 import csv
-import file_details
+import sim
 import sockets
 import tasks
 import unix
@@ -47,17 +47,12 @@ fn calculator() -> u8 {
 fn with_airline(rows: Str, scene: fn()) {
   scenarios.run(main, autostart: false, other_programs: _ => calculator(), () => {
     write_file("calc", "version 1")
-    main_host().run_function(() => make_executable("calc") catch e { panic("{e}") })
+    main_host().run_function(() => samples.make_executable("calc") catch e { panic("{e}") })
     set_itineraries(rows)
     write_file("demand", "itinerary,change\n")
     go_to(1)
     scene()
   })
-}
-
-fn make_executable(file: Path) {
-  file_details.chmod(file, 0o755)
-  io.sync(file)
 }
 
 fn set_itineraries(rows: Str) { write_file("trips", "itinerary,flights,revenue\n{rows}\n") }
@@ -350,6 +345,9 @@ test "a shutdown that signals the command too is no crash, whichever gets it fir
     scenarios.wait(2500ms)
     var processes = [program, scenarios.process_with_pid(Started.all()[0].pid)]
     if is_command_first { processes.reverse() }
+
+    // The simulator would otherwise pause a process for seconds, which is more than any gap here.
+    sim.set_max_delay(10ms)
     exit_code = simulate(only: [], () => {
       processes[0].signal(:term)
       if gap > 0s { scenarios.wait(gap) }

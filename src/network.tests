@@ -1,21 +1,10 @@
-import ./samples { Route, network_of, network_of_routes }
+import ./samples { Route, network_of, network_of_routes, reachable_from }
 
 test "a chain of connections is one group, whose revenue counts each itinerary once" {
   expect network_of(["D B", "E", "C A", "B C"]).groups().values() == [
     Group { name: "A", flights: ["A", "B", "C", "D"], revenue: 300.0 },
     Group { name: "E", flights: ["E"], revenue: 100.0 },
   ]
-}
-
-fn reachable_from(start: Text, routes: [Route]) -> List<Text> {
-  var reached = Set.of([start])
-  for _ in routes {
-    for route in routes {
-      if route.flights().any(flight => reached.has(flight)) { reached.extend(route.flights()) }
-    }
-  }
-
-  reached.keys().sorted()
 }
 
 test "a flight's group is all that it connects to, and no more" (routes: List<Route>) {

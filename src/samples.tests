@@ -1,4 +1,6 @@
 // Values that the tests of several modules use.
+import file_details
+import io
 import time
 import ./itineraries { Itinerary }
 import ./ledger { Job, Ledger, Result, Run }
@@ -32,6 +34,18 @@ pub fn network_of_routes(routes: [Route]) -> Network {
   network_of(routes.map(route => route.flights().join(" ")))
 }
 
+// A slow and obvious way to find a flight's group.
+pub fn reachable_from(start: Text, routes: [Route]) -> List<Text> {
+  var reached = Set.of([start])
+  for _ in routes {
+    for route in routes {
+      if route.flights().any(flight => reached.has(flight)) { reached.extend(route.flights()) }
+    }
+  }
+
+  reached.keys().sorted()
+}
+
 // Returns the run for a day of January 2027, or a later one.
 pub fn day(number: Int) -> Run {
   time.Date { year: 2027, month: 1, day: 1 }.plus_days(number - 1) else panic("it's a date")
@@ -55,4 +69,9 @@ pub fn night_of(number: Int, take network: Network) -> Night {
     network,
     flight => job(flight).inputs,
   )
+}
+
+pub fn make_executable(file: Path) {
+  file_details.chmod(file, 0o755)
+  io.sync(file)
 }

@@ -1,0 +1,256 @@
+// Takes drawn airlines through restarts, changes of input and faults, with the real main on a
+// simulated machine. Each fare is the serial number of the calculation that printed it, so the
+// tests know what any figure was really calculated from.
+import csv
+import io
+import tasks
+import server/scenarios { checkpoint, main_host, read_file, run_command, start_command, write_file }
+import ./main
+import ./samples { Flight, Route, day }
+
+// All that a calculation is given.
+data Given { flight: Text, run: Text, model: Text, itineraries: Text }
+
+data Calculated { given: Given, began: Moment, printed_fare: Bool = false }
+
+type History { all: List<Calculated> = [] }
+
+fn History.list(self) -> List<Calculated> { @all }
+fn History.finish(edit self, serial: Int) { @all[serial].printed_fare = true }
+
+fn History.begin(edit self, calculated: Calculated) -> Int {
+  @all.push(calculated)
+  @all.size - 1
+}
+
+shared port Calculations = History { list, begin, finish }
+
+with Calculations = History {}
+
+fn duration_of(flight: Str) -> Duration {
+  if flight is "a" | "d" { 1s } else { 2s }
+}
+
+// Flight b crashes the first time that it's given anything.
+fn calculator() -> u8 {
+  given = Given {
+    flight: "{Env.get("FARES_FLIGHT") else ""}",
+    run: "{Env.get("FARES_RUN") else ""}",
+    model: io.read_text("model") catch _ { return 9 },
+    itineraries: (io.read_stdin() catch _ { return 9 }).utf8_lossy(),
+  }
+
+  is_first_try = not Calculations.list().any(earlier => earlier.given == given)
+  serial = Calculations.begin(Calculated { given, began: Clock.now() })
+  _ = tasks.sleep(duration_of(given.flight))
+  if given.flight == "b" and is_first_try { return 7 }
+  Calculations.finish(serial)
+  Console.print("{serial}")
+  0
+}
+
+type Trip = Int where 0 <= it <= 2
+type Jobs = Int where 1 <= it <= 3
+type Seconds = Int where 0 <= it <= 7
+
+// Making a change twice undoes it, as a rollback would.
+type Change = nothing | demand(Trip) | reroute(Trip, Route) | model | next_night | two_nights_later
+type Ending = killed(Seconds) | power_fails(Seconds) | signaled(Seconds) | finishes
+data Restart { change: Change, ending: Ending }
+type Restarts = List<Restart> where it.size <= 6
+
+data Airline { routes: [Route; 3], jobs: Jobs }
+
+// The inputs, and what the spec says must have been kept of the work so far.
+type World {
+  airline: Airline,
+  tonight: Int = 1,
+  demand: [Int; 3] = [0; 3],
+  model: Int = 0,
+  // The serial number of each flight's latest result, and of its figure from each night.
+  saved: Map<Text, Int> = Map(),
+  figures: Map<(Text, Int), Int> = Map(),
+}
+
+fn World.flights(self) -> List<Text> {
+  Set.of(@airline.routes.flat_map(route => route.flights())).keys().sorted()
+}
+
+fn World.group_of(self, flight: Text) -> List<Text> {
+  samples.reachable_from(flight, @airline.routes)
+}
+
+fn World.given(self, flight: Text) -> Given {
+  var itineraries = "itinerary,flights,revenue,demand_change\n"
+  for trip, route in @airline.routes {
+    if route.flights().has(flight) { itineraries.add("{@row_for(trip)},{@demand[trip]}\n") }
+  }
+
+  Given { flight, run: "{day(@tonight)}", model: "{@model}", itineraries }
+}
+
+fn World.row_for(self, trip: Int) -> Text {
+  "trip{trip},{@airline.routes[trip].flights().join(" ")},{100.pow(trip)}"
+}
+
+fn World.has_result(self, flight: Text) -> Bool {
+  @saved.get(flight) is some(serial) and Calculations.list()[serial].given == @given(flight)
+}
+
+// Returns the latest night that has a figure for every flight of this one's group.
+fn World.latest_night(self, flight: Text) -> Int? {
+  for night in reverse 1..=@tonight {
+    if @group_of(flight).all(other => @figures.has((other, night))) { return night }
+  }
+
+  none
+}
+
+fn World.is_stale(self, flight: Text) -> Bool {
+  night = @latest_night(flight) else return true
+  @tonight - night >= 2
+}
+
+// Makes the change, and returns the command line for the next start.
+fn World.prepare(edit self, change: Change) -> Text {
+  match change {
+    :nothing => {}
+    :demand(trip) => @demand[trip] = 1 - @demand[trip]
+    :reroute(trip, route) => @airline.routes[trip] = route
+    :model => @model = 1 - @model
+    :next_night => @tonight += 1
+    :two_nights_later => @tonight += 2
+  }
+
+  trips = [0, 1, 2]
+  write_file("trips", "itinerary,flights,revenue\n" + trips.map(i => @row_for(i)).join("\n"))
+  write_file("demand", "itinerary,change\n" + trips.map(i => "trip{i},{@demand[i]}").join("\n"))
+  write_file("model", "{@model}")
+  scenarios.move_clock(day(@tonight).start_of_day() - Moment.from_ms(checkpoint().at))
+
+  files = "--itineraries trips --demand demand --input model --folder state"
+  policy = "--stale-after 2 --max-crashes 99 --retry-after 0s --jobs {@airline.jobs}"
+  "{files} {policy} --deadline {day(@tonight)}T06:00:00Z ./calc"
+}
+
+// Calculations end on whole seconds, so it's certain which of them were done in time.
+fn run_until(ending: Ending, command: Str) {
+  program = start_command(command)
+  match ending {
+    :finishes => expect program.wait_for_exit(1m) == 0
+    :killed(seconds) | :power_fails(seconds) | :signaled(seconds) => {
+      scenarios.wait(1s * seconds + 500ms)
+    }
+  }
+
+  match ending {
+    :finishes => {}
+    :killed(_) => scenarios.kill()
+    :power_fails(_) => scenarios.power_loss()
+    :signaled(_) => {
+      program.signal(:term)
+      expect program.wait_for_exit(5s) is some(0 | 143)
+    }
+  }
+}
+
+fn World.restart(edit self, restart: Restart) {
+  command = @prepare(restart.change)
+  first = Calculations.list().size
+  run_until(restart.ending, command)
+  calculations = Calculations.list()[first..]
+  @check_starts(calculations)
+
+  for index, calculated in calculations {
+    if calculated.printed_fare { @saved[calculated.given.flight] = first + index }
+  }
+
+  finished = @flights().filter(flight => @group_of(flight).all(other => @has_result(other)))
+  for flight in finished { @figures[(flight, @tonight)] = @saved[flight] }
+
+  @check_report()
+  if restart.ending is :signaled(_) | :finishes {
+    for row in report() {
+      expect (row.status == "fresh") == finished.has(row.flight)
+      if @latest_night(row.flight) is some(night) {
+        expect row.fare == "{@figures[(row.flight, night)]}"
+      }
+    }
+  }
+}
+
+fn World.check_starts(self, calculations: [Calculated]) {
+  for index, calculated in calculations {
+    flight = calculated.given.flight
+    expect calculated.given == @given(flight)
+
+    // No work is done twice.
+    expect not @has_result(flight)
+    earlier = calculations[..index]
+    expect not earlier.any(other => other.given.flight == flight and other.printed_fare)
+
+    // The 100 ms allow for the time that starting a command takes.
+    running = earlier.count(other => {
+      other.began + duration_of(other.given.flight) > calculated.began + 100ms
+    })
+
+    expect running < @airline.jobs
+
+    if not @is_stale(flight) {
+      for stale in @flights().filter(other => @is_stale(other) and not @has_result(other)) {
+        expect calculations.any(other => {
+          other.given.flight == stale and other.began <= calculated.began + 100ms
+        })
+      }
+    }
+  }
+}
+
+data Row { flight: Text, fare: Text, run: Text, status: Text, reason: Text }
+
+fn report() -> List<Row> {
+  cells = csv.rows(read_file("state/fares.csv") else return [], ',') catch e { panic("{e}") }
+  cells[1..].map(row => {
+    Row { flight: row[0], fare: row[2], run: row[3], status: row[4], reason: row[5] }
+  })
+}
+
+// These hold of any report that was written for the present inputs, however the run ended.
+fn World.check_report(self) {
+  rows = report()
+  expect rows.map(row => row.flight) == @flights()
+  for row in rows {
+    expect row.reason.is_empty() == (row.status == "fresh")
+    expect row.fare.is_empty() == (row.status == "missing")
+    calculated = Calculations.list()[row.fare.to_int() else continue]
+    expect calculated.printed_fare
+    expect calculated.given.flight == row.flight and calculated.given.run == row.run
+    if row.status == "fresh" { expect calculated.given == @given(row.flight) }
+  }
+
+  for route in @airline.routes {
+    legs = rows.filter(row => route.flights().has(row.flight))
+    expect Set.of(legs.filter(row => row.status != "missing").map(row => row.run)).size <= 1
+    expect Set.of(legs.map(row => row.status == "fresh")).size == 1
+  }
+}
+
+fn with_calculator(scene: fn()) {
+  scenarios.run(main.main, autostart: false, other_programs: _ => calculator(), () => {
+    write_file("calc", "")
+    main_host().run_function(() => samples.make_executable("calc") catch e { panic("{e}") })
+    scene()
+  })
+}
+
+test "through restarts and changes of input, the program agrees with a plain model" (
+  airline: Airline,
+  restarts: Restarts,
+) with scenarios {
+  set_time_limit(120s)
+  with_calculator(() => {
+    var world = World { airline }
+    for restart in restarts { world.restart(restart) }
+    world.restart(Restart { change: :nothing, ending: :finishes })
+  })
+}
