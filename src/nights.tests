@@ -254,3 +254,36 @@ test "through restarts and changes of input, the program agrees with a plain mod
     world.restart(Restart { change: :nothing, ending: :finishes })
   })
 }
+
+test "whatever fails, the report is whole, and a restart with any change finishes the night" (
+  airline: Airline,
+  earlier: Restart,
+  changes: [Change; 2],
+) with scenarios {
+  set_time_limit(120s)
+  with_calculator(() => {
+    var world = World { airline }
+    world.restart(earlier)
+    before = report()
+
+    command = world.prepare(changes[0])
+    _ = simulate(() => run_command(command))
+    if report() != before { world.check_report() }
+
+    // What was published as fresh is safe from a power failure, and only a change replaces it.
+    published = report().filter(row => row.status == "fresh")
+    scenarios.power_loss()
+    if report() != before { world.check_report() }
+
+    previous = copy world
+    expect run_command(world.prepare(changes[1])).exit_code == 0
+    world.check_report()
+    expect report().all(row => row.status == "fresh")
+    for row in published {
+      given = Calculations.list()[row.fare.to_int() else panic("a fresh row has a fare")].given
+      if given == previous.given(row.flight) and given == world.given(row.flight) {
+        expect report().has(row)
+      }
+    }
+  })
+}
