@@ -64,9 +64,50 @@ fn is_fare(text: Str) -> Bool {
 
 fn is_digits(text: Str) -> Bool { not text.is_empty() and text.bytes.all(c => c.is_digit()) }
 
+pub spec fn Ledger.holds(self, flight: Str, figure: Figure) -> Bool {
+  @figures.get(flight) is some(figures) and figures.has(figure)
+}
+
+pub spec fn Ledger.has_figure(self, flight: Str, run: Run) -> Bool {
+  @figures.get(flight) is some(figures) and any figure in figures { figure.run == run }
+}
+
 pub fn Ledger.apply(edit self, event: Event) {
   // No result is carried from one run into another.
   claim if @run != old @run { @results.is_empty() }
+  claim @run == if event is :began(run) { run } else { old @run }
+
+  // A result is kept, through any restart of its run, until its flight is calculated again.
+  claim if @run == old @run {
+    every flight: Text {
+      @results.get(flight)
+        == if event is :calculated(saved, _) and saved.job.flight == flight {
+          saved
+        } else {
+          (old @results).get(flight)
+        }
+    }
+  }
+
+  // Only a commit makes a figure, from its flight's result, and it's dated with the current run.
+  claim every flight: Text, figure: Figure {
+    if @holds(flight, figure) and not (old self).holds(flight, figure) {
+      @run == figure.run
+        and event is :committed(group)
+        and any saved in group { saved.job.flight == flight and saved.fare == figure.fare }
+    }
+  }
+
+  // A commit leaves out none of its flights, and no other flight loses a figure unless forgotten.
+  claim if event is :committed(group) and @run is some(run) {
+    every saved in group { @has_figure(saved.job.flight, run) }
+  }
+
+  claim every flight: Text {
+    @figures.get(flight) == (old @figures).get(flight)
+      or (event is :committed(group) and any saved in group { saved.job.flight == flight })
+      or (event is :forgot(flights) and flights.has(flight))
+  }
 
   match event {
     :began(run) => @begin(run)
@@ -169,7 +210,8 @@ pub fn Ledger.is_fresh(self, jobs: [Job]) -> Bool {
 }
 
 pub fn Ledger.figure(self, flight: Str, run: Run) -> Figure? {
-  claim if result is some(found) { found.run == run }
+  claim (result is not none) == @has_figure(flight, run)
+  claim if result is some(found) { found.run == run and @holds(flight, found) }
 
   try (try @figures.get(flight)).first_where(figure => figure.run == run)
 }
