@@ -72,6 +72,10 @@ pub spec fn Ledger.has_figure(self, flight: Str, run: Run) -> Bool {
   @figures.get(flight) is some(figures) and any figure in figures { figure.run == run }
 }
 
+pub spec fn Ledger.covers(self, flights: [Text], run: Run) -> Bool {
+  every flight in flights { @has_figure(flight, run) }
+}
+
 pub fn Ledger.apply(edit self, event: Event) {
   // No result is carried from one run into another.
   claim if @run != old @run { @results.is_empty() }
@@ -219,15 +223,44 @@ pub fn Ledger.figure(self, flight: Str, run: Run) -> Figure? {
 // Returns the run that has figures for the most of these flights, and the latest of any that tie.
 // A run for a later morning than tonight's had a mistyped deadline, and doesn't count.
 pub fn Ledger.best_run(self, flights: [Text]) -> Run? {
-  tonight = try @run
-  var counts = Map<Run, Int>()
-  for flight in flights {
-    for figure in @figures.get(flight) else continue {
-      if figure.run <= tonight { counts.increment(figure.run) }
+  claim if result is some(best) { @run is some(tonight) and best <= tonight }
+
+  // If any run has figures for all of the flights, it's the latest such run.
+  claim every run: Run {
+    if @run is some(tonight)
+        and run <= tonight
+        and not flights.is_empty()
+        and @covers(flights, run) {
+      result is some(best) and @covers(flights, best) and run <= best
     }
   }
 
-  try counts.keys().max_by(run => (counts[run], run))
+  tonight = try @run
+  runs = @runs_with_figures(flights).filter(run => run <= tonight)
+  try runs.max_by(run => (@coverage(flights, run), run))
+}
+
+fn Ledger.runs_with_figures(self, flights: [Text]) -> List<Run> {
+  claim every flight in flights, run: Run {
+    if @has_figure(flight, run) { result.has(run) }
+  }
+
+  var runs = Set<Run>()
+  for done, flight in flights {
+    invariant every earlier in flights[..done], run: Run {
+      if @has_figure(earlier, run) { runs.has(run) }
+    }
+
+    for figure in @figures.get(flight) else continue { runs.add(figure.run) }
+  }
+
+  runs.keys()
+}
+
+fn Ledger.coverage(self, flights: [Text], run: Run) -> Int {
+  claim result <= flights.size and (result == flights.size) == @covers(flights, run)
+
+  flights.count(flight => @figure(flight, run) is not none)
 }
 
 // Returns how long the flight is likely to take. `typical` is for one that has never finished.
