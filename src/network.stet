@@ -22,6 +22,23 @@ pub spec fn is_in_one_group(flights: [Text], group_of: Map<Text, Text>) -> Bool 
   }
 }
 
+// Each flight is listed in its own group, and in no other.
+pub spec fn are_groups_of(groups: Map<Text, Group>, group_of: Map<Text, Text>) -> Bool {
+  has_no_strays(groups, group_of) and every flight, name in group_of { lists(groups, name, flight) }
+}
+
+spec fn lists(groups: Map<Text, Group>, name: Text, flight: Text) -> Bool {
+  groups.get(name) is some(group) and group.flights.has(flight)
+}
+
+spec fn has_no_strays(groups: Map<Text, Group>, group_of: Map<Text, Text>) -> Bool {
+  every name, group in groups {
+    group.name == name
+      and not group.flights.is_empty()
+      and every flight in group.flights { group_of.get(flight) == name }
+  }
+}
+
 pub fn Network.new(take all: List<Itinerary>) -> Network {
   claim result.itineraries == old all
 
@@ -68,12 +85,19 @@ spec fn is_in_one_set(flights: [Text], numbers: Map<Text, Size>, sets: graph.Uni
 
 // Returns the groups by name, in order of name.
 pub fn Network.groups(self) -> Map<Text, Group> {
+  claim are_groups_of(result, @group_of)
+
   var groups = Map<Text, Group>()
   for flight, name in @group_of {
+    invariant has_no_strays(groups, @group_of)
+    invariant every done, its in @group_of { _rest.has(done) or lists(groups, its, done) }
+
     groups.get_or_insert(name, Group { name, flights: [], revenue: 0.0 }).flights.push(flight)
   }
 
   for itinerary in @itineraries {
+    invariant are_groups_of(groups, @group_of)
+
     groups[@group_of[itinerary.flights[0]]].revenue += F64(itinerary.revenue.units) / 10_000.0
   }
 
