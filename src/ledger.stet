@@ -205,8 +205,18 @@ pub fn Ledger.results_to_commit(self, jobs: [Job]) -> List<Result>? {
   group
 }
 
+// Whether the flight's figure for the run is a result that was saved with the job's inputs.
+pub spec fn Ledger.has_committed(self, job: Job, run: Run) -> Bool {
+  @results.get(job.flight) is some(saved)
+    and saved.job == job
+    and @figure(job.flight, run) is some(figure)
+    and figure.fare == saved.fare
+}
+
 // Whether this run has committed the group, with the inputs that it has now.
 pub fn Ledger.is_fresh(self, jobs: [Job]) -> Bool {
+  claim result == (@run is some(run) and every job in jobs { @has_committed(job, run) })
+
   run = @run else return false
   jobs.all(
     job => @saved_fare(job) is some(fare) and @figure(job.flight, run) == Figure { run, fare }

@@ -28,9 +28,53 @@ pub fn rows(night: Night, ledger: Ledger, stage: Stage) -> List<Row> {
 
   // Every flight has its row.
   claim result.map(row => row.flight) == night.network.group_of.keys()
+  claim every row in result { night.network.group_of.get(row.flight) == row.group }
+
+  // A flight is fresh exactly when tonight's run has committed its whole group.
+  claim every row in result {
+    (row.status is :fresh) == is_finished(row.group, night, ledger)
+  }
+
+  // No passenger's journey is half fresh.
+  claim every itinerary in night.network.itineraries {
+    every a in result, b in result {
+      if itinerary.flights.has(a.flight) and itinerary.flights.has(b.flight) {
+        (a.status is :fresh) == (b.status is :fresh)
+      }
+    }
+  }
+
+  // A fresh fare is dated tonight, and was saved with the inputs that its flight has now.
+  claim every row in result {
+    if row.status is :fresh {
+      row.figure is some(figure) and figure.run == night.run and any job in night.jobs[row.group] {
+        job.flight == row.flight and ledger.saved_fare(job) == figure.fare
+      }
+    }
+  }
+
+  // A flight that isn't fresh says why, and any figure that it shows was committed for it.
+  claim every row in result {
+    row.reason.is_empty() == (row.status is :fresh)
+      and (row.figure is none) == (row.status is :missing)
+      and if row.figure is some(figure) { ledger.holds(row.flight, figure) }
+  }
+
+  // If some run has figures for the whole group, no flight goes without, or gets an older one.
+  claim every row in result, run: Run {
+    if can_fall_back(row.group, run, night, ledger) {
+      row.figure is some(figure) and run <= figure.run
+    }
+  }
 
   var outcomes = Map<Text, Outcome>()
-  for name, group in night.groups { outcomes[name] = outcome_of(group, night, ledger, stage) }
+  for name, group in night.groups {
+    invariant every done, its in night.groups {
+      _rest.has(done) or outcomes.get(done) is some(outcome) and outcome.suits(its, night, ledger)
+    }
+
+    outcomes[name] = outcome_of(group, night, ledger, stage)
+  }
 
   night.network.group_of.keys().map(flight => {
     group = night.network.group_of[flight]
@@ -38,12 +82,40 @@ pub fn rows(night: Night, ledger: Ledger, stage: Stage) -> List<Row> {
   })
 }
 
+spec fn is_finished(group: Text, night: Night, ledger: Ledger) -> Bool {
+  ledger.run == night.run
+    and night.jobs.get(group) is some(jobs)
+    and every job in jobs { ledger.has_committed(job, night.run) }
+}
+
+spec fn can_fall_back(name: Text, run: Run, night: Night, ledger: Ledger) -> Bool {
+  ledger.run == night.run
+    and run <= night.run
+    and night.groups.get(name) is some(group)
+    and ledger.covers(group.flights, run)
+}
+
 // The one run that a group's figures come from, and why they aren't fresh.
 data Outcome { run: Run?, reason: Text? }
 
+spec fn Outcome.suits(self, group: Group, night: Night, ledger: Ledger) -> Bool {
+  (@reason is none) == is_finished(group.name, night, ledger)
+    and (if @reason is some(reason) { not reason.is_empty() } else { @run == night.run })
+    and every run: Run {
+      if can_fall_back(group.name, run, night, ledger) {
+        @run is some(used) and run <= used and ledger.covers(group.flights, used)
+      }
+    }
+}
+
 fn outcome_of(group: Group, night: Night, ledger: Ledger, stage: Stage) -> Outcome {
-  jobs = night.jobs[group.name]
-  if ledger.is_fresh(jobs) { return Outcome { run: ledger.run, reason: none } }
+  proved require identical(night.groups.get(group.name), some(group))
+  claim result.suits(group, night, ledger)
+
+  // The ledger is still on an earlier run if the journal couldn't record the start of tonight's.
+  if ledger.run == night.run and ledger.is_fresh(night.jobs[group.name]) {
+    return Outcome { run: night.run, reason: none }
+  }
 
   Outcome {
     run: ledger.best_run(group.flights),
@@ -52,6 +124,8 @@ fn outcome_of(group: Group, night: Night, ledger: Ledger, stage: Stage) -> Outco
 }
 
 fn why_unfinished(group: Str, night: Night, ledger: Ledger, stage: Stage) -> Text {
+  claim not result.is_empty()
+
   if night.set_aside(group, ledger) is some(trouble) {
     crashes = trouble.crashes.with_noun("crash", "crashes")
     return "{trouble.job.flight} was set aside after {crashes} ({trouble.last_crash})"
