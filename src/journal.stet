@@ -28,6 +28,11 @@ pub fn Journal.open(folder: Path) -> Journal {
 // could take back.
 pub fn Journal.record(edit self, event: Event) {
   claim before Ledger.apply(_, _) { wal.BlockingLog.append returned _ }
+  claim if event is :began(run) {
+    if succeeds { @ledger.run == run }
+  } else {
+    @ledger.run == old @ledger.run
+  }
 
   @log.append(bytes.encode(Record.event(event)))
   @ledger.apply(event)

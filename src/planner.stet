@@ -1,9 +1,9 @@
 // Turns the ledger into a queue of flights, by weighing each group's staleness and the work that
 // it has left against the time that remains.
 import time
-import ./ledger { Job, Ledger }
+import ./ledger { Job, Ledger, Run }
 import ./night { Night }
-import ./ranking { Budget, Candidate }
+import ./ranking { Budget, Candidate, Ranked }
 
 pub data Situation {
   budget: Budget,
@@ -20,16 +20,103 @@ pub data Plan {
 // Until a flight has been timed, any guess will do, since it's the same for all of them.
 const first_guess = 1s
 
+// A group has reached the staleness limit unless one recent run has figures for all of its flights.
+pub spec fn is_stale(group: Text, night: Night, ledger: Ledger) -> Bool {
+  opaque
+  night.groups.get(group) is some(its) and not any run: Run {
+    0 <= time.days_between(run, night.run) < night.policy.stale_after
+      and ledger.covers(its.flights, run)
+  }
+}
+
+pub spec fn is_in_stale_group(job: Job, night: Night, ledger: Ledger) -> Bool {
+  night.network.group_of.get(job.flight) is some(group) and is_stale(group, night, ledger)
+}
+
+pub spec fn has_stale_first(jobs: [Job], night: Night, ledger: Ledger) -> Bool {
+  every later in 0..jobs.size, earlier in 0..later {
+    if is_in_stale_group(jobs[later], night, ledger) {
+      is_in_stale_group(jobs[earlier], night, ledger)
+    }
+  }
+}
+
+// Whether the job is one of the group's, has no result, and could still help to finish it.
+pub spec fn is_needed(job: Job, group: Text, night: Night, ledger: Ledger) -> Bool {
+  night.groups.has(group)
+    and night.jobs.get(group) is some(jobs)
+    and jobs.has(job)
+    and ledger.saved_fare(job) is none
+    and every other in jobs { not night.has_given_up_on(other, ledger) }
+}
+
 pub fn plan(night: Night, ledger: Ledger, situation: Situation) -> Plan {
+  proved require ledger.run == night.run
+
+  // Flights of groups that have reached the staleness limit are queued before all others.
+  claim has_stale_first(result.queue.items(), night, ledger)
+
+  // No time goes on work that's done, or on a group with a flight that has been set aside.
+  claim every job in result.queue {
+    night.network.group_of.get(job.flight) is some(group)
+      and is_needed(job, group, night, ledger)
+      and not situation.running.has(job.flight)
+      and not situation.resting.has(job.flight)
+  }
+
+  // All other work is queued or waited for, whatever has become of the other groups.
+  claim every group: Text, job: Job {
+    if is_needed(job, group, night, ledger) {
+      if situation.resting.has(job.flight) {
+        result.has_resting
+      } else {
+        situation.running.has(job.flight) or result.queue.has(job)
+      }
+    }
+  }
+
+  (jobs, summary) = work_in_order(night, ledger, situation)
+  has_resting = jobs.any(job => situation.resting.has(job.flight))
+  ready = jobs.filter(job => {
+    not situation.resting.has(job.flight) and not situation.running.has(job.flight)
+  })
+
+  Plan { queue: Deque.of(ready), has_resting, summary }
+}
+
+spec fn are_all_needed(jobs: [Job], night: Night, ledger: Ledger) -> Bool {
+  every job in jobs {
+    night.network.group_of.get(job.flight) is some(group) and is_needed(job, group, night, ledger)
+  }
+}
+
+// Returns every job that's needed, in the order of their groups' ranks, and a line for the log.
+fn work_in_order(night: Night, ledger: Ledger, situation: Situation) -> (List<Job>, Text) {
+  proved require ledger.run == night.run
+  claim has_stale_first(result.0, night, ledger)
+  claim are_all_needed(result.0, night, ledger)
+  claim every group: Text, job: Job {
+    if is_needed(job, group, night, ledger) { result.0.has(job) }
+  }
+
   typical = ledger.mean_duration() else first_guess
   var candidates = List<Candidate>(), lacking = Map<Text, List<Job>>()
   for name, group in night.groups {
-    var jobs = night.jobs[name].filter(job => ledger.saved_fare(job) is none)
-    if jobs.is_empty() or night.set_aside(name, ledger) is not none { continue }
+    invariant every candidate in candidates {
+      lacking.get(candidate.group) is some(jobs)
+        and are_needed(jobs, candidate.group, night, ledger)
+        and candidate.is_stale(night.policy.stale_after) == is_stale(candidate.group, night, ledger)
+    }
 
-    // A flight that has crashed goes first, since the rest are wasted if it's set aside. Then the
-    // slowest do, so that the group doesn't end by waiting for one of them.
-    jobs.sort_by(job => (-ledger.trouble(job).crashes, -ledger.estimate(job.flight, typical)))
+    invariant every done: Text, job: Job {
+      if is_needed(job, done, night, ledger) and not _rest.has(done) {
+        any candidate in candidates { candidate.group == done }
+      }
+    }
+
+    jobs = needed_jobs(name, night, ledger, typical)
+    if jobs.is_empty() { continue }
+
     times = jobs.map(job => {
       max(ledger.estimate(job.flight, typical) - (situation.running.get(job.flight) else 0s), 0s)
     })
@@ -37,7 +124,7 @@ pub fn plan(night: Night, ledger: Ledger, situation: Situation) -> Plan {
     candidates.push(Candidate {
       group: name,
       revenue: group.revenue,
-      age: age_of(group.flights, night, ledger),
+      age: age_of(name, night, ledger),
       work: times.sum(),
       longest: times.max() else panic("the group lacks a flight"),
     })
@@ -46,30 +133,70 @@ pub fn plan(night: Night, ledger: Ledger, situation: Situation) -> Plan {
   }
 
   ranked = ranking.rank(candidates, night.policy.stale_after, situation.budget)
-  stale = candidates.count(candidate => candidate.is_stale(night.policy.stale_after))
+  var all = List<Job>()
+  for done, entry in ranked {
+    invariant has_stale_first(all, night, ledger)
+    invariant are_all_needed(all, night, ledger)
+    invariant every earlier in ranked[..done], job: Job {
+      if is_needed(job, earlier.candidate.group, night, ledger) { all.has(job) }
+    }
+
+    invariant if every earlier in ranked[..done] {
+      earlier.candidate.is_stale(night.policy.stale_after)
+    } {
+      every job in all { is_in_stale_group(job, night, ledger) }
+    }
+
+    jobs = lacking[entry.candidate.group]
+    prove are_needed(jobs, entry.candidate.group, night, ledger)
+    prove every job in jobs {
+      night.network.group_of.get(job.flight) == entry.candidate.group
+    }
+
+    prove entry.candidate.is_stale(night.policy.stale_after)
+      == is_stale(entry.candidate.group, night, ledger)
+    prove every job in jobs {
+      is_in_stale_group(job, night, ledger) == entry.candidate.is_stale(night.policy.stale_after)
+    }
+
+    all.extend(jobs)
+  }
+
+  (all, summary_of(ranked, night.policy.stale_after))
+}
+
+spec fn are_needed(jobs: [Job], group: Text, night: Night, ledger: Ledger) -> Bool {
+  every job: Job { jobs.has(job) == is_needed(job, group, night, ledger) }
+}
+
+fn needed_jobs(group: Text, night: Night, ledger: Ledger, typical: Duration) -> List<Job> {
+  proved require night.groups.has(group)
+  claim are_needed(result, group, night, ledger)
+
+  if night.set_aside(group, ledger) is not none { return [] }
+  var jobs = night.jobs[group].filter(job => ledger.saved_fare(job) is none)
+
+  // A flight that has crashed goes first, since the rest are wasted if it's set aside. Then the
+  // slowest do, so that the group doesn't end by waiting for one of them.
+  jobs.sort_by(job => (-ledger.trouble(job).crashes, -ledger.estimate(job.flight, typical)))
+  jobs
+}
+
+fn summary_of(ranked: [Ranked], stale_after: Int) -> Text {
+  stale = ranked.count(entry => entry.candidate.is_stale(stale_after))
   unlikely = ranked.count(entry => entry.outlook is :unlikely)
   groups = ranked.size.with_noun("group", "groups")
-
-  var planned = Plan {
-    summary: "{groups} left, {stale.with_commas()} stale, {unlikely.with_commas()} unlikely to finish",
-  }
-
-  for entry in ranked {
-    for job in lacking[entry.candidate.group] {
-      if situation.resting.has(job.flight) {
-        planned.has_resting = true
-      } else if not situation.running.has(job.flight) {
-        planned.queue.push_back(job)
-      }
-    }
-  }
-
-  planned
+  "{groups} left, {stale.with_commas()} stale, {unlikely.with_commas()} unlikely to finish"
 }
 
 // Returns the age in days of the figures that the report would fall back on, or none if they
 // wouldn't cover every flight.
-fn age_of(flights: [Text], night: Night, ledger: Ledger) -> Int? {
+fn age_of(group: Text, night: Night, ledger: Ledger) -> Int? {
+  proved require ledger.run == night.run and night.groups.has(group)
+  claim is_stale(group, night, ledger)
+    == (result is none or (result is some(days) and days >= night.policy.stale_after))
+
+  flights = night.groups[group].flights
   run = try ledger.best_run(flights)
   if flights.any(flight => ledger.figure(flight, run) is none) { return none }
   time.days_between(run, night.run)

@@ -42,6 +42,10 @@ pub fn rank(candidates: [Candidate], stale_after: Int, budget: Budget) -> List<R
     result.any(ranked => identical(ranked.candidate, candidate))
   }
 
+  claim every ranked in result {
+    candidates.any(candidate => identical(ranked.candidate, candidate))
+  }
+
   outlooks = outlooks_of(candidates, stale_after, budget)
   var all =
     List.filled_by(candidates.size, i => Ranked { candidate: candidates[i], outlook: outlooks[i] })

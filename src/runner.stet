@@ -95,6 +95,8 @@ fn Runner.work(edit self, signals: sockets.SignalQueue) -> unix.SignalKind? {
   @publish_or_warn(:working)
 
   while Clock.now() < @options.deadline {
+    invariant @has_resumed()
+
     if @plan_at <= Clock.monotonic() { @replan() }
     @start_jobs()
     if @running.is_empty() and not @plan.has_resting { break }
@@ -132,7 +134,11 @@ fn Runner.handle_events(
   signal
 }
 
+spec fn Runner.has_resumed(self) -> Bool { @journal.ledger.run == @night.run }
+
 fn Runner.resume(edit self) {
+  claim if succeeds { @has_resumed() }
+
   @journal.record(:began(@night.run))
   retired =
     @journal.ledger.flights_to_forget(@night.run, flight => @night.network.group_of.has(flight))
@@ -147,6 +153,8 @@ fn Runner.resume(edit self) {
 }
 
 fn Runner.replan(edit self) {
+  proved require @has_resumed()
+
   now = Clock.monotonic()
   @retry_at.retain((_, due) => due > now)
   situation = Situation {
