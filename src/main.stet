@@ -11,8 +11,13 @@ import ./journal { Journal }
 import ./ledger { Run }
 import ./network { Network }
 import ./night { Night, Policy }
+import ./planner
 import ./runner
 import ./watch { Changed }
+
+// There's one way to start a calculation, and to take a flight from the queue.
+claim never uses Calculation.start except [runner.Runner.start_next]
+claim never uses planner.Plan.take_next except [runner.Runner.start_next]
 
 // Recalculates each flight's minimum fare with PROGRAM, and writes FOLDER/fares.csv. After a crash,
 // run the same command again.

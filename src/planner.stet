@@ -11,10 +11,21 @@ pub data Situation {
   resting: Set<Text> = Set(),            // The flights that crashed too recently to be retried.
 }
 
-pub data Plan {
-  queue: Deque<Job> = Deque(),
-  has_resting: Bool = false,  // Whether a flight that's needed was left out while it rests.
-  summary: Text = "",
+// Only this module can fill a queue or change its order.
+pub type Plan {
+  pub readonly queue: Deque<Job> = Deque(),
+  // Whether a flight that's needed was left out while it rests.
+  pub readonly has_resting: Bool = false,
+  pub readonly summary: Text = "",
+}
+
+pub fn Plan.empty() -> Plan { Plan {} }
+
+pub fn Plan.take_next(edit self) -> Job {
+  require not @queue.is_empty()
+  claim [result] + @queue.items() == (old @queue).items()
+
+  @queue.pop_front() else panic("it isn't empty")
 }
 
 // Until a flight has been timed, any guess will do, since it's the same for all of them.

@@ -20,7 +20,7 @@ pub data Options {
   max_jobs: Int,
   retry_after: Duration,
   timeout: Duration,
-}
+} where max_jobs >= 1
 
 // The report is kept nearly current, in case the program dies and nothing restarts it.
 const publish_interval = 10s
@@ -46,7 +46,7 @@ unique type Runner {
   options: Options,
   published_at: MonotonicTime,
   has_news: Bool = false,
-  plan: Plan = Plan {},
+  plan: Plan = Plan.empty(),
   plan_at: MonotonicTime,
   running: Map<Text, Attempt> = Map(),
   commands: children.Children<Text>,
@@ -117,9 +117,13 @@ fn Runner.handle_events(
   signals: sockets.SignalQueue,
   pause: Duration,
 ) -> unix.SignalKind? {
+  claim @has_resumed() == (old self).has_resumed()
+
   (_, received) = tasks.race(() => @commands.wait(), () => signals.next(wait: pause))
   var signal = received
   while @commands.next() is some(event) {
+    invariant @has_resumed() == (old self).has_resumed()
+
     // A shutdown signals the commands too, perhaps first, and that's no crash of theirs.
     if event is :exited(flight, ended)
         and not calculation.gave_fare(ended, @running[flight].output) {
@@ -171,10 +175,9 @@ fn Runner.replan(edit self) {
 }
 
 fn Runner.start_jobs(edit self) {
-  while @plan.queue.first() is some(job) and @has_room_for(job) {
-    @start(job)
-    _ = @plan.queue.pop_front()
-  }
+  claim @has_resumed() == (old self).has_resumed()
+
+  while @plan.queue.first() is some(job) and @has_room_for(job) { @start_next() }
 }
 
 // A suspect runs alone, so that if the program dies again, no other flight shares the blame.
@@ -185,12 +188,28 @@ fn Runner.has_room_for(self, job: Job) -> Bool {
     and not @running.any((_, attempt) => @journal.ledger.trouble(attempt.job).is_suspect)
 }
 
-fn Runner.start(edit self, job: Job) {
-  // The start is on disk first, so it's counted even if the command brings the machine down.
-  claim before Calculation.start(_, flight) {
-    flight == job.flight and Journal.record(_, :started(job)) returned _
+fn Runner.start_next(edit self) {
+  proved require not @plan.queue.is_empty()
+
+  // No more than --jobs flights run at once, and none runs beside a suspect.
+  proved require @running.size < @options.max_jobs
+  proved require every _, attempt in @running {
+    not @journal.ledger.trouble(attempt.job).is_suspect
+      and not @journal.ledger.trouble(@plan.queue[0]).is_suspect
   }
 
+  // Flights start in the order of the queue, and none is skipped. The start is on disk first, so
+  // it's counted even if the command brings the machine down.
+  spec next = (old @plan).queue[0]
+  claim before Calculation.start(_, flight) {
+    flight == next.flight and Journal.record(_, :started(next)) returned _
+  }
+
+  claim if succeeds {
+    Calculation.start.calls.size == 1 and @plan.queue.items() == (old @plan.queue).items()[1..]
+  }
+
+  job = @plan.take_next()
   @journal.record(:started(job))
   started = @calculation.start(job.flight)
   if not @commands.add(job.flight, started, @options.timeout, exec.StopOptions { grace }) {
@@ -215,6 +234,8 @@ fn Runner.handle(edit self, event: children.Event<Text>) {
 }
 
 fn Runner.settle(edit self, flight: Str, ended: exec.RunResult) {
+  claim @has_resumed() == (old self).has_resumed()
+
   @calculation.check_unchanged()
   answer = calculation.answer_of(ended, @running[flight].output)
   attempt = @running.swap_remove(flight) else panic("only a running flight ends")
