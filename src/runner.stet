@@ -66,6 +66,16 @@ pub fn run(
   take journal: Journal,
   options: Options,
 ) -> Ending {
+  // The only file that's written, besides the journal, is a report. It's replaced whole.
+  claim before io.save(_, text) {
+    last report.to_csv(rows) returned csv
+      and csv.bytes == text
+      and last report.rows returned made
+      and identical(made[..], rows)
+  }
+
+  claim never uses files except [io.save, Journal.record, Calculation.check_unchanged, exec.start]
+
   var runner = Runner {
     night,
     calculation,
@@ -236,6 +246,18 @@ fn Runner.handle(edit self, event: children.Event<Text>) {
 fn Runner.settle(edit self, flight: Str, ended: exec.RunResult) {
   claim @has_resumed() == (old self).has_resumed()
 
+  // A result is saved only once the command's files have been found unchanged. It has the fare that
+  // its flight printed, and the inputs that the flight was started with.
+  claim before Journal.record(_, event) {
+    if event is :calculated(saved, _) {
+      Calculation.check_unchanged returned _
+        and (old @running).get(flight) is some(attempt)
+        and saved.job == attempt.job
+        and calculation.answer_of(ended, attempt.output) returns :fare(fare)
+        and saved.fare == fare
+    }
+  }
+
   @calculation.check_unchanged()
   answer = calculation.answer_of(ended, @running[flight].output)
   attempt = @running.swap_remove(flight) else panic("only a running flight ends")
@@ -260,6 +282,13 @@ fn Runner.settle(edit self, flight: Str, ended: exec.RunResult) {
 }
 
 fn Runner.commit_if_complete(edit self, group: Str) {
+  // A commit has the saved results of all of a group's flights, and of no others.
+  claim before Journal.record(journal, event) {
+    event is :committed(results)
+      and results.map(saved => saved.job) == (old @night).jobs[group]
+      and every saved in results { journal.ledger.results.get(saved.job.flight) == saved }
+  }
+
   if @lacking[group] > 0 { return }
   results = @journal.ledger.results_to_commit(@night.jobs[group])
     else panic("a group that lacks no flight has all of its results")
