@@ -78,3 +78,33 @@ test "a flight is forgotten once it's no longer flown and its figures are over 3
   expect ledger.figure("B", day(1)) is none and ledger.figure("A", day(1)) is not none
   expect ledger.flights_to_forget(day(32), _ => false) == ["A"]
 }
+
+test "a restart blames only the flight that hadn't ended" {
+  var ledger = Ledger.new()
+  ledger.apply(:began(day(1)))
+  for flight in ["A", "B"] { ledger.apply(:started(job(flight))) }
+  ledger.apply(
+    each(
+      Event.calculated(Result { job: job("A"), fare: "1" }, 1s),
+      Event.crashed(job("A"), "it broke"),
+      Event.stopped(job("A"), 1s),
+    )
+  )
+
+  before = ledger.trouble(job("A"))
+  ledger.apply(:began(day(1)))
+  expect ledger.trouble(job("A")) == before and ledger.trouble(job("B")).crashes == 1
+}
+
+test "a suspect stays one for the rest of the night, and no longer" {
+  var ledger = Ledger.new()
+  ledger.apply(:began(day(1)))
+  ledger.apply(:started(job("A")))
+  ledger.apply(:began(day(1)))
+  ledger.apply(:crashed(job("A"), "it broke"))
+  expect ledger.trouble(job("A"))
+    == Trouble { job: job("A"), crashes: 2, last_crash: "it broke", is_suspect: true }
+
+  ledger.apply(:began(day(2)))
+  expect ledger.trouble(job("A")) == Trouble { job: job("A") }
+}

@@ -169,6 +169,21 @@ test "bad input is refused, and leaves the report alone" with scenarios {
   })
 }
 
+test "a run is named by the date that's written in its deadline, and not by UTC's" with scenarios {
+  with_airline("direct,A,5", () => {
+    expect run_command(command(2, "06:00:00").replace("Z", "+13:00")).exit_code == 0
+    expect morning() == "A:fresh:02"
+  })
+}
+
+test "a deadline that was mistyped as a later one doesn't keep tonight's run out" with scenarios {
+  with_airline("direct,A,5", () => {
+    expect run_command(command(20)).exit_code == 0
+    expect night(1, "05:00:05").exit_code == 1 and morning() == "A:missing:"
+    expect night(1).exit_code == 0 and morning() == "A:fresh:01"
+  })
+}
+
 test "of two copies that start together, one works and the other gives way" with scenarios {
   with_airline("via,A B,100", () => {
     results = simulate(only: [], () => tasks.map_index(2, _ => run_command(command())))
@@ -325,12 +340,39 @@ test "after a restart, the plan suits the time that's left" with scenarios {
   })
 }
 
+test "the plan counts the time of all of the jobs" with scenarios {
+  with_airline("hub,A B C D,1000\nspoke,E,10", () => {
+    expect night(1).exit_code == 0 and night(2, "05:00:25", "--jobs 2").exit_code == 1
+    expect morning() == "A:fresh:02 B:fresh:02 C:fresh:02 D:fresh:02 E:older:01"
+  })
+}
+
+test "the plan remembers how long a flight had run when it was stopped" with scenarios {
+  with_airline("first,A,100\nsecond,B1,5", () => {
+    expect night(1, "05:00:08").exit_code == 1 and night(2, "05:00:05").exit_code == 1
+    expect started() == "A B1 A"
+  })
+}
+
+test "the plan is made again when time runs short, though nothing has crashed" with scenarios {
+  with_airline("hub,A9 B9 C9 D9,1000\nspoke,E9,10", () => {
+    expect night(1).exit_code == 0
+    go_to(2)
+    Started.clear()
+    process = start_command(command(2, "05:01:00"))
+    scenarios.wait(2s)
+    scenarios.move_clock(30s)
+    expect process.wait_for_exit(1m) == 1 and started() == "A9 B9 E9 C9"
+  })
+}
+
 test "a signal publishes what's finished, and blames no flight" with scenarios {
+  (signal, exit_code) = each((unix.SignalKind.term, 143), (:int, 130), (:hup, 129))
   with_airline("first,A,100\nsecond,B,5", () => {
     process = start_command(command())
     scenarios.wait(15s)
-    process.signal(:term)
-    expect process.wait_for_exit(5s) == 143 and morning() == "A:fresh:01 B:missing:"
+    process.signal(signal)
+    expect process.wait_for_exit(5s) == exit_code and morning() == "A:fresh:01 B:missing:"
     expect reason_for("B").starts_with("the run was stopped by a signal with 0 of 1 flight done")
     expect night(options: "--max-crashes 1").exit_code == 0 and started() == "A B B"
   })

@@ -54,3 +54,27 @@ test "a flight that's running or resting isn't queued" {
   situation = Situation { ..within(1h), running: Map.of_pairs([("A", 1s)]), resting: Set.of(["B"]) }
   expect queue_on(1, ["A B C"], Ledger.new(), situation) == "C"
 }
+
+test "a flight that has never been timed is expected to take as long as the others do" {
+  var ledger = Ledger.new()
+  commit_on(edit ledger, 1, "A")
+  routes: List<Text> = ["M N", "M", "M", "P"]
+  expect queue_on(2, routes, ledger, within(25s)) == "M N P"
+  expect queue_on(2, routes, ledger, within(15s)) == "P M N"
+}
+
+test "a group whose slowest flight can't finish waits, however many jobs there are" {
+  var ledger = Ledger.new()
+  commit_on(edit ledger, 1, "A B C")
+  ledger.apply(:stopped(job("A"), 1m))
+  situation = Situation { budget: Budget { time_left: 30s, max_jobs: 9 } }
+  expect queue_on(2, List.filled(20, Text("A B")) + ["C"], ledger, situation) == "C A B"
+}
+
+test "the time that a flight has been running counts as work done" {
+  var ledger = Ledger.new()
+  commit_on(edit ledger, 1, "A B C")
+  (elapsed, expected) = each((1s, "C B"), (9s, "B C"))
+  situation = Situation { ..within(15s), running: Map.of_pairs([("A", elapsed)]) }
+  expect queue_on(2, ["A B", "A", "C"], ledger, situation) == expected
+}

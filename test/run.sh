@@ -30,3 +30,8 @@ expect_reason 'printed no fare' 'head -c 10000000 /dev/zero | tr "\0" 1'
 expect_reason 'took too long' 'trap "" TERM; sleep 60'
 expect_reason 'left processes running' 'sleep 60 & echo 1'
 expect_reason 'exited with code 4' "exit 4 # $(printf '%05000d' 0)"
+
+# A fare that arrives in pieces is published whole.
+"$PROGRAM" --itineraries itineraries.csv --demand demand.csv --folder state --deadline "$deadline" \
+  sh -c 'printf 12; sleep 0.2; echo 3.5'
+grep -q "^A,A,123.5,$run,fresh,$" state/fares.csv
