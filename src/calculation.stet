@@ -131,6 +131,16 @@ pub fn answer_of(ended: exec.RunResult, output: [u8]) -> Answer {
   // A command that didn't end well may have printed only part of a number.
   claim if succeeds and result is :fare(_) { ended.status is :exited(0) and ended.complete }
 
+  // One that did is never refused, and its fare is exactly the number that it printed.
+  claim if ended.status is :exited(0) and ended.complete and output.size <= max_output_bytes {
+    succeeds
+      and if output.utf8() is some(text) and Fare.of(text.trim()) is some(printed) {
+        result == :fare(printed)
+      } else {
+        result is :crash(_)
+      }
+  }
+
   match ended.status {
     :exited(0) if not ended.complete => :crash("it left processes running")
     :exited(0) => if fare_in(output) is some(fare) {
