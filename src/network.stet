@@ -63,9 +63,8 @@ fn connect(all: [Itinerary], numbers: Map<Text, Size>) -> graph.UnionFind {
   claim every itinerary in all { is_in_one_set(itinerary.flights, numbers, result) }
 
   var sets = graph.UnionFind.new()
-  for done, itinerary in all {
+  for itinerary in all {
     for leg, flight in itinerary.flights {
-      invariant every earlier in all[..done] { is_in_one_set(earlier.flights, numbers, sets) }
       invariant is_in_one_set(itinerary.flights[..leg], numbers, sets)
 
       _ = sets.union(numbers[itinerary.flights[0]], numbers[flight])

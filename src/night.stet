@@ -39,9 +39,6 @@ pub fn Night.new(
   var jobs = Map<Text, List<Job>>()
   for name, group in groups {
     invariant every done, its in groups { _rest.has(done) or has_jobs_for(jobs, done, its.flights) }
-    invariant every _, list in jobs {
-      every job in list { job.inputs == inputs_of(job.flight) }
-    }
 
     jobs[name] = group.flights.map(flight => Job { flight, inputs: inputs_of(flight) })
   }

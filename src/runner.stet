@@ -105,6 +105,7 @@ fn Runner.work(edit self, signals: sockets.SignalQueue) -> unix.SignalKind? {
   @publish_or_warn(:working)
 
   while Clock.now() < @options.deadline {
+    // The plan's claims need the ledger to be on tonight's run.
     invariant @has_resumed()
 
     if @plan_at <= Clock.monotonic() { @replan() }
