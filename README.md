@@ -54,18 +54,53 @@ SIGTERM, SIGINT and SIGHUP publish what's finished, and then end it. It doesn't 
 systemd, use `Restart=on-failure`, `SuccessExitStatus=1` and `RestartPreventExitStatus=2`.
 
 ## What's proved
-- The report has a row for every flight, and no itinerary's flights have figures dated with different
-  runs. Dating a figure when it's committed, and writing the rows as CSV, are only tested.
-- The ledger offers a saved result exactly when its fingerprint matches, offers a group for commit
-  only when all of its flights have one, and carries no result into another run. That the fingerprint
-  covers every input is only tested.
-- The ranking puts each group that has reached the staleness limit before all others, and drops none.
-  Working out a group's age, and starting flights in that order, are only tested.
-- A command's output counts as a fare only if it exited with 0 and all of the output was read.
+**The report**
+- It has a row for every flight, and no itinerary's flights have figures from different runs.
+- A flight is fresh exactly when tonight's run has committed its whole group with the present
+  fingerprints, so no itinerary is half fresh. A fresh fare is that flight's saved result.
+- Every other flight has a reason, and any figure that it shows was committed for it.
+- Once tonight's start is in the journal, a flight whose whole group has figures from some run, up to
+  tonight's, shows a figure from that run or a later one.
+- While it works, the program writes only its journal and these rows, which replace a file whole.
+
+What a reason says, writing the rows as CSV, and when they're published are only tested.
+
+**Saved results**
+- A command's output counts as a fare only if it exited with 0 and all of the output was read. It's
+  saved under the fingerprint that its flight was started with, once the check for changed files has
+  passed.
+- A result is offered for reuse exactly when its fingerprint matches. It's kept through the restarts
+  of its run, until its flight is calculated again, and is never carried into another run.
+- A commit has the saved results of one whole group. Nothing else makes a figure, and a figure is
+  dated with the run that committed it.
 - A flight's start is in the journal before its command starts, and recording an event only changes
   the ledger once the journal has accepted it.
 
-The rest is only tested: that groups are no larger than they need be, the choice of what fits (against
-brute force), setting flights aside, and recovery from kills, power failures and a failing disk, on a
-simulated machine. The scripts in test/ use real processes and signals. With a trivial command,
-40,000 flights and 810,000 itineraries took about a minute and 330 MB.
+Saving and committing are proved of the one function that does each. That they happen at all, that the
+fingerprint covers every input, that the check notices a changed file, and reading the journal back
+after a crash are only tested.
+
+**The plan**
+- Its queue has the flights of stale groups before all others. A group is stale unless one run, less
+  than `--stale-after` days old, has figures for all of its flights.
+- It has every flight that lacks a result, apart from those that are running or waiting for a retry,
+  and the groups of those that were set aside. It has no others.
+- Flights are started from the front of that queue, and none is skipped. By the program's own record
+  of what's running, none starts beyond `--jobs`, or beside one that has to run alone.
+
+That a new plan follows each crash, that the queue is worked to its end, the record of crashes that
+sets a flight aside or has it run alone, and the choice of what fits (against brute force) are only
+tested.
+
+## What's tested
+Besides the above: reading the inputs, that groups are no larger than they need be, the deadline,
+signals and forgetting flights. src/nights.tests takes drawn airlines, with one to three jobs, through
+kills, power failures, a failing disk and changes of input on a simulated machine. It traces every
+published fare back to what it was calculated from. The scripts in test/ use real processes and
+signals. With a trivial command, 40,000 flights and 810,000 itineraries took under a minute and 330 MB.
+
+The command's files are checked at run time, each time that a flight ends, by what the system records
+of them and of the links in their paths. That misses a change that's undone within one flight and
+touches neither: a folder that's renamed away and back, a link that's only reached through another
+link, or a program that hides the command's in PATH and goes again. It may also miss a write through a
+memory mapping, or from another machine.
