@@ -184,6 +184,17 @@ test "a deadline that was mistyped as a later one doesn't keep tonight's run out
   })
 }
 
+test "a mistyped run's figures aren't taken for those of the real run of that date" with scenarios {
+  with_airline("first,A,100\nsecond,B,5", () => {
+    expect run_command(command(3)).exit_code == 0
+    expect night(1).exit_code == 0 and night(2).exit_code == 0
+    expect night(3, "05:00:15").exit_code == 1 and morning() == "A:fresh:03 B:older:02"
+
+    set_itineraries("via,A B,100")
+    expect night(4, "05:00:05").exit_code == 1 and morning() == "A:older:02 B:older:02"
+  })
+}
+
 test "of two copies that start together, one works and the other gives way" with scenarios {
   with_airline("via,A B,100", () => {
     results = simulate(only: [], () => tasks.map_index(2, _ => run_command(command())))
