@@ -57,3 +57,30 @@ test "whatever was committed, an itinerary's fares were all calculated on one ni
     expect legs.all(row => row.status is :fresh) or legs.all(row => not row.reason.is_empty())
   }
 }
+
+// A run with a deadline that's this many days too late, before the operator corrects it.
+data Mistake { days_ahead: DaysAhead, commits: Route }
+type DaysAhead = Int where 1 <= it <= 12
+
+data Evening { mistakes: [Mistake?; 2], commits: Route }
+
+test "whichever deadlines were mistyped, a figure is from the night that it's dated with" (
+  evenings: [Evening; 14],
+  routes: [Route; 3],
+) {
+  var ledger = Ledger.new()
+  for index, evening in evenings {
+    tonight = index + 1
+    for mistake in evening.mistakes.filter_map(drawn => drawn) {
+      ledger.apply(:began(day(tonight + mistake.days_ahead)))
+      group = mistake.commits.flights().map(flight => Result { job: job(flight), fare: "0" })
+      ledger.apply(:committed(group))
+    }
+
+    commit_on(edit ledger, tonight, evening.commits.flights().join(" "))
+    for row in rows(night_of(tonight, network_of_routes(routes)), ledger, :ended) {
+      figure = row.figure else continue
+      expect day(figure.fare.to_int() else panic("it's a day's number")) == figure.run
+    }
+  }
+}
