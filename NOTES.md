@@ -48,4 +48,4 @@
 - Each flight keeps the figures of its last seven runs. One that leaves the itineraries is forgotten
   once those are over 30 days old.
 - A run is refused if its deadline has passed and a later run has begun. Figures that are dated after
-  tonight's morning aren't used.
+  tonight's morning aren't used, and are dropped once a run begins in the week before their date.

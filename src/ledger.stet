@@ -44,6 +44,11 @@ const figures_kept = 7
 // A flight that has left the itineraries keeps its figures this long, in case it comes back.
 const days_remembered = 30
 
+// Figures that are dated after tonight came from a mistyped deadline, and have to go before their
+// date comes, or they'd pass for that night's. They stay until it's this near, since it may be
+// tonight's date that's wrong, as when the machine's clock has been reset.
+const days_cleared_ahead = 7
+
 pub type Ledger {
   pub readonly run: Run? = none,
   pub readonly results: Map<Text, Result> = Map(),
@@ -102,15 +107,23 @@ pub fn Ledger.apply(edit self, event: Event) {
     }
   }
 
-  // A commit leaves out none of its flights, and no other flight loses a figure unless forgotten.
+  // A commit leaves out none of its flights.
   claim if event is :committed(group) and @run is some(run) {
     every saved in group { @has_figure(saved.job.flight, run) }
   }
 
+  // No other flight loses a figure, unless it's forgotten or the figure is dated after a new run.
   claim every flight: Text {
     @figures.get(flight) == (old @figures).get(flight)
       or (event is :committed(group) and any saved in group { saved.job.flight == flight })
       or (event is :forgot(flights) and flights.has(flight))
+      or @run != old @run
+  }
+
+  claim every flight: Text, figure: Figure {
+    if event is :began(run) and figure.run <= run and (old self).holds(flight, figure) {
+      @holds(flight, figure)
+    }
   }
 
   match event {
@@ -142,6 +155,9 @@ fn Ledger.begin(edit self, run: Run) {
   if @run != run {
     @results.clear()
     @troubles.clear()
+    for _, edit figures in @figures {
+      figures.retain(figure => not (0 < time.days_between(run, figure.run) <= days_cleared_ahead))
+    }
   }
 
   @run = run

@@ -60,6 +60,14 @@ test "figures that are dated in the future don't hide tonight's" {
   expect ledger.best_run(["A"]) == day(1)
 }
 
+test "a run that's dated long ago, by a clock that was reset, costs no figures" {
+  var ledger = Ledger.new()
+  commit_on(edit ledger, 1, "A")
+  ledger.apply(:began(day(each(-20_000, -7))))
+  ledger.apply(:began(day(each(1, 2))))
+  expect ledger.best_run(["A"]) == day(1)
+}
+
 test "being stopped can raise a flight's estimate, but never lowers it" {
   var ledger = with_result_for("A")
   for flight in ["A", "B"] { ledger.apply(:stopped(job(flight), 1s)) }
