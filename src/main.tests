@@ -249,6 +249,14 @@ test "after a flight crashes, the plan suits the time that's left" with scenario
   })
 }
 
+test "a system that's briefly out of processes doesn't refuse the night" with scenarios {
+  with_airline("via,A B,100", () => {
+    result = simulate(replay: "error(Exec.spawn, 2, failed(busy))", () => night())
+    expect result.exit_code == 3 and morning() == "A:missing: B:missing:"
+    expect night(options: "--max-crashes 1").exit_code == 0 and started() == "A B"
+  })
+}
+
 test "a calculation that takes too long counts as a crash" with scenarios {
   with_airline("direct,A,5", () => {
     expect night(options: "--timeout 5s --max-crashes 1").exit_code == 1
