@@ -473,6 +473,15 @@ test "whatever fails, a group changes as a whole, and a restart finishes the nig
   })
 }
 
+test "whatever fails, good arguments and inputs aren't refused" with scenarios {
+  set_time_limit(120s)
+  with_airline("direct,A1,5", () => {
+    write_file("model", "version 1")
+    result = simulate(() => run_command(command(options: "--input model")))
+    expect result.exit_code != 2
+  })
+}
+
 test "a power failure loses only the flight that was being calculated" with scenarios {
   with_airline("via,A B C,100", () => {
     crash_after(25s)
