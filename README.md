@@ -48,7 +48,7 @@ fare was calculated for. Keep the folder from night to night, since its journal 
 | 0 | Every figure is fresh. |
 | 1 | The night is over, and some aren't. |
 | 2 | The arguments, the input or the command can't be used, or another run has the folder. |
-| 3 | The disk or the journal failed, or the command's files changed. Start it again. |
+| 3 | The disk, the journal or the system failed, or the command's files changed. Start it again. |
 
 SIGTERM, SIGINT and SIGHUP publish what's finished, and then end it. It doesn't restart itself. Under
 systemd, use `Restart=on-failure`, `SuccessExitStatus=1` and `RestartPreventExitStatus=2`.

@@ -5,6 +5,7 @@ import io
 import json
 import sha256
 import system
+import unix
 import ./itineraries { Itinerary }
 import ./ledger { Fare, Fingerprint, Run }
 import ./watch { Changed, Watch }
@@ -23,7 +24,7 @@ pub type Calculation {
 }
 
 // The command can't be started, which is no fault of a flight's.
-pub data CannotRun { reason: Text }
+pub data CannotRun { reason: Text, cause: system.FsError? = none }
 
 // The command's files are its program, any argument that names a file, and `other_files`.
 pub fn Calculation.new(
@@ -33,7 +34,7 @@ pub fn Calculation.new(
   run: Run,
   all: [Itinerary],
 ) -> Calculation {
-  program_file = exec.which(program) else fail CannotRun { reason: "there's no such program" }
+  program_file = exec.which(program) else fail why_not_found(program)
   var files: List<Path> = [program_file], watch = Watch.new()
   files.extend(other_files)
   for path in files { _ = watch.add(path) }
@@ -67,6 +68,17 @@ pub fn Calculation.new(
     itineraries: all,
     users,
   }
+}
+
+// `which` also passes over a file that it couldn't examine, as on a failing disk. A search of PATH
+// is left at that, as in a shell.
+fn why_not_found(program: Setting) -> CannotRun {
+  path: Path = "{program}"
+  is_there = program.contains("/") and io.stat(path)?.kind is some(:file)
+  if not is_there { return CannotRun { reason: "there's no such program" } }
+
+  cause = if FileInfo.check_access(path, :execute) is :failed(found) { found } else { :other }
+  CannotRun { reason: "{cause}", cause }
 }
 
 // Fails if the fingerprints may no longer describe the command. A result that was saved under them
@@ -154,7 +166,7 @@ pub fn answer_of(ended: exec.RunResult, output: [u8]) -> Answer {
     :needs_terminal => :crash("it needed the terminal")
     :too_large | :canceled => :crash("it was stopped")
     :not_runnable => fail CannotRun { reason: "it isn't a program" }
-    :failed(cause) => fail CannotRun { reason: "{cause}" }
+    :failed(cause) => fail CannotRun { reason: "{cause}", cause }
   }
 }
 

@@ -82,6 +82,11 @@ test "the fingerprint covers the run and the flight, since the command is told b
 test "a missing program or file is refused" {
   install()
   expect Calculation.new("./other", [], [], day(1), sample()) fails CannotRun { .. }
+  expect Calculation.new("./script", [], [], day(1), sample()) fails CannotRun {
+    cause: some(:denied),
+    ..,
+  }
+
   expect Calculation.new("./calc", [], ["other"], day(1), sample()) fails io.Error { .. }
 }
 

@@ -58,6 +58,15 @@ table Failure | exit_code: u8 {
 
 data Refusal { message: Text }
 
+// A file or a folder that the command line names couldn't be used.
+data Unusable { cause: io.Error }
+
+// A fault that may pass is no refusal, since nothing restarts the program after one of those.
+fn failure_for(cause: system.FsError?) -> Failure {
+  reason = cause else return :refused
+  if reason.is_transient() or reason is :changed | :other { :failed } else { :refused }
+}
+
 // The run is the date as it's written, so it's the airline's own morning and not UTC's.
 fn parse_deadline(text: Str) -> (Run, Moment)? {
   (try time.Date.parse(text.first_bytes(10)), try time.parse(text))
@@ -76,7 +85,7 @@ fn read_itineraries(arguments: Arguments) -> List<Itinerary> {
 }
 
 fn read_input(file: cli.File) -> Text {
-  io.read_text(file.path()) catch e { fail Refusal { message: "{e.unquoted()}" } }
+  io.read_text(file.path()) catch cause { fail Unusable { cause } }
 }
 
 fn recalculate(arguments: Arguments) -> runner.Ending {
@@ -88,8 +97,8 @@ fn recalculate(arguments: Arguments) -> runner.Ending {
     arguments.input.map(file => file.path()),
     run,
     all,
-  ) catch io.Error(e) {
-    fail Refusal { message: "{e.unquoted()}" }
+  ) catch io.Error(cause) {
+    fail Unusable { cause }
   }
 
   policy = Policy { stale_after: arguments.stale_after, max_crashes: arguments.max_crashes }
@@ -97,7 +106,7 @@ fn recalculate(arguments: Arguments) -> runner.Ending {
 
   // The system releases the lock however this process ends, so it's never left stale.
   folder = arguments.folder.path()
-  io.make_folders(folder)
+  io.make_folders(folder) catch cause { fail Unusable { cause } }
   _lock = io.lock("{folder}/", 0s) catch io.Error { reason: :busy, .. } {
     fail Refusal { message: "another run is using {arguments.folder.text()}" }
   }
@@ -127,7 +136,10 @@ fn main() -> u8 {
   ending = recalculate(arguments) catch failure {
     return match failure {
       Refusal(e) => complain(:refused, e.message)
-      CannotRun(e) => complain(:refused, "can't run {arguments.program.text()}: {e.reason}")
+      Unusable(e) => complain(failure_for(e.cause.reason), "{e.cause.unquoted()}")
+      CannotRun(e) => {
+        complain(failure_for(e.cause), "can't run {arguments.program.text()}: {e.reason}")
+      }
       Changed(e) => complain(:failed, "the command's file {e.file} changed during the run")
       io.Error(e) => complain(:failed, "{e.unquoted()}")
       error.Error(e) => complain(:failed, "the journal failed: {e.operator_message()}")

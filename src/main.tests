@@ -162,6 +162,7 @@ test "bad input is refused, and leaves the report alone" with scenarios {
     expect run_command(command(2).replace("./calc", "./other"))
       == refused("can't run ./other: there's no such program")
     expect night(2, options: "--input model") == refused("model: no such file or folder")
+    expect run_command(command(2).replace("state", "trips")) == refused("trips: it isn't a folder")
     expect night(2, "six").exit_code == 2 and night(2, options: "--jobs 0").exit_code == 2
     write_file("demand", "itinerary,change\nother,1\n")
     expect night(2) == refused("demand: line 2: there's no itinerary named other")
