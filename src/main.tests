@@ -507,6 +507,16 @@ test "a restart after the deadline only publishes" with scenarios {
   })
 }
 
+test "a flight isn't blamed when the disk fails to save its result" with scenarios {
+  with_airline("direct,A,5", () => {
+    program = start_command(command())
+    scenarios.wait(5s)
+    main_host().edit_disk(disk => disk.failing_syncs = 1)
+    expect program.wait_for_exit(1m) == 3
+    expect night(options: "--max-crashes 1").exit_code == 0 and started() == "A A"
+  })
+}
+
 test "a damaged journal is reported, and the report is left alone" with scenarios {
   with_airline("via,A B,100", () => {
     expect night(1).exit_code == 0
