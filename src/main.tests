@@ -517,6 +517,23 @@ test "a flight isn't blamed when the disk fails to save its result" with scenari
   })
 }
 
+test "whichever one write fails, no flight is blamed for it" with scenarios {
+  (jobs, writes_before) = (each(1, 2), each(0..=80))
+  with_airline("via,A1 B2,100\ndirect,Y1,5", () => {
+    options = "--jobs {jobs} --retry-after 0s"
+    main_host().edit_disk(disk => disk.failing_changes = [writes_before])
+    expect run_command(command(options: options)).exit_code is 0 | 3
+
+    // The last choice is past the night's last write, so each of them has had its turn.
+    main_host().edit_disk(disk => expect writes_before < 80 or not disk.failing_changes.is_empty())
+    main_host().edit_disk(disk => disk.failing_changes = [])
+
+    // With no time to work, a restart only reads the journal and says who was set aside.
+    _ = night(1, "05:00:00", "--max-crashes 1")
+    expect report_rows().all(row => not row[5].contains("went down with it"))
+  })
+}
+
 test "a damaged journal is reported, and the report is left alone" with scenarios {
   with_airline("via,A B,100", () => {
     expect night(1).exit_code == 0
