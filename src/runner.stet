@@ -260,19 +260,22 @@ fn Runner.settle(edit self, flight: Str, ended: exec.RunResult) {
   }
 
   @calculation.check_unchanged()
-  answer = calculation.answer_of(ended, @running[flight].output)
-  attempt = @running.swap_remove(flight) else panic("only a running flight ends")
-  match answer {
+  attempt = copy @running[flight]
+
+  // It counts as running until its end is on disk, so that it's excused if that fails.
+  match calculation.answer_of(ended, attempt.output) {
     :fare(fare) => {
       @journal.record(
         :calculated(Result { job: attempt.job, fare }, Clock.monotonic() - attempt.began)
       )
+      @running.swap_remove(flight)
       group = copy @night.network.group_of[flight]
       @lacking[group] -= 1
       @commit_if_complete(group)
     }
     :crash(how) => {
       @journal.record(:crashed(attempt.job, how))
+      @running.swap_remove(flight)
       Log.line("{flight} crashed: {system.unquoted_line(how)}")
       @retry_at[flight] = Clock.monotonic() + @options.retry_after
       @plan_at = Clock.monotonic()
