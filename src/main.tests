@@ -360,6 +360,30 @@ test "after a restart, the plan suits the time that's left" with scenarios {
   })
 }
 
+test "the plan knows that flights which went down together will run one at a time" with scenarios {
+  with_airline("hub,A9 B9 C9 D9,1000\nspoke,E9,10", () => {
+    expect night(1).exit_code == 0
+    go_to(2)
+    restart = command(2, "05:00:24", "--jobs 4")
+    _ = start_command(restart)
+    scenarios.wait(5s)
+    scenarios.power_loss()
+
+    // The hub now needs 36 s, so the time that's left should go to the spoke.
+    expect run_command(restart).exit_code == 1
+    expect morning() == "A9:older:01 B9:older:01 C9:older:01 D9:older:01 E9:fresh:02"
+  })
+}
+
+test "the plan gives up on a group whose crashed flight can't be retried in time" with scenarios {
+  with_airline("hub,Y4 Z4,1000\nspoke,E9,10", () => {
+    expect night(1).exit_code == 0
+    Started.clear()  // So Y4 will crash again, and then wait for 30 s.
+    expect night(2, "05:00:15").exit_code == 1
+    expect morning() == "E9:fresh:02 Y4:older:01 Z4:older:01"
+  })
+}
+
 test "the plan counts the time of all of the jobs" with scenarios {
   with_airline("hub,A B C D,1000\nspoke,E,10", () => {
     expect night(1).exit_code == 0 and night(2, "05:00:25", "--jobs 2").exit_code == 1
