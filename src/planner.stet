@@ -8,7 +8,7 @@ import ./ranking { Budget, Candidate, Ranked }
 pub data Situation {
   budget: Budget,
   running: Map<Text, Duration> = Map(),  // How long each running flight has taken so far.
-  resting: Set<Text> = Set(),            // The flights that crashed too recently to be retried.
+  resting: Map<Text, Duration> = Map(),  // How long each that crashed has to wait for its retry.
 }
 
 // Only this module can fill a queue or change its order.

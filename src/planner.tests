@@ -51,7 +51,12 @@ test "in a group, a flight that has crashed goes first, and then the slowest" {
 }
 
 test "a flight that's running or resting isn't queued" {
-  situation = Situation { ..within(1h), running: Map.of_pairs([("A", 1s)]), resting: Set.of(["B"]) }
+  situation = Situation {
+    ..within(1h),
+    running: Map.of_pairs([("A", 1s)]),
+    resting: Map.of_pairs([("B", 1s)]),
+  }
+
   expect queue_on(1, ["A B C"], Ledger.new(), situation) == "C"
 }
 
@@ -77,4 +82,49 @@ test "the time that a flight has been running counts as work done" {
   (elapsed, expected) = each((1s, "C B"), (9s, "B C"))
   situation = Situation { ..within(15s), running: Map.of_pairs([("A", elapsed)]) }
   expect queue_on(2, ["A B", "A", "C"], ledger, situation) == expected
+}
+
+// Time goes in turns of 10 s, which is what each flight takes.
+type Turns = Int where 0 <= it <= 6
+type Jobs = Int where 1 <= it <= 3
+data Pending { wait: Turns, runs_alone: Bool }
+
+// Tries every way to give each of the remaining flights a turn.
+fn can_finish(flights: [Pending], taken: [Int], jobs: Int, turns: Int) -> Bool {
+  flight = flights.get(taken.size) else return true
+  for turn in flight.wait..turns {
+    var beside = List<Pending>()
+    for other, its in taken {
+      if its == turn { beside.push(flights[other]) }
+    }
+
+    has_room = beside.is_empty()
+      or (beside.size < jobs
+        and not flight.runs_alone
+        and not beside.any(other => other.runs_alone))
+    if has_room and can_finish(flights, taken + [turn], jobs, turns) { return true }
+  }
+
+  false
+}
+
+test "the plan counts on a group exactly when some schedule could finish it" (
+  drawn: (Pending, [Pending?; 3]),
+  jobs: Jobs,
+  turns: Turns,
+) {
+  flights = [drawn.0] + drawn.1.filter_map(flight => flight)
+  route = ["A", "B", "C", "D"][..flights.size].join(" ")
+  var ledger = Ledger.new(), resting = Map<Text, Duration>()
+  commit_on(edit ledger, 1, route)
+  ledger.apply(:began(day(2)))
+  for index, name in route.words().list() {
+    if flights[index].runs_alone { ledger.apply(:started(job(name))) }
+    if flights[index].wait > 0 { resting[name] = 10s * flights[index].wait }
+  }
+
+  ledger.apply(:began(day(2)))
+  situation = Situation { budget: Budget { time_left: 10s * turns, max_jobs: jobs }, resting }
+  planned = plan(night_of(2, network_of([route])), ledger, situation)
+  expect planned.summary.ends_with(" 0 unlikely to finish") == can_finish(flights, [], jobs, turns)
 }

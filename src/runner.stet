@@ -175,7 +175,7 @@ fn Runner.replan(edit self) {
   situation = Situation {
     budget: Budget { time_left: @options.deadline - Clock.now(), max_jobs: @options.max_jobs },
     running: Map.of(@running.values(), attempt => (attempt.job.flight, now - attempt.began)),
-    resting: Set.of(@retry_at.keys()),
+    resting: Map.of_pairs(@retry_at.map((flight, due) => (flight, due - now))),
   }
 
   previous = replace(edit @plan, planner.plan(@night, @journal.ledger, situation))
