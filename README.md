@@ -37,7 +37,7 @@ the command's words or its files. Those are its program, any argument that names
 
 **The plan** begins with the groups whose figures have reached `--stale-after` days. The rest compete
 for the time that's left: a group is worth its revenue times the age of its figures, and costs what
-its unfinished flights took last time. A flight that crashes `--max-crashes` times is set aside.
+its unfinished flights took last time, allowing for any that wait for a retry or run alone. A flight that crashes `--max-crashes` times is set aside.
 
 **The output** is fares.csv in `--folder`, which is replaced whole, every 10 s or so as results come
 in and again at the end. A flight is `fresh`, `older` or `missing`, and `run` says which morning its

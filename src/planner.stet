@@ -128,16 +128,13 @@ fn work_in_order(night: Night, ledger: Ledger, situation: Situation) -> (List<Jo
     jobs = needed_jobs(name, night, ledger, typical)
     if jobs.is_empty() { continue }
 
-    times = jobs.map(job => {
-      max(ledger.estimate(job.flight, typical) - (situation.running.get(job.flight) else 0s), 0s)
-    })
-
+    costs = jobs.map(job => cost_of(job, ledger, typical, situation))
     candidates.push(Candidate {
       group: name,
       revenue: group.revenue,
       age: age_of(name, night, ledger),
-      work: times.sum(),
-      longest: times.max() else panic("the group lacks a flight"),
+      work: costs.sum(cost => cost.work),
+      span: span_of(costs, situation.budget.max_jobs),
     })
 
     lacking[name] = jobs
@@ -191,6 +188,31 @@ fn needed_jobs(group: Text, night: Night, ledger: Ledger, typical: Duration) -> 
   // slowest do, so that the group doesn't end by waiting for one of them.
   jobs.sort_by(job => (-ledger.trouble(job).crashes, -ledger.estimate(job.flight, typical)))
   jobs
+}
+
+// How long a flight has to wait, how long it then takes, and how much of the jobs' time that uses.
+data Cost { wait: Duration, time: Duration, work: Duration }
+
+fn cost_of(job: Job, ledger: Ledger, typical: Duration, situation: Situation) -> Cost {
+  elapsed = situation.running.get(job.flight) else 0s
+  left = max(ledger.estimate(job.flight, typical) - elapsed, 0s)
+
+  // A suspect runs alone, and so keeps the other jobs idle.
+  jobs_used = if ledger.trouble(job).is_suspect { situation.budget.max_jobs } else { 1 }
+  Cost { wait: situation.resting.get(job.flight) else 0s, time: left, work: left * jobs_used }
+}
+
+// Returns a time that no schedule of these flights could beat.
+fn span_of(costs: [Cost], max_jobs: Int) -> Duration {
+  require max_jobs >= 1
+
+  var span = 0s, work_after_wait = 0s
+  for cost in costs.sorted_by(cost => -cost.wait) {
+    work_after_wait += cost.work
+    span = max(span, cost.wait + max(cost.time, work_after_wait / max_jobs))
+  }
+
+  span
 }
 
 fn summary_of(ranked: [Ranked], stale_after: Int) -> Text {

@@ -6,9 +6,9 @@ pub data Candidate {
   revenue: F64,
   // How many days old its figures will be if it isn't finished, or none if a flight has no figure.
   age: Int?,
-  // Estimates of the work that's left, in all and for the slowest flight.
+  // Estimates of the work that's left, and of how long that takes even with all of the jobs.
   work: Duration,
-  longest: Duration,
+  span: Duration,
 }
 
 pub data Budget { time_left: Duration, max_jobs: Int } where max_jobs >= 1
@@ -16,7 +16,7 @@ pub data Budget { time_left: Duration, max_jobs: Int } where max_jobs >= 1
 // Groups are attempted in this order. One that's unlikely to finish still gets any time that's left
 // at the end, since the estimates may be wrong.
 pub type Outlook =
-  | urgent  // It has a flight so slow that it would miss the deadline if it went last.
+  | urgent  // It needs so long that it would miss the deadline if it went last.
   | fits
   | unlikely
 
@@ -68,7 +68,7 @@ fn outlooks_of(candidates: [Candidate], stale_after: Int, budget: Budget) -> Lis
     for position, candidate in candidates {
       if candidate.is_stale(stale_after) != is_stale { continue }
       tier_work += candidate.work
-      if candidate.longest <= budget.time_left { rivals.push(position) }
+      if candidate.span <= budget.time_left { rivals.push(position) }
     }
 
     items = rivals.map(position => candidates[position].item(stale_after))
@@ -77,7 +77,7 @@ fn outlooks_of(candidates: [Candidate], stale_after: Int, budget: Budget) -> Lis
     for position in chosen {
       candidate = candidates[position]
       time_if_last = (spare + candidate.work) / budget.max_jobs
-      outlooks[position] = if candidate.longest > time_if_last { :urgent } else { :fits }
+      outlooks[position] = if candidate.span > time_if_last { :urgent } else { :fits }
     }
 
     room -= tier_work

@@ -1,6 +1,6 @@
 // A group whose flights take a second each.
 fn group(name: Str, revenue: Int, seconds: Int, age: Int? = 1) -> Candidate {
-  Candidate { group: name, revenue: F64(revenue), age, work: 1s * seconds, longest: 1s }
+  Candidate { group: name, revenue: F64(revenue), age, work: 1s * seconds, span: 1s }
 }
 
 fn order(candidates: [Candidate], seconds: Int, max_jobs: Size = 1) -> Text {
@@ -37,7 +37,7 @@ test "older figures outweigh a little more revenue" {
 }
 
 test "a slow flight is started early, unless no number of jobs could finish it" {
-  slow = Candidate { ..group("slow", 1, 90), longest: 90s }
+  slow = Candidate { ..group("slow", 1, 90), span: 90s }
   expect order([group("quick", 900, 100), slow], 100, max_jobs: 2) == "slow:urgent quick:fits"
   expect order([group("quick", 900, 100), slow], 80, max_jobs: 9) == "quick:fits slow:unlikely"
 }
