@@ -170,6 +170,22 @@ test "bad input is refused, and leaves the report alone" with scenarios {
   })
 }
 
+test "the report can't also be an input, under any name" with scenarios {
+  with_airline("direct,A,5", () => {
+    contents = "itinerary,flights,revenue,change\ndirect,A,5,0\n"
+    write_file("state/fares.csv", contents)
+    report = "./state/fares.csv"
+    line = each(
+      command().replace("trips", report),
+      command().replace("--demand demand", "--demand {report}"),
+      command(options: "--input {report}"),
+      "{command()} {report}",
+    )
+    expect run_command(line) == refused("{report} is an input, and the report would replace it")
+    expect read_file("state/fares.csv") == contents
+  })
+}
+
 test "a run is named by the date that's written in its deadline, and not by UTC's" with scenarios {
   with_airline("direct,A,5", () => {
     expect run_command(command(2, "06:00:00").replace("Z", "+13:00")).exit_code == 0
