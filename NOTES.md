@@ -26,6 +26,7 @@
   four decimal places, and revenue isn't negative.
 - An itinerary that's listed twice, a change in demand for an unknown one, or a file with no
   itineraries refuses the whole run, and leaves the last report in place.
+- FOLDER/fares.csv is refused as an input, or as one of the command's files. Give it a copy.
 - The two input files are read once at each start. To pick up a correction, restart.
 - A fare can't be negative, and is published exactly as the command printed it.
 - The command's environment, and files that it reads without being told, aren't counted as inputs.

@@ -17,6 +17,7 @@ pub type Calculation {
   run: Run,
   // A hash of what every flight shares: the run, the command and the contents of its files.
   shared_inputs: Fingerprint,
+  pub readonly files: List<Path>,
   watch: Watch,
   itineraries: List<Itinerary>,
   // The positions of the itineraries that use each flight.
@@ -64,6 +65,7 @@ pub fn Calculation.new(
     arguments: words,
     run,
     shared_inputs: hash.digest(),
+    files,
     watch,
     itineraries: all,
     users,

@@ -104,9 +104,16 @@ fn recalculate(arguments: Arguments) -> runner.Ending {
   policy = Policy { stale_after: arguments.stale_after, max_crashes: arguments.max_crashes }
   tonight = Night.new(run, policy, Network.new(all), flight => command.fingerprint(flight))
 
-  // The system releases the lock however this process ends, so it's never left stale.
   folder = arguments.folder.path()
   io.make_folders(folder) catch cause { fail Unusable { cause } }
+  report_file: Path = "{folder}/fares.csv"
+  for input in [arguments.itineraries.path(), arguments.demand.path()] + command.files {
+    if io.is_same_file(input, report_file) {
+      fail Refusal { message: "{input.display()} is an input, and the report would replace it" }
+    }
+  }
+
+  // The system releases the lock however this process ends, so it's never left stale.
   _lock = io.lock("{folder}/", 0s) catch io.Error { reason: :busy, .. } {
     fail Refusal { message: "another run is using {arguments.folder.text()}" }
   }
@@ -117,7 +124,7 @@ fn recalculate(arguments: Arguments) -> runner.Ending {
   }
 
   options = runner.Options {
-    report_file: "{folder}/fares.csv",
+    report_file,
     deadline,
     max_jobs: arguments.jobs,
     retry_after: arguments.retry_after,
