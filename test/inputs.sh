@@ -31,3 +31,11 @@ grep -q '^A,A,,,missing,the run was stopped by an error' state/fares.csv
 rm meddle
 night
 grep -q '^A,A,11,.*,fresh,$' state/fares.csv
+
+# A named pipe has no contents to fingerprint, and waiting for them would outlast the deadline.
+rm model
+mkfifo model
+code=0
+timeout 20 "$PROGRAM" --itineraries itineraries.csv --demand demand.csv --folder state \
+  --deadline "$deadline" --input model ./calc || code=$?
+[ $code = 2 ]
