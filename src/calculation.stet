@@ -1,6 +1,7 @@
 // The operator's command: what it's given for a flight, and what its answer means.
 import csv
 import exec
+import file_details
 import io
 import json
 import sha256
@@ -93,8 +94,10 @@ pub fn Calculation.check_unchanged(self) {
 }
 
 fn hash_of_file(path: Path) -> Fingerprint {
+  // A pipe or a device might never end. A failure keeps the name as the operator wrote it.
+  file = file_details.open_regular_file(path) catch e { fail io.error(path, e.reason) }
   var hash = sha256.Sha256.new()
-  io.open(path).read_with(chunk => hash.add(chunk))
+  file.read_with(chunk => hash.add(chunk))
   hash.digest()
 }
 
