@@ -167,6 +167,25 @@ test "a link that was pointed at another release and back is a change" {
   expect calculation.check_unchanged() fails Changed { .. }
 }
 
+fn install_releases() {
+  for release in ["good", "bad"] {
+    io.make_folders("./{release}")
+    io.save("./{release}/model", release)
+  }
+}
+
+test "a link that's only reached through another link is watched too" {
+  install()
+  install_releases()
+  point_link("current", "good")
+  point_link("model", "current/model")
+  calculation = calculation_of(sample())
+
+  point_link("current", "bad")
+  point_link("current", "good")
+  expect calculation.check_unchanged() fails Changed { .. }
+}
+
 test "a program that comes to hide the command's in PATH is a change"
     with Env = FakeEnv { vars: Map.of_pairs([("PATH", "/new:/old")]), arguments: [] } {
   for folder in ["new", "old"] { io.make_folders("/{folder}") }
