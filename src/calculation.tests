@@ -186,6 +186,32 @@ test "a link that's only reached through another link is watched too" {
   expect calculation.check_unchanged() fails Changed { .. }
 }
 
+// Ways to write the name of a folder that's in the working folder.
+fn spellings_of(name: Str) -> List<Text> {
+  [name, "{name}/", "./{name}/.", "/here/{name}", "../here//{name}", "{name}/../good"]
+}
+
+test "however it's spelled, each link that leads to a file is watched, and no other" {
+  install()
+  install_releases()
+  links: List<Path> = ["first", "second", "third", "unused"]
+  targets = [each(spellings_of("second")), each(spellings_of("third")), "good", "good"]
+  for index, link in links { point_link(link, system.any_path(targets[index])) }
+
+  file = system.any_path("{each(spellings_of("first"))}/model")
+  calculation = Calculation.new("./calc", [], [file], day(1), sample())
+  expect calculation.check_unchanged() succeeds
+
+  switched = each(0..4)
+  point_link(links[switched], "bad")
+  point_link(links[switched], system.any_path(targets[switched]))
+  if switched == 3 {
+    expect calculation.check_unchanged() succeeds
+  } else {
+    expect calculation.check_unchanged() fails Changed { .. }
+  }
+}
+
 test "a program that comes to hide the command's in PATH is a change"
     with Env = FakeEnv { vars: Map.of_pairs([("PATH", "/new:/old")]), arguments: [] } {
   for folder in ["new", "old"] { io.make_folders("/{folder}") }
