@@ -32,7 +32,7 @@
 - The command's environment, and files that it reads without being told, aren't counted as inputs.
 - A command's file counts as changed during the run even if it's put back, or only its permissions or
   hard links change. The flights that were running aren't saved, and a restart keeps all the others.
-  The same goes for a symbolic link in its path, and for a new program that's found earlier in PATH.
+  The same goes for a symbolic link that leads to it, and for a new program that's found earlier in PATH.
 - A command that leaves a process running counts as a crash, and the process is killed.
 - A group is named after its first flight in order of name.
 - Age is counted in days up to tonight's morning. A group is stale if any of its flights has no figure.

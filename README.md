@@ -100,7 +100,6 @@ published fare back to what it was calculated from. The scripts in test/ use rea
 signals. With a trivial command, 40,000 flights and 810,000 itineraries took under a minute and 330 MB.
 
 The command's files are checked at run time, each time that a flight ends, by what the system records
-of them and of the links in their paths. That misses a change that's undone within one flight and
-touches neither: a folder that's renamed away and back, a link that's only reached through another
-link, or a program that hides the command's in PATH and goes again. It may also miss a write through a
-memory mapping, or from another machine.
+of them and of the links that lead to them. That misses a change that's undone within one flight and
+touches neither: a folder that's renamed away and back, or a program that hides the command's in PATH
+and goes again. It may also miss a write through a memory mapping, or from another machine.

@@ -1,5 +1,6 @@
 // Notices when a file changes, even if it has been put back since.
 import file_details
+import io
 import system { FileTime }
 import unix
 
@@ -23,16 +24,34 @@ pub fn Watch.add(edit self, path: Path) -> Bool {
   if version is none { return false }
 
   // A release is often switched, and rolled back, by a link to its folder. That touches no file.
-  var next: Path? = path
-  while next is some(step) {
-    if metadata_of(step, follow: false)?.kind is some(:link) {
-      @watched.push(Watched { path: step, follow: false, version: version_of(step, follow: false) })
-    }
-
-    next = step.parent()
+  var links = List<Path>()
+  find_links("", path.display(), edit links)
+  for link in links {
+    @watched.push(Watched { path: link, follow: false, version: version_of(link, follow: false) })
   }
 
   true
+}
+
+// Linux follows no more in one path, so only a loop that was made meanwhile could reach this.
+const max_links = 40
+
+// Adds each link that the system follows along `route`, including those in a link's own target.
+// `folder` is where a relative route starts. It ends with a slash, or is empty.
+fn find_links(folder: Str, route: Str, edit links: List<Path>) {
+  var above = if route.starts_with("/") { "" } else { Text(folder) }
+  for name in route.split('/') {
+    step = system.any_path("{above}{name}")
+    if metadata_of(step, follow: false)?.kind is some(:link) and links.size < max_links {
+      links.push(step)
+
+      // A link that can't be read, such as /proc/self, ends the search.
+      target = file_details.link_target(step) catch io.Error { reason: :denied, .. } { return }
+      find_links(above, system.decode_file_name(target), edit links)
+    }
+
+    above.add("{name}/")
+  }
 }
 
 pub fn Watch.check_unchanged(self) {

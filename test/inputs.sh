@@ -32,6 +32,11 @@ rm meddle
 night
 grep -q '^A,A,11,.*,fresh,$' state/fares.csv
 
+# An argument may lead through /proc, whose links can't be read.
+"$PROGRAM" --itineraries itineraries.csv --demand demand.csv --folder state \
+  --deadline "$deadline" awk 'END { print NR }' /dev/stdin < model
+grep -q '^A,A,2,.*,fresh,$' state/fares.csv
+
 # A named pipe has no contents to fingerprint, and waiting for them would outlast the deadline.
 rm model
 mkfifo model
