@@ -22,14 +22,14 @@ shared port Started = Starts { add, clear, all }
 with Started = Starts {}
 
 // Stands in for the calculation. It takes as many seconds as the digit that ends the flight's name,
-// or else 10. It crashes if the name begins with X, or for Y, only the first time. T traps SIGTERM,
-// and exits with 0. The fare is the run's day of the month, and then the number of bytes that it
-// was sent.
+// or else 10, but L takes a minute. It crashes if the name begins with X, or for Y, only the first
+// time. T traps SIGTERM, and exits with 0. The fare is the run's day of the month, and then the
+// number of bytes that it was sent.
 fn calculator() -> u8 {
   flight = "{Env.get("FARES_FLIGHT") else ""}"
   Started.add(Start { flight, at: Clock.now(), pid: Process.pid() })
   input = io.read_stdin() catch _ { return 9 }
-  duration = 1s * (flight.last_bytes(1).to_int() else 10)
+  duration = if flight == "L" { 1m } else { 1s * (flight.last_bytes(1).to_int() else 10) }
   (_, signal) = sockets.until_signal(if flight == "T" { [:term] } else { [] }, 1s, () => {
     tasks.sleep(duration)
   })
@@ -407,6 +407,16 @@ test "the plan counts the time of all of the jobs" with scenarios {
   })
 }
 
+test "the plan counts the time that a running flight has already had" with scenarios {
+  with_airline("hub,L A B C D E F,1000\nspoke,Z,10", () => {
+    expect night(1).exit_code == 0
+
+    // L needs nearly all of the time, so the hub only fits while its progress is counted.
+    expect night(2, "05:01:05", "--jobs 2").exit_code == 1
+    expect morning().ends_with("L:fresh:02 Z:older:01")
+  })
+}
+
 test "the plan remembers how long a flight had run when it was stopped" with scenarios {
   with_airline("first,A,100\nsecond,B1,5", () => {
     expect night(1, "05:00:08").exit_code == 1 and night(2, "05:00:05").exit_code == 1
@@ -459,6 +469,18 @@ test "a shutdown that signals the command too is no crash, whichever gets it fir
 
     expect exit_code == 143 and reason_for(flight).starts_with("the run was stopped by a signal")
     expect night(options: options).exit_code == 0
+  })
+}
+
+test "a fare that arrives together with a signal is saved" with scenarios {
+  with_airline("direct,A3,5", () => {
+    program = start_command(command())
+    scenarios.wait(2500ms)
+    program.signal(:stop)
+    scenarios.wait(2s)
+    program.signal(:term)
+    program.signal(:cont)
+    expect program.wait_for_exit(5s) == 143 and morning() == "A3:fresh:01"
   })
 }
 
@@ -535,6 +557,18 @@ test "the report has the finished groups even if nothing restarts the program" w
     crash_after(25s)
     expect morning() == "A:fresh:01 B:missing: C:missing:"
     expect reason_for("B").starts_with("the run hasn't finished with 1 of 2 flights done")
+  })
+}
+
+test "a report that couldn't be written is tried again, though no result has come since"
+    with scenarios {
+  with_airline("direct,L,5", () => {
+    write_file("state/fares.csv/in the way", "")
+    _ = start_command(command())
+    scenarios.wait(5s)
+    main_host().run_function(() => io.remove_tree("state/fares.csv") catch e { panic("{e}") })
+    scenarios.wait(10s)
+    expect morning() == "L:missing:"
   })
 }
 
