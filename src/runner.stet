@@ -220,6 +220,11 @@ fn Runner.start_next(edit self) {
     Calculation.start.calls.size == 1 and @plan.queue.items() == (old @plan.queue).items()[1..]
   }
 
+  // Its result will be saved under this very job, from nothing but its own output.
+  claim if succeeds {
+    @running.get(next.flight) is some(attempt) and attempt.job == next and attempt.output.is_empty()
+  }
+
   job = @plan.take_next()
   @journal.record(:started(job))
   started = @calculation.start(job.flight)
