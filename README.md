@@ -8,8 +8,9 @@ work that's done, and replans which groups are most worth finishing before the d
 ## Try it
 Build it with `stet build`, and then:
 
+    deadline=$(date -d 'tomorrow 06:00' -Iseconds)
     tmp/main --itineraries example/itineraries.csv --demand example/demand.csv --folder tmp/state \
-      --deadline "$(date -d 'tomorrow 06:00' -Iseconds)" --retry-after 1s example/calculate
+      --deadline "$deadline" --retry-after 1s example/calculate
     cat tmp/state/fares.csv
 
 The example's flight FF666 always crashes, so its group is left out:
@@ -23,8 +24,8 @@ The example's flight FF666 always crashes, so its group is left out:
 
 ## Using it
 **Inputs** are two CSV files, like those in example/. An itinerary's flights are separated by spaces.
-The date that's written in `--deadline` names the *run*, so give every restart the same one. `--help`
-lists the other options, which go before the command.
+The date that's written in `--deadline` names the *run*, so give every restart the same one: after
+midnight, "tomorrow" is another run. `--help` lists the other options, which go before the command.
 
 **The command** is run once for each flight, up to `--jobs` at a time. It gets `FARES_FLIGHT` and
 `FARES_RUN` in its environment, and on standard input the flight's itineraries, as CSV with the
@@ -34,10 +35,12 @@ exit with 0. Anything else is a crash. Set `--timeout`, or one that hangs runs u
 **A saved result is reused** in the same run, if nothing that it was given has changed, and nor have
 the command's words or its files. Those are its program, any argument that names a file, and each
 `--input`. So pass a file that the command *writes* as `--log=FILE`, and not as a word of its own.
+Name each file that it *reads* with `--input`, if it's only given as `--model=FILE` or inside a folder.
 
 **The plan** begins with the groups whose figures have reached `--stale-after` days. The rest compete
 for the time that's left: a group is worth its revenue times the age of its figures, and costs what
-its unfinished flights took last time, allowing for any that wait for a retry or run alone. A flight that crashes `--max-crashes` times is set aside.
+its unfinished flights took last time, allowing for any that wait for a retry or run alone. A flight
+that crashes `--max-crashes` times is set aside.
 
 **The output** is fares.csv in `--folder`, which is replaced whole, every 10 s or so as results come
 in and again at the end. A flight is `fresh`, `older` or `missing`, and `run` says which morning its
@@ -63,14 +66,16 @@ systemd, use `Restart=on-failure`, `SuccessExitStatus=1` and `RestartPreventExit
   tonight's, shows a figure from that run or a later one.
 - While it works, the program writes only its journal and these rows, which replace a file whole.
 
-What a reason says, writing the rows as CSV, and when they're published are only tested.
+In these, a run is its date. That a mistyped run's figures go before the real run of that date, what a
+reason says, writing the rows as CSV, and when they're published are only tested.
 
 **Saved results**
 - A command's output counts as a fare only if it exited with 0 and all of the output was read. It's
   saved under the fingerprint that its flight was started with, once the check for changed files has
   passed.
 - A result is offered for reuse exactly when its fingerprint matches. It's kept through the restarts
-  of its run, until its flight is calculated again, and is never carried into another run.
+  of its run, until its flight is calculated again or another run begins, and is never carried into
+  another run.
 - A commit has the saved results of one whole group. Nothing else makes a figure, and a figure is
   dated with the run that committed it.
 - A flight's start is in the journal before its command starts, and recording an event only changes
@@ -89,8 +94,8 @@ after a crash are only tested.
   of what's running, none starts beyond `--jobs`, or beside one that has to run alone.
 
 That a new plan follows each crash, that the queue is worked to its end, the record of crashes that
-sets a flight aside or has it run alone, and the choice of what fits (against brute force) are only
-tested.
+sets a flight aside or has it run alone, what a group costs, and the choice of what fits (both against
+brute force) are only tested.
 
 ## What's tested
 Besides the above: reading the inputs, that groups are no larger than they need be, the deadline,
