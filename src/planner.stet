@@ -156,11 +156,7 @@ fn work_in_order(night: Night, ledger: Ledger, situation: Situation) -> (List<Jo
     }
 
     jobs = lacking[entry.candidate.group]
-    prove are_needed(jobs, entry.candidate.group, night, ledger)
-    prove every job in jobs {
-      night.network.group_of.get(job.flight) == entry.candidate.group
-    }
-
+    proof needed_are_in_group(jobs, entry.candidate.group, night, ledger)
     prove entry.candidate.is_stale(night.policy.stale_after)
       == is_stale(entry.candidate.group, night, ledger)
     prove every job in jobs {
@@ -175,6 +171,11 @@ fn work_in_order(night: Night, ledger: Ledger, situation: Situation) -> (List<Jo
 
 spec fn are_needed(jobs: [Job], group: Text, night: Night, ledger: Ledger) -> Bool {
   every job: Job { jobs.has(job) == is_needed(job, group, night, ledger) }
+}
+
+proof fn needed_are_in_group(jobs: [Job], group: Text, night: Night, ledger: Ledger) {
+  require are_needed(jobs, group, night, ledger)
+  claim every job in jobs { night.network.group_of.get(job.flight) == group }
 }
 
 fn needed_jobs(group: Text, night: Night, ledger: Ledger, typical: Duration) -> List<Job> {
