@@ -9,7 +9,7 @@ import ./main
 import ./samples { Flight, Route, day }
 
 // All that a calculation is given.
-data Given { flight: Text, run: Text, model: Text, itineraries: Text }
+data Given { flight: Text, run: Text, model: Text, rate: Text, itineraries: Text }
 
 data Calculated { given: Given, began: Moment, printed_fare: Bool = false }
 
@@ -37,6 +37,7 @@ fn calculator() -> u8 {
     flight: "{Env.get("FARES_FLIGHT") else ""}",
     run: "{Env.get("FARES_RUN") else ""}",
     model: io.read_text("model") catch _ { return 9 },
+    rate: io.read_text("rates/winter/base") catch _ { return 9 },
     itineraries: (io.read_stdin() catch _ { return 9 }).utf8_lossy(),
   }
 
@@ -54,7 +55,15 @@ type Jobs = Int where 1 <= it <= 3
 type Seconds = Int where 0 <= it <= 7
 
 // Making a change twice undoes it, as a rollback would.
-type Change = nothing | demand(Trip) | reroute(Trip, Route) | model | next_night | two_nights_later
+type Change =
+  | nothing
+  | demand(Trip)
+  | reroute(Trip, Route)
+  | model
+  | rate
+  | next_night
+  | two_nights_later
+
 type Ending = killed(Seconds) | power_fails(Seconds) | signaled(Seconds) | finishes
 data Restart { change: Change, ending: Ending }
 type Restarts = List<Restart> where it.size <= 6
@@ -67,6 +76,7 @@ type World {
   tonight: Int = 1,
   demand: [Int; 3] = [0; 3],
   model: Int = 0,
+  rate: Int = 0,
   // The serial number of each flight's latest result, and of its figure from each night.
   saved: Map<Text, Int> = Map(),
   figures: Map<(Text, Int), Int> = Map(),
@@ -86,7 +96,7 @@ fn World.given(self, flight: Text) -> Given {
     if route.flights().has(flight) { itineraries.add("{@row_for(trip)},{@demand[trip]}\n") }
   }
 
-  Given { flight, run: "{day(@tonight)}", model: "{@model}", itineraries }
+  Given { flight, run: "{day(@tonight)}", model: "{@model}", rate: "{@rate}", itineraries }
 }
 
 fn World.row_for(self, trip: Int) -> Text {
@@ -118,6 +128,7 @@ fn World.prepare(edit self, change: Change) -> Text {
     :demand(trip) => @demand[trip] = 1 - @demand[trip]
     :reroute(trip, route) => @airline.routes[trip] = route
     :model => @model = 1 - @model
+    :rate => @rate = 1 - @rate
     :next_night => @tonight += 1
     :two_nights_later => @tonight += 2
   }
@@ -126,9 +137,10 @@ fn World.prepare(edit self, change: Change) -> Text {
   write_file("trips", "itinerary,flights,revenue\n" + trips.map(i => @row_for(i)).join("\n"))
   write_file("demand", "itinerary,change\n" + trips.map(i => "trip{i},{@demand[i]}").join("\n"))
   write_file("model", "{@model}")
+  write_file("rates/winter/base", "{@rate}")
   scenarios.move_clock(day(@tonight).start_of_day() - Moment.from_ms(checkpoint().at))
 
-  files = "--itineraries trips --demand demand --input model --folder state"
+  files = "--itineraries trips --demand demand --input model --input rates --folder state"
   policy = "--stale-after 2 --max-crashes 99 --retry-after 0s --jobs {@airline.jobs}"
   "{files} {policy} --deadline {day(@tonight)}T06:00:00Z ./calc"
 }
