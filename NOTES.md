@@ -13,10 +13,9 @@
   asks both for older figures and for one run. One run wins: an unfinished group falls back on the
   run that has figures for most of its flights, and any other flight in it gets none, with a reason.
 - **What counts as a result's inputs?** Its itineraries, the run, the command's words and the files
-  that README.md lists. If only the environment, a `--model=FILE` or the contents of a folder change,
-  a restart reuses the old result, and `--input` takes no folder. Counting the whole environment would
-  make most restarts recalculate everything, so the alternative is options that name variables and
-  folders.
+  that README.md lists. If only the environment, a `--model=FILE` or a folder argument changes, a
+  restart reuses the old result. Counting the whole environment would make most restarts recalculate
+  everything, so the alternative is an option that names variables.
 - **Must a change that's undone within one flight be seen?** Those that README.md lists aren't, and
   can publish a wrong fare as fresh. The sure way is to run the command on a read-only snapshot.
 - **May other groups use a stale group's retry pause?** They do, since it has been attempted. But a
@@ -28,7 +27,7 @@
 
 ## Rules that must always hold
 1. No connecting itinerary ever combines figures from different runs.
-2. A saved result is reused only if its inputs are unchanged.
+2. A saved result is reused only if its inputs are unchanged, including everything in an input folder.
 3. Groups that have reached the staleness limit are attempted before all others, however small their
    revenue.
 4. A group's figures become fresh all together, or not at all.
@@ -44,10 +43,12 @@
 - FOLDER/fares.csv is refused as an input, or as one of the command's files. Give it a copy.
 - The two input files are read once at each start. To pick up a correction, restart.
 - A fare can't be negative, and is published exactly as the command printed it.
-- An `--input` has to be a regular file.
+- An `--input` has to be a regular file or a folder. An empty folder beneath it counts too, by its
+  name. A path beneath it that's too long for the system to open is refused.
 - A command's file counts as changed during the run even if it's put back, or only its permissions or
   hard links change. The flights that were running aren't saved, and a restart keeps all the others.
-  The same goes for a symbolic link that leads to it, and for a new program that's found earlier in PATH.
+  The same goes for an input folder and all that's beneath it, for a symbolic link that leads to any
+  of these, and for a new program that's found earlier in PATH.
 - A command that leaves a process running counts as a crash, and the process is killed.
 - A group is named after its first flight in order of name.
 - Age is counted in days up to tonight's morning. A group is stale if any of its flights has no figure.

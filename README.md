@@ -37,6 +37,11 @@ the command's words or its files. Those are its program, any argument that names
 `--input`. So pass a file that the command *writes* as `--log=FILE`, and not as a word of its own.
 Name each file that it *reads* with `--input`, if it's only given as `--model=FILE` or inside a folder.
 
+**`--input` may name a folder.** The names and contents of all that's beneath it then count, at any
+depth, and links are followed. An exact copy in its place between starts is no change. During a run,
+any change ends it with exit code 3, even if it's undone, so the command mustn't write there. A loop,
+a broken link, a pipe or a device beneath it is refused.
+
 **The plan** begins with the groups whose figures have reached `--stale-after` days. The rest compete
 for the time that's left: a group is worth its revenue times the age of its figures, and costs what
 its unfinished flights took last time, allowing for any that wait for a retry or run alone. A flight
@@ -105,6 +110,7 @@ published fare back to what it was calculated from. The scripts in test/ use rea
 signals. With a trivial command, 40,000 flights and 810,000 itineraries took under a minute and 330 MB.
 
 The command's files are checked at run time, each time that a flight ends, by what the system records
-of them and of the links that lead to them. That misses a change that's undone within one flight and
-touches neither: a folder that's renamed away and back, or a program that hides the command's in PATH
-and goes again. It may also miss a write through a memory mapping, or from another machine.
+of them, of input folders and those beneath them, and of the links that lead to any of these. That
+misses a change that's undone within one flight and touches none of them: another folder on the way to
+an input that's renamed away and back, or a program that hides the command's in PATH and goes again.
+It may also miss a write through a memory mapping, or from another machine.

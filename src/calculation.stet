@@ -9,7 +9,7 @@ import system
 import unix
 import ./itineraries { Itinerary }
 import ./ledger { Fare, Fingerprint, Run }
-import ./watch { Changed, Watch }
+import ./watch { Changed, Entry, Watch }
 
 pub type Calculation {
   program: Setting,
@@ -18,7 +18,7 @@ pub type Calculation {
   run: Run,
   // A hash of what every flight shares: the run, the command and the contents of its files.
   shared_inputs: Fingerprint,
-  pub readonly files: List<Path>,
+  pub readonly files: List<Entry>,
   watch: Watch,
   itineraries: List<Itinerary>,
   // The positions of the itineraries that use each flight.
@@ -28,23 +28,23 @@ pub type Calculation {
 // The command can't be started, which is no fault of a flight's.
 pub data CannotRun { reason: Text, cause: system.FsError? = none }
 
-// The command's files are its program, any argument that names a file, and `other_files`.
+// The command's files are its program, any argument that names a file, and `inputs`, with all
+// that's beneath those that are folders.
 pub fn Calculation.new(
   program: Setting,
   arguments: [Setting],
-  other_files: [Path],
+  inputs: [Path],
   run: Run,
   all: [Itinerary],
 ) -> Calculation {
   program_file = exec.which(program) else fail why_not_found(program)
-  var files: List<Path> = [program_file], watch = Watch.new()
-  files.extend(other_files)
-  for path in files { _ = watch.add(path) }
+  var watch = Watch.new(), files = watch.add_input(program_file)
+  for path in inputs { files.append(watch.add_input(path)) }
   var file_positions = List<Int>()
   for position, argument in arguments {
     path: Path = "{argument}"
     if watch.add(path) {
-      files.push(path)
+      files.push(Entry { path })
       file_positions.push(position)
     }
   }
@@ -53,7 +53,13 @@ pub fn Calculation.new(
   words: List<Text> = arguments.map(argument => Text("{argument}"))
   var hash = sha256.Sha256.new()
   hash.add(json.encode(("{run}", Text("{program}"), words, file_positions)))
-  for file in files { hash.add(hash_of_file(file)) }
+  for file in files {
+    if file.is_folder or not file.name.is_empty() {
+      hash.add(json.encode((file.name, file.is_folder)))
+    }
+
+    if not file.is_folder { hash.add(hash_of_file(file.path)) }
+  }
 
   var users = Map<Text, List<Size>>()
   for position, itinerary in all {

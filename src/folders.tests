@@ -52,9 +52,10 @@ fn install(tree: Tree) {
 
 fn install_everything() { install([some(Contents.short); 6]) }
 
+fn itineraries() -> List<Itinerary> { [Itinerary { name: "direct", flights: ["A"], revenue: 1 }] }
+
 fn start(input: Str = "model") -> Calculation {
-  all = [Itinerary { name: "direct", flights: ["A"], revenue: 1 }]
-  Calculation.new("./calc", [], [at(input)], day(1), all)
+  Calculation.new("./calc", [], [at(input)], day(1), itineraries())
 }
 
 fn fingerprint() -> Fingerprint { start().fingerprint("A") }
@@ -97,6 +98,23 @@ test "a file's name isn't confused with its contents, nor a folder with a file" 
   io.save("model", "")
   seen.add(fingerprint())
   expect seen.size == 6
+}
+
+test "it matters which input a file is in" {
+  install([none; 6])
+  for folder in ["one", "two"] { io.make_folders("./{folder}") }
+  io.save("one/a", "")
+  inputs: List<Path> = ["one", "two", "single"]
+  before = Calculation.new("./calc", [], inputs, day(1), itineraries()).fingerprint("A")
+  if each("file", "kinds") == "file" {
+    io.rename("one/a", "two/a")
+  } else {
+    for (from, to) in [("two", "away"), ("single", "two"), ("away", "single")] {
+      io.rename(at(from), at(to))
+    }
+  }
+
+  expect Calculation.new("./calc", [], inputs, day(1), itineraries()).fingerprint("A") != before
 }
 
 test "a link counts as what it leads to" {
@@ -169,4 +187,34 @@ test "reading the folder, or writing beside it, is no change" {
   for folder in folders { _ = io.list(at(folder)) }
   io.save("log", "started")
   expect running.check_unchanged() succeeds
+}
+
+test "a loop or a broken link beneath the folder is refused by its path" {
+  install_everything()
+  (target, named) = each(
+    (".", "model/sub/bad (a loop of links)"),
+    ("..", "model/sub/bad (a loop of links)"),
+    ("bad", "model/sub/bad"),
+    ("gone", "model/sub/bad (a broken link)"),
+    ("a/below a file", "model/sub/bad (a broken link)"),
+  )
+  file_details.make_symlink(at(target), "model/sub/bad")
+  expect start(each("model", "model/")) fails io.Error(e) and e.path == named
+}
+
+test "a folder that two links lead to is no loop" {
+  install_everything()
+  file_details.make_symlink("../linked", "model/sub/again")
+  expect start() succeeds
+}
+
+test "a pipe or a device beneath the folder is refused by its path" {
+  install_everything()
+  if each("pipe", "device") == "pipe" {
+    file_details.make_pipe("model/sub/bad", 0o600)
+  } else {
+    file_details.make_symlink("/dev/null", "model/sub/bad")
+  }
+
+  expect start() fails io.Error { path: "model/sub/bad", reason: :not_file, .. }
 }

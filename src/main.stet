@@ -31,7 +31,7 @@ data Arguments {
   max_crashes: Positive = 3,  // set a flight aside after this many crashes
   retry_after: Pause = 30s,   // how long a flight waits after a crash
   timeout: Timeout?,          // count a calculation that takes longer as a crash
-  input: List<cli.File>,      // another file that PROGRAM reads
+  input: List<cli.File>,      // another file, or a folder, that PROGRAM reads
   program: cli.Setting,
   rest: cli.Rest,
 }
@@ -107,7 +107,8 @@ fn recalculate(arguments: Arguments) -> runner.Ending {
   folder = arguments.folder.path()
   io.make_folders(folder) catch cause { fail Unusable { cause } }
   report_file: Path = "{folder}/fares.csv"
-  for input in [arguments.itineraries.path(), arguments.demand.path()] + command.files {
+  command_files = command.files.map(file => file.path)
+  for input in [arguments.itineraries.path(), arguments.demand.path()] + command_files {
     if io.is_same_file(input, report_file) {
       fail Refusal { message: "{input.display()} is an input, and the report would replace it" }
     }

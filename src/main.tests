@@ -539,8 +539,8 @@ test "whatever fails, a group changes as a whole, and a restart finishes the nig
 test "whatever fails, good arguments and inputs aren't refused" with scenarios {
   set_time_limit(120s)
   with_airline("direct,A1,5", () => {
-    write_file("model", "version 1")
-    result = simulate(() => run_command(command(options: "--input model")))
+    for file in ["model", "rates/winter/base"] { write_file(file, "version 1") }
+    result = simulate(() => run_command(command(options: "--input model --input rates")))
     expect result.exit_code != 2
   })
 }

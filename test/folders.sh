@@ -48,3 +48,28 @@ expect_night 3
 grep -q changed log
 [ ! -s out ]
 expect_fares ///
+
+# The same goes for a folder beneath it, and for a file that's only there for a moment.
+mkdir model/sub
+for meddle in 'mv model/sub away; mv away model/sub' 'touch model/sub/new; rm model/sub/new'; do
+  echo "sleep 0.1; $meddle; echo 1" > calc
+  expect_night 3
+done
+
+# A name needn't be text, and a link may lead out of the folder.
+echo 'test ! -e down && cat model/sub/*' > calc
+echo 30 > outside
+ln -s ../../outside "$(printf 'model/sub/\377\n')"
+expect_night 0
+touch down
+expect_night 0
+mv model/sub/* "$(printf 'model/sub/\376\n')"
+expect_night 1
+rm down model/sub/*
+
+for make in mkfifo 'ln -s /dev/zero' 'ln -s gone' 'ln -s bad' 'ln -s ..'; do
+  $make model/sub/bad
+  expect_night 2
+  grep -q model/sub/bad log
+  rm model/sub/bad
+done
