@@ -40,7 +40,7 @@ Name each file that it *reads* with `--input`, if it's only given as `--model=FI
 **`--input` may name a folder.** The names and contents of all that's beneath it then count, at any
 depth, and links are followed. An exact copy in its place between starts is no change. During a run,
 any change ends it with exit code 3, even if it's undone, so the command mustn't write there. A loop,
-a broken link, a pipe or a device beneath it is refused.
+a broken link, a pipe or a device beneath it is refused, and so is a folder that is or holds `--folder`.
 
 **The plan** begins with the groups whose figures have reached `--stale-after` days. The rest compete
 for the time that's left: a group is worth its revenue times the age of its figures, and costs what

@@ -88,6 +88,17 @@ fn read_input(file: cli.File) -> Text {
   io.read_text(file.path()) catch cause { fail Unusable { cause } }
 }
 
+// The folder is made last, since making it in an input would change that input.
+fn prepare_folder(folder: Path, command: Calculation) {
+  for input in command.files {
+    if input.is_folder and io.is_within(folder, input.path) {
+      fail Refusal { message: "{input.path.display()} is an input, and --folder can't be in it" }
+    }
+  }
+
+  io.make_folders(folder)
+}
+
 fn recalculate(arguments: Arguments) -> runner.Ending {
   (run, deadline) = parse_deadline(arguments.deadline) else panic("its type has checked it")
   all = read_itineraries(arguments)
@@ -105,7 +116,7 @@ fn recalculate(arguments: Arguments) -> runner.Ending {
   tonight = Night.new(run, policy, Network.new(all), flight => command.fingerprint(flight))
 
   folder = arguments.folder.path()
-  io.make_folders(folder) catch cause { fail Unusable { cause } }
+  prepare_folder(folder, command) catch io.Error(cause) { fail Unusable { cause } }
   report_file: Path = "{folder}/fares.csv"
   command_files = command.files.map(file => file.path)
   for input in [arguments.itineraries.path(), arguments.demand.path()] + command_files {

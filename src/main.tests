@@ -1,5 +1,6 @@
 // These tests run the real main on a simulated machine. test/ has the ones with real processes.
 import csv
+import file_details
 import sim
 import sockets
 import tasks
@@ -183,6 +184,44 @@ test "the report can't also be an input, under any name" with scenarios {
     )
     expect run_command(line) == refused("{report} is an input, and the report would replace it")
     expect read_file("state/fares.csv") == contents
+  })
+}
+
+test "an input folder can't be or hold --folder, under any name" with scenarios {
+  with_airline("direct,A,5", () => {
+    for file in ["model/sub/rate", "outside/rate"] { write_file(file, "10") }
+    main_host().run_function(() => {
+      for (target, link) in [("../outside", "model/out"), ("model/sub", "shortcut")] {
+        file_details.make_symlink(system.any_path(target), system.any_path(link)) catch e {
+          panic("{e}")
+        }
+      }
+    })
+
+    (folder, holder) = each(
+      ("model", "model"),
+      ("model/state", "model"),
+      ("./outside/../model/sub/new/state", "model"),
+      ("shortcut/state", "model"),
+      ("outside", "model/out"),
+      ("outside/state", "model/out"),
+    )
+    expect run_command(command(options: "--input model").replace("state", folder))
+      == refused("{holder} is an input, and --folder can't be in it")
+
+    // Making --folder would have changed the input.
+    main_host().edit_disk(disk => {
+      expect not ["model/state", "model/sub/new", "outside/state"].any(made => disk.is_folder(made))
+    })
+  })
+}
+
+test "an input folder may be in --folder, or have a name that --folder's begins with"
+    with scenarios {
+  with_airline("direct,A,5", () => {
+    input = each("state/model", "stat")
+    write_file("{input}/rate", "10")
+    expect night(options: "--input {input}").exit_code == 0
   })
 }
 

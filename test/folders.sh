@@ -73,3 +73,13 @@ for make in mkfifo 'ln -s /dev/zero' 'ln -s gone' 'ln -s bad' 'ln -s ..'; do
   grep -q model/sub/bad log
   rm model/sub/bad
 done
+
+# The night's own files can't be among its inputs.
+expect_night 2 model/state
+grep -q model log
+[ ! -s out ]
+[ ! -e model/state ]
+
+ln -s ../state/fares.csv model/last
+expect_night 2
+grep -q model/last log
