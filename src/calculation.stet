@@ -53,12 +53,9 @@ pub fn Calculation.new(
   words: List<Text> = arguments.map(argument => Text("{argument}"))
   var hash = sha256.Sha256.new()
   hash.add(json.encode(("{run}", Text("{program}"), words, file_positions)))
-  for file in files {
-    if file.is_folder or not file.name.is_empty() {
-      hash.add(json.encode((file.name, file.is_folder)))
-    }
-
-    if not file.is_folder { hash.add(hash_of_file(file.path)) }
+  hash_files(files, edit hash) catch io.Error(e) {
+    watch.check_unchanged()  // If a change caused the failure, the next start may do better.
+    fail e
   }
 
   var users = Map<Text, List<Size>>()
@@ -97,6 +94,17 @@ pub fn Calculation.check_unchanged(self) {
 
   // Each start looks the program up again, and might find another one earlier in PATH.
   if exec.which(@program)?.display() != @program_file { fail Changed { file: "{@program}" } }
+}
+
+// Names count for a folder and what's beneath it. Any other file counts by its contents alone.
+fn hash_files(files: [Entry], edit hash: sha256.Sha256) {
+  for file in files {
+    if file.is_folder or not file.name.is_empty() {
+      hash.add(json.encode((file.name, file.is_folder)))
+    }
+
+    if not file.is_folder { hash.add(hash_of_file(file.path)) }
+  }
 }
 
 fn hash_of_file(path: Path) -> Fingerprint {

@@ -555,6 +555,23 @@ test "a result from a command that changed meanwhile isn't saved" with scenarios
   })
 }
 
+test "a file that leaves an input folder during a start is a change, and no refusal"
+    with scenarios {
+  with_airline("direct,A1,5", () => {
+    for file in ["model/a/first", "model/b", "table"] { write_file(file, "10") }
+    options = "--input table --input model"
+
+    // This holds the start once model/b has been listed, or else once it has been looked up too.
+    scenarios.set_disk_fault(:stalled(each("model/a", "table")))
+    program = start_command(command(options: options))
+    scenarios.wait(1s)
+    scenarios.remove_file("model/b")
+    scenarios.set_disk_fault(:ok)
+    expect program.wait_for_exit(1m) == 3 and program.stderr().contains("changed")
+    expect night(options: options).exit_code == 0
+  })
+}
+
 test "whatever fails, a group changes as a whole, and a restart finishes the night" with scenarios {
   set_time_limit(120s)
   with_airline("via,A B,100\ndirect,C,5", () => {

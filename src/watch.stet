@@ -38,7 +38,10 @@ pub fn Watch.add_input(edit self, path: Path) -> List<Entry> {
   }
 
   @add_links("", path.display())
-  @add_tree(path, "", [])
+  @add_tree(path, "", []) catch io.Error(e) {
+    @check_unchanged()  // If a change caused the failure, the next start may do better.
+    fail e
+  }
 }
 
 // A folder is watched before it's listed, so that no change can fall between the two.
