@@ -251,6 +251,27 @@ test "a mistyped run's figures aren't taken for those of the real run of that da
   })
 }
 
+test "one start with a date that's too early costs no figures" with scenarios {
+  with_airline("via,A B,100\ndirect,C,5", () => {
+    for day in 10..=16 { expect night(day).exit_code == 0 }
+    expect night(9, "05:00:05").exit_code == 1 and morning() == "A:missing: B:missing: C:missing:"
+    scenarios.power_loss()
+    expect night(17, "05:00:05").exit_code == 1 and morning() == "A:older:16 B:older:16 C:older:16"
+  })
+}
+
+test "a later date's figures aren't used, even if the start of the run can't be saved"
+    with scenarios {
+  with_airline("direct,A,5", () => {
+    expect night(1).exit_code == 0 and night(3).exit_code == 0
+    writes_before = each(0..=40)
+    scenarios.remove_file("state/fares.csv")
+    main_host().edit_disk(disk => disk.failing_changes = [writes_before])
+    _ = night(2, "05:00:05")
+    expect morning() is "" | "A:older:01"
+  })
+}
+
 test "of two copies that start together, one works and the other gives way" with scenarios {
   with_airline("via,A B,100", () => {
     results = simulate(only: [], () => tasks.map_index(2, _ => run_command(command())))
