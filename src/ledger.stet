@@ -120,8 +120,9 @@ pub fn Ledger.apply(edit self, event: Event) {
       or @run != old @run
   }
 
+  // Beginning a run never removes another date's figures.
   claim every flight: Text, figure: Figure {
-    if event is :began(run) and figure.run <= run and (old self).holds(flight, figure) {
+    if event is :began(run) and figure.run != run and (old self).holds(flight, figure) {
       @holds(flight, figure)
     }
   }

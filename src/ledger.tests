@@ -68,6 +68,52 @@ test "a run that's dated long ago, by a clock that was reset, costs no figures" 
   expect ledger.best_run(["A"]) == day(1)
 }
 
+type Day = Int where 1 <= it <= 20
+data Start { day: Day, commits: Bool }
+
+// One flight's figure in a plain model. It's in doubt once a run has begun in the week before it.
+data Kept { day: Int, fare: Fare, is_in_doubt: Bool = false }
+
+fn after_start(before: [Kept], start: Start, fare: Fare) -> List<Kept> {
+  var kept = before.filter(figure => not (figure.is_in_doubt and figure.day == start.day))
+  for edit figure in kept {
+    if figure.day - start.day is 1..=7 { figure.is_in_doubt = true }
+  }
+
+  if not start.commits { return kept }
+  kept.retain(figure => figure.day != start.day)
+  kept.push(Kept { day: start.day, fare })
+
+  // Those that are waiting for their date don't count among the last seven runs.
+  var counted = 0
+  for position in reverse 0..kept.size {
+    if kept[position].is_in_doubt and kept[position].day > start.day { continue }
+    counted += 1
+    if counted > 7 { _ = kept.remove(position) }
+  }
+
+  kept
+}
+
+test "in whatever order dates come, a flight has the figures that a plain model keeps" (
+  starts: List<Start>,
+) {
+  good_week = [10, 11, 12, 13, 14, 15, 16].map(number => Start { day: number, commits: true })
+  var ledger = Ledger.new(), model = List<Kept>()
+  for serial, start in good_week + starts {
+    ledger.apply(:began(day(start.day)))
+    if start.commits {
+      ledger.apply(:committed([Result { job: job("A"), fare: "{serial}" }]))
+    }
+
+    model = after_start(model, start, "{serial}")
+    for number in 1..=20 {
+      expected = model.first_where(figure => figure.day == number)?.fare
+      expect ledger.figure("A", day(number))?.fare == expected
+    }
+  }
+}
+
 test "being stopped can raise a flight's estimate, but never lowers it" {
   var ledger = with_result_for("A")
   for flight in ["A", "B"] { ledger.apply(:stopped(job(flight), 1s)) }

@@ -60,6 +60,11 @@ pub fn rows(night: Night, ledger: Ledger, stage: Stage) -> List<Row> {
       and if row.figure is some(figure) { ledger.holds(row.flight, figure) }
   }
 
+  // No figure is used before its date.
+  claim every row in result {
+    if row.figure is some(figure) { figure.run <= night.run }
+  }
+
   // If some run has figures for the whole group, no flight goes without, or gets an older one.
   claim every row in result, run: Run {
     if can_fall_back(row.group, run, night, ledger) {
