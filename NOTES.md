@@ -34,6 +34,7 @@
 5. A crash loses no result that was saved, and never leaves half of the morning's output.
 6. A flight that keeps crashing is set aside, and doesn't take other groups down with it.
 7. Every flight is in the morning's output, and one that isn't fresh says why.
+8. Beginning a run never removes another date's figures from a flight that's still flown.
 
 ## Other rules
 - A flight's name has only ASCII letters, digits and `-_./:`, and case matters. Amounts have at most
@@ -65,7 +66,8 @@
 - New inputs or a new run clear a flight's crashes.
 - Once a flight is set aside, no more of its group's flights are started.
 - A group that was committed tonight, and whose inputs then changed, is `older` until it's done again.
-- Each flight keeps the figures of its last seven runs. One that leaves the itineraries is forgotten
-  once those are over 30 days old.
+- Each flight keeps the figures of its last seven runs, besides any that a run found in the week after
+  it, while their date is still ahead. One that leaves the itineraries is forgotten once its figures
+  are over 30 days old.
 - A run is refused if its deadline has passed and a later run has begun. Figures that are dated after
-  tonight's morning aren't used, and are dropped once a run begins in the week before their date.
+  tonight's morning aren't used, however far ahead they are.

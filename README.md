@@ -51,6 +51,11 @@ that crashes `--max-crashes` times is set aside.
 in and again at the end. A flight is `fresh`, `older` or `missing`, and `run` says which morning its
 fare was calculated for. Keep the folder from night to night, since its journal has the older figures.
 
+**A wrong date** costs no other date's figures. A run keeps those that are dated one to seven days after
+it, and doesn't use them. It can't tell whether their date or its own is the wrong one, so they're
+removed when a run with their own date next begins. If none does, they count as that date's, even if
+they came from a mistyped deadline.
+
 | Exit code | Meaning |
 |-|-|
 | 0 | Every figure is fresh. |
@@ -66,13 +71,21 @@ systemd, use `Restart=on-failure`, `SuccessExitStatus=1` and `RestartPreventExit
 - It has a row for every flight, and no itinerary's flights have figures from different runs.
 - A flight is fresh exactly when tonight's run has committed its whole group with the present
   fingerprints, so no itinerary is half fresh. A fresh fare is that flight's saved result.
-- Every other flight has a reason, and any figure that it shows was committed for it.
+- Every other flight has a reason, and any figure that it shows was committed for it, and isn't dated
+  after tonight's run.
 - Once tonight's start is in the journal, a flight whose whole group has figures from some run, up to
   tonight's, shows a figure from that run or a later one.
 - While it works, the program writes only its journal and these rows, which replace a file whole.
 
-In these, a run is its date. That a mistyped run's figures go before the real run of that date, what a
-reason says, writing the rows as CSV, and when they're published are only tested.
+In these, a run is its date. What a reason says, writing the rows as CSV, and when they're published
+are only tested.
+
+**Older figures**
+- Beginning a run removes no figure with another date, and forgets no flight that's still flown.
+- It removes its own date's figures exactly when a run has begun one to seven days before that date,
+  since the date's last start. While such a date is still ahead, no commit removes them.
+
+Which figures a commit does remove, to keep the last seven runs', is only tested.
 
 **Saved results**
 - A command's output counts as a fare only if it exited with 0 and all of the output was read. It's

@@ -1,6 +1,7 @@
+import codec
 import system { FakeDisk, FakeLog }
 import ./ledger { Result }
-import ./samples { day, job }
+import ./samples { commit_on, day, job }
 
 with Fs, Disk, FileInfo, FileControl = FakeDisk.new(), Log = FakeLog.new()
 
@@ -30,4 +31,31 @@ test "an event that can't be saved doesn't change the ledger" {
   Fs.failing_syncs = 1
   expect journal.record(:began(day(1))) fails _
   expect journal.ledger == Ledger.new()
+}
+
+test "a snapshot from before dates were doubted still opens" {
+  saved = codec.from_hex(
+    "c12ea186ba26ac3c0764f28232a3f3c962414182413008f24231368289022e9e41"
+      + "415820000000000000000000000000000000000000000000000000000000000000"
+      + "0000624141a10241300764423136196251196251624141c17b441a8096986060"
+  ) else panic("it's hex")
+
+  var ledger = Ledger.new()
+  commit_on(edit ledger, 16, "A")
+  expect bytes.try_decode<Record>(saved) == Record.snapshot(ledger)
+}
+
+test "a doubted date outlasts a checkpoint" {
+  var journal = Journal.open("state")
+  journal.log.set_checkpoint_size(100)
+  journal.record(:began(day(16)))
+  journal.record(:committed([Result { job: job("A"), fare: "16" }]))
+  journal.record(:began(day(9)))
+  for _ in 0..50 { journal.record(:began(day(17))) }
+  Disk.restart(0)
+
+  var reopened = Journal.open("state")
+  expect reopened.ledger.figure("A", day(16)) is not none
+  reopened.record(:began(day(16)))
+  expect reopened.ledger.figure("A", day(16)) is none
 }

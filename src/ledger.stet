@@ -44,10 +44,10 @@ const figures_kept = 7
 // A flight that has left the itineraries keeps its figures this long, in case it comes back.
 const days_remembered = 30
 
-// Figures that are dated after tonight came from a mistyped deadline, and have to go before their
-// date comes, or they'd pass for that night's. They stay until it's this near, since it may be
-// tonight's date that's wrong, as when the machine's clock has been reset.
-const days_cleared_ahead = 7
+// If a run begins shortly before the date of some figures, then either its date is wrong or theirs
+// is. So they're kept, but a run with their date removes them, or they'd pass for its own. Figures
+// that are further ahead aren't doubted, since the machine's clock may have been reset.
+const days_doubted_ahead = 7
 
 pub type Ledger {
   pub readonly run: Run? = none,
@@ -56,6 +56,8 @@ pub type Ledger {
   troubles: Map<Text, Trouble> = Map(),
   figures: Map<Text, List<Figure>> = Map(),
   timings: Map<Text, Timing> = Map(),
+  // The dates whose figures go when a run with that date next begins.
+  doubted: Set<Run> = Set(),
 }
 
 pub Ledger is Bytes
@@ -75,6 +77,12 @@ pub spec fn Ledger.holds(self, flight: Str, figure: Figure) -> Bool {
 
 pub spec fn Ledger.has_figure(self, flight: Str, run: Run) -> Bool {
   @figures.get(flight) is some(figures) and any figure in figures { figure.run == run }
+}
+
+spec fn is_in_week_after(run: Run, date: Run) -> Bool { 1 <= time.days_between(run, date) <= 7 }
+
+spec fn Ledger.has_figures_from(self, run: Run) -> Bool {
+  any flight: Text { @has_figure(flight, run) }
 }
 
 pub spec fn Ledger.covers(self, flights: [Text], run: Run) -> Bool {
@@ -112,18 +120,43 @@ pub fn Ledger.apply(edit self, event: Event) {
     every saved in group { @has_figure(saved.job.flight, run) }
   }
 
-  // No other flight loses a figure, unless it's forgotten or the figure is dated after a new run.
+  // No other flight loses a figure, unless it's forgotten or a run begins on a doubted date.
   claim every flight: Text {
     @figures.get(flight) == (old @figures).get(flight)
       or (event is :committed(group) and any saved in group { saved.job.flight == flight })
       or (event is :forgot(flights) and flights.has(flight))
-      or @run != old @run
+      or (event is :began(run) and run != old @run and (old @doubted).has(run))
   }
 
   // Beginning a run never removes another date's figures.
   claim every flight: Text, figure: Figure {
     if event is :began(run) and figure.run != run and (old self).holds(flight, figure) {
       @holds(flight, figure)
+    }
+  }
+
+  // If its date is doubted, it removes all of that date's.
+  claim if event is :began(run) and run != old @run and (old @doubted).has(run) {
+    not @has_figures_from(run)
+  }
+
+  // A date's figures are doubted from when a run begins one to seven days before it, until a run
+  // with that date does.
+  claim every date: Run {
+    @doubted.has(date)
+      == if event is :began(run) and run != old @run {
+        date != run
+          and ((old @doubted).has(date)
+            or (is_in_week_after(run, date) and (old self).has_figures_from(date)))
+      } else {
+        (old @doubted).has(date)
+      }
+  }
+
+  // No commit pushes them out while their date is still ahead.
+  claim every flight: Text, figure: Figure {
+    if event is :committed(_) and @run is some(run) and run < figure.run {
+      if @doubted.has(figure.run) and (old self).holds(flight, figure) { @holds(flight, figure) }
     }
   }
 
@@ -156,12 +189,29 @@ fn Ledger.begin(edit self, run: Run) {
   if @run != run {
     @results.clear()
     @troubles.clear()
-    for _, edit figures in @figures {
-      figures.retain(figure => not (0 < time.days_between(run, figure.run) <= days_cleared_ahead))
-    }
+    if @doubted.swap_remove(run) { @remove_figures_from(run) }
+    @doubt_week_after(run)
   }
 
   @run = run
+}
+
+fn Ledger.remove_figures_from(edit self, run: Run) {
+  claim every flight: Text, figure: Figure {
+    @holds(flight, figure) == ((old self).holds(flight, figure) and figure.run != run)
+  }
+
+  for _, edit figures in @figures { figures.retain(figure => figure.run != run) }
+}
+
+fn Ledger.doubt_week_after(edit self, run: Run) {
+  claim every date: Run {
+    @doubted.has(date)
+      == ((old @doubted).has(date) or (is_in_week_after(run, date) and @has_figures_from(date)))
+  }
+
+  dates = @runs_with_figures(@figures.keys())
+  @doubted.extend(dates.filter(date => 0 < time.days_between(run, date) <= days_doubted_ahead))
 }
 
 // A calculation can take the whole machine down, as by using all of its memory. If several were
@@ -194,8 +244,12 @@ fn Ledger.add_figure(edit self, saved: Result) {
   run = @run else panic("a run begins before it commits")
   edit figures = @figures.get_or_insert(saved.job.flight, [])
   figures.retain(figure => figure.run != run)
+
+  // Figures that are waiting for their date don't count toward the limit.
+  waiting = figures.filter(figure => run < figure.run and @doubted.has(figure.run))
+  others = figures.filter(figure => not waiting.has(figure))
+  figures.retain(figure => waiting.has(figure) or others.last_items(figures_kept - 1).has(figure))
   figures.push(Figure { run, fare: saved.fare })
-  if figures.size > figures_kept { _ = figures.remove(0) }
 }
 
 // Returns the fare that this run has saved for the job, if there is one.
@@ -248,22 +302,20 @@ pub fn Ledger.figure(self, flight: Str, run: Run) -> Figure? {
 }
 
 // Returns the run that has figures for the most of these flights, and the latest of any that tie.
-// A run for a later morning than tonight's had a mistyped deadline, and doesn't count.
-pub fn Ledger.best_run(self, flights: [Text]) -> Run? {
-  claim if result is some(best) { @run is some(tonight) and best <= tonight }
+// A run for a later morning than tonight's doesn't count. If tonight's start couldn't be recorded,
+// nor does one that's later than the ledger's own.
+pub fn Ledger.best_run(self, flights: [Text], tonight: Run) -> Run? {
+  claim if result is some(best) { best <= tonight and @run is some(begun) and best <= begun }
 
   // If any run has figures for all of the flights, it's the latest such run.
   claim every run: Run {
-    if @run is some(tonight)
-        and run <= tonight
-        and not flights.is_empty()
-        and @covers(flights, run) {
+    if @run == tonight and run <= tonight and not flights.is_empty() and @covers(flights, run) {
       result is some(best) and @covers(flights, best) and run <= best
     }
   }
 
-  tonight = try @run
-  runs = @runs_with_figures(flights).filter(run => run <= tonight)
+  begun = try @run
+  runs = @runs_with_figures(flights).filter(run => run <= tonight and run <= begun)
   try runs.max_by(run => (@coverage(flights, run), run))
 }
 
@@ -271,6 +323,8 @@ fn Ledger.runs_with_figures(self, flights: [Text]) -> List<Run> {
   claim every flight in flights, run: Run {
     if @has_figure(flight, run) { result.has(run) }
   }
+
+  claim every run in result { @has_figures_from(run) }
 
   var runs = Set<Run>()
   for done, flight in flights {

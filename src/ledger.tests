@@ -27,7 +27,7 @@ test "a result is no figure until its whole group is committed" {
   expect ledger.results_to_commit(jobs) is none
 
   ledger.apply(:calculated(Result { job: job("B"), fare: "7" }, 10s))
-  expect ledger.best_run(["A", "B"]) is none and not ledger.is_fresh(jobs)
+  expect ledger.best_run(["A", "B"], day(1)) is none and not ledger.is_fresh(jobs)
 
   ledger.apply(:committed(ledger.results_to_commit(jobs) else panic("both are saved")))
   expect ledger.figure("A", day(1)) == Figure { run: day(1), fare: "99.5" }
@@ -38,9 +38,9 @@ test "flights fall back on the run that covers the most of them, and then on the
   var ledger = Ledger.new()
   commit_on(edit ledger, 1, "A B")
   commit_on(edit ledger, 2, "B C")
-  expect ledger.best_run(["A", "B"]) == day(1)
-  expect ledger.best_run(["B"]) == day(2)
-  expect ledger.best_run(["A", "B", "C", "D"]) == day(2)
+  expect ledger.best_run(["A", "B"], day(2)) == day(1)
+  expect ledger.best_run(["B"], day(2)) == day(2)
+  expect ledger.best_run(["A", "B", "C", "D"], day(2)) == day(2)
 }
 
 test "a flight keeps the figures of its last seven runs" {
@@ -57,15 +57,16 @@ test "figures that are dated in the future don't hide tonight's" {
   var ledger = Ledger.new()
   commit_on(edit ledger, 9000, "A")
   commit_on(edit ledger, 1, "A")
-  expect ledger.best_run(["A"]) == day(1)
+  expect ledger.best_run(["A"], day(1)) == day(1)
 }
 
 test "a run that's dated long ago, by a clock that was reset, costs no figures" {
   var ledger = Ledger.new()
   commit_on(edit ledger, 1, "A")
   ledger.apply(:began(day(each(-20_000, -7))))
-  ledger.apply(:began(day(each(1, 2))))
-  expect ledger.best_run(["A"]) == day(1)
+  tonight = day(each(1, 2))
+  ledger.apply(:began(tonight))
+  expect ledger.best_run(["A"], tonight) == day(1)
 }
 
 type Day = Int where 1 <= it <= 20

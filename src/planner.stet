@@ -231,7 +231,7 @@ fn age_of(group: Text, night: Night, ledger: Ledger) -> Int? {
     == (result is none or (result is some(days) and days >= night.policy.stale_after))
 
   flights = night.groups[group].flights
-  run = try ledger.best_run(flights)
+  run = try ledger.best_run(flights, night.run)
   if flights.any(flight => ledger.figure(flight, run) is none) { return none }
   time.days_between(run, night.run)
 }

@@ -105,6 +105,7 @@ data Outcome { run: Run?, reason: Text? }
 
 spec fn Outcome.suits(self, group: Group, night: Night, ledger: Ledger) -> Bool {
   (@reason is none) == is_finished(group.name, night, ledger)
+    and (if @run is some(used) { used <= night.run })
     and (if @reason is some(reason) { not reason.is_empty() } else { @run == night.run })
     and every run: Run {
       if can_fall_back(group.name, run, night, ledger) {
@@ -123,7 +124,7 @@ fn outcome_of(group: Group, night: Night, ledger: Ledger, stage: Stage) -> Outco
   }
 
   Outcome {
-    run: ledger.best_run(group.flights),
+    run: ledger.best_run(group.flights, night.run),
     reason: why_unfinished(group.name, night, ledger, stage),
   }
 }

@@ -154,6 +154,13 @@ spec fn Runner.has_resumed(self) -> Bool { @journal.ledger.run == @night.run }
 fn Runner.resume(edit self) {
   claim if succeeds { @has_resumed() }
 
+  // A flight that's still flown is never forgotten.
+  claim before Journal.record(_, event) {
+    if event is :forgot(flights) {
+      every flight in flights { not (old @night).network.group_of.has(flight) }
+    }
+  }
+
   @journal.record(:began(@night.run))
   retired =
     @journal.ledger.flights_to_forget(@night.run, flight => @night.network.group_of.has(flight))
