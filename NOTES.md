@@ -63,6 +63,7 @@
   another way, before this program gets it, has crashed.
 - A command that the system can't start is no crash either. The run ends, with exit code 3 if the
   cause may pass.
+- A summary or a log line that can't be written doesn't change the exit code.
 - New inputs or a new run clear a flight's crashes.
 - Once a flight is set aside, no more of its group's flights are started.
 - A group that was committed tonight, and whose inputs then changed, is `older` until it's done again.

@@ -327,7 +327,12 @@ fn Runner.finish(edit self, signal: unix.SignalKind?) -> Ending {
   rows = report.rows(@night, @journal.ledger, if signal is none { :ended } else { :interrupted })
   io.save(@options.report_file, report.to_csv(rows))
   @commands.stop_all()
-  Console.print(report.summary(rows))
+
+  // With Console.print, a summary that was lost would replace the night's exit code.
+  io.write_stdout("{report.summary(rows)}\n") catch e {
+    Log.line("the summary wasn't printed: {e}")
+  }
+
   if signal is some(received) { return :interrupted(received) }
   if rows.all(row => row.status is :fresh) { :all_fresh } else { :some_older }
 }
