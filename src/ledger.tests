@@ -69,6 +69,17 @@ test "a run that's dated long ago, by a clock that was reset, costs no figures" 
   expect ledger.best_run(["A"], tonight) == day(1)
 }
 
+test "a run removes its date's figures if one began in the seven days before, and not otherwise" {
+  days_early = each(-1..=8)
+  var ledger = Ledger.new()
+  commit_on(edit ledger, 16, "A")
+  for number in [16 - days_early, 17] { ledger.apply(:began(day(number))) }
+  expect ledger.figure("A", day(16)) is not none
+
+  ledger.apply(:began(day(16)))
+  expect (ledger.figure("A", day(16)) is none) == (days_early is 1..=7)
+}
+
 type Day = Int where 1 <= it <= 20
 data Start { day: Day, commits: Bool }
 
