@@ -171,6 +171,34 @@ test "bad input is refused, and leaves the report alone" with scenarios {
   })
 }
 
+// Just opening the journal changes its bytes, so this compares what it holds.
+fn report_and_ledger() -> (Text?, ledger.Ledger) {
+  saved = main_host().run_function(() => Journal.open("state").ledger catch e { panic("{e}") })
+  (read_file("state/fares.csv"), saved)
+}
+
+test "a run is refused as soon as it's over, if a later one has begun" with scenarios {
+  with_airline("via,A B,100", () => {
+    go_to(10)
+    expect run_command(command(11)).exit_code == 0
+    before = report_and_ledger()
+
+    // The clock stands at the deadline, or a second after it.
+    go_to(10)
+    scenarios.move_clock(1h + each(0s, 1s))
+    expect run_command(command(10))
+      == refused("the run for 2027-01-10 is over, and the one for 2027-01-11 has begun")
+    expect report_and_ledger() == before
+    expect run_command(command(11)).exit_code == 0 and started() == "A B"
+  })
+}
+
+test "a run with a second to go isn't refused, though a later one has begun" with scenarios {
+  with_airline("via,A B,100", () => {
+    expect night(11).exit_code == 0 and night(10, "05:00:01").exit_code == 1
+  })
+}
+
 test "the report can't also be an input, under any name" with scenarios {
   with_airline("direct,A,5", () => {
     contents = "itinerary,flights,revenue,change\ndirect,A,5,0\n"
