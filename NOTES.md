@@ -1,29 +1,10 @@
 # Notes
 
 ## Open questions about the spec
-- **What is a run?** We take it to be one night's work, with all of its restarts, and name it by the
-  date that's written in its deadline. A result that an earlier night saved is never reused, even if
-  its inputs are the same, since its group would then combine two runs. So a group that needs more
-  than a whole night never finishes. Two starts with the same date are one run however far apart they
-  are, as when that date was mistyped days ago and nothing has run since. The alternative is for the
-  operator to name each run.
-- **Should a stale group go first when it can't finish in time?** The spec makes no exception, so it
-  does, after the stale groups that can. It may use up the night, and again on the next one.
-- **What if a new itinerary joins flights whose older figures are from different runs?** The spec
-  asks both for older figures and for one run. One run wins: an unfinished group falls back on the
-  run that has figures for most of its flights, and any other flight in it gets none, with a reason.
-- **What counts as a result's inputs?** Its itineraries, the run, the command's words and the files
-  that README.md lists. If only the environment, a `--model=FILE` or a folder argument changes, a
-  restart reuses the old result. Counting the whole environment would make most restarts recalculate
-  everything, so the alternative is an option that names variables.
-- **Must a change that's undone within one flight be seen?** Those that README.md lists aren't, and
-  can publish a wrong fare as fresh. The sure way is to run the command on a read-only snapshot.
-- **May other groups use a stale group's retry pause?** They do, since it has been attempted. But a
-  running flight is never stopped for it, so a long one can cost the stale group its retry. The
-  alternative is to keep a job idle.
-- **Should a refused start change the morning's output?** It doesn't, so after a bad input file, or a
-  journal that can't be opened, last night's rows still say `fresh`. Only their `run` and the exit code
-  show it. The alternative is to rewrite them as `older`.
+- **Which run counts as the later one, after a wrong date?** A run that's over is compared with the one
+  that began last. So after 16 March's run, and then 9 March's under a wrong clock, a start for 15 March
+  isn't refused, and removes the 15th's figures. Comparing with the latest date of all would refuse it,
+  but after one mistyped year no night could be restarted past its deadline to publish its report.
 
 ## Rules that must always hold
 1. No connecting itinerary ever combines figures from different runs.
@@ -37,6 +18,14 @@
 8. Beginning a run never removes another date's figures from a flight that's still flown.
 
 ## Other rules
+- A run is one night's work, with all of its restarts. Two starts with the same date are one run however
+  far apart they are, unless a run in the week before that date came between them.
+- A result that an earlier night saved is never reused, even if its inputs are the same. So a group that
+  needs more than a whole night never finishes.
+- A stale group that can't finish in time still goes before the others, after the stale groups that can.
+  It may use up the night, and again on the next one.
+- If a new itinerary joins flights whose older figures are from different runs, an unfinished group
+  falls back on the run that has figures for most of its flights. Any other flight in it gets none.
 - A flight's name has only ASCII letters, digits and `-_./:`, and case matters. Amounts have at most
   four decimal places, and revenue isn't negative.
 - An itinerary that's listed twice, a change in demand for an unknown one, or a file with no
@@ -55,7 +44,8 @@
 - Age is counted in days up to tonight's morning. A group is stale if any of its flights has no figure.
 - A group that looks too long to finish still gets any time that's left at the end.
 - A flight that crashed waits `--retry-after` before its next try, and other groups go on meanwhile,
-  even if its own is stale. A restart ends the wait.
+  even if its own is stale. No running flight is stopped for it, so a long one can cost it its retry.
+  A restart ends the wait.
 - If the whole program dies, that counts as a crash of the flight that was running. If several were,
   none is blamed. Either way, each of them runs alone for the rest of the night.
 - A deadline or a signal is no crash. Nor is a command's death by SIGTERM, SIGINT or SIGHUP, if this

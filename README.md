@@ -35,7 +35,8 @@ exit with 0. Anything else is a crash. Set `--timeout`, or one that hangs runs u
 **A saved result is reused** in the same run, if nothing that it was given has changed, and nor have
 the command's words or its files. Those are its program, any argument that names a file, and each
 `--input`. So pass a file that the command *writes* as `--log=FILE`, and not as a word of its own.
-Name each file that it *reads* with `--input`, if it's only given as `--model=FILE` or inside a folder.
+A folder argument or a `--model=FILE` counts only if you also name it with `--input`. A variable counts
+only among the command's words, as in `env RATE=10 ./calc`.
 
 **`--input` may name a folder.** The names and contents of all that's beneath it then count, at any
 depth, and links are followed. An exact copy in its place between starts is no change. During a run,
@@ -50,6 +51,8 @@ that crashes `--max-crashes` times is set aside.
 **The output** is fares.csv in `--folder`, which is replaced whole, every 10 s or so as results come
 in and again at the end. A flight is `fresh`, `older` or `missing`, and `run` says which morning its
 fare was calculated for. Keep the folder from night to night, since its journal has the older figures.
+A refused start leaves the report alone, so last night's rows still say `fresh`. Whoever loads it has
+to check `run` as well as `status`.
 
 **A wrong date** costs no other date's figures. A run keeps those that are dated one to seven days after
 it, and doesn't use them. It can't tell whether their date or its own is the wrong one, so they're
@@ -122,8 +125,11 @@ kills, power failures, a failing disk and changes of input on a simulated machin
 published fare back to what it was calculated from. The scripts in test/ use real processes and
 signals. With a trivial command, 40,000 flights and 810,000 itineraries took under a minute and 330 MB.
 
+## Limits
 The command's files are checked at run time, each time that a flight ends, by what the system records
 of them, of input folders and those beneath them, and of the links that lead to any of these. That
 misses a change that's undone within one flight and touches none of them: another folder on the way to
 an input that's renamed away and back, or a program that hides the command's in PATH and goes again.
 It may also miss a write through a memory mapping, or from another machine.
+
+A disk error during a search of PATH reads as "there's no such program", with exit code 2.

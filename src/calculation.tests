@@ -63,6 +63,17 @@ test "a change to the command or to any of its files changes the fingerprint" {
   expect calculation_of(sample()).fingerprint("A") != before
 }
 
+test "a variable counts among the command's words, and a folder or --model=FILE there doesn't" {
+  install()
+  io.make_folders("rates")
+  io.save("./table", "first")
+  before = calculation_of(sample(), ["RATE=10", "rates", "--model=table"]).fingerprint("A")
+  expect calculation_of(sample(), ["RATE=20", "rates", "--model=table"]).fingerprint("A") != before
+
+  for file in ["rates/base", "table"] { io.save(system.any_path(file), "second") }
+  expect calculation_of(sample(), ["RATE=10", "rates", "--model=table"]).fingerprint("A") == before
+}
+
 test "the fingerprint depends on which argument names a file" {
   install()
   before = calculation_of(sample(), ["script", "spare"]).fingerprint("A")
