@@ -131,5 +131,6 @@ of them, of input folders and those beneath them, and of the links that lead to 
 misses a change that's undone within one flight and touches none of them: another folder on the way to
 an input that's renamed away and back, or a program that hides the command's in PATH and goes again.
 It may also miss a write through a memory mapping, or from another machine.
+The check takes about 0.25 s for each 100,000 files in input folders, and nothing else starts meanwhile.
 
 A disk error during a search of PATH reads as "there's no such program", with exit code 2.

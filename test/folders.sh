@@ -67,6 +67,17 @@ mv model/sub/* "$(printf 'model/sub/\376\n')"
 expect_night 1
 rm down model/sub/*
 
+# The last of many files counts, however far down it is.
+deep=model/sub$(printf '/d%.0s' $(seq 300))
+mkdir -p "$deep"
+(cd "$deep" && seq 1000 2999 | xargs touch)
+echo 'test ! -e down && echo 1' > calc
+expect_night 0
+touch down
+echo changed > "$deep/2999"
+expect_night 1
+rm -r down model/sub/d
+
 for make in mkfifo 'ln -s /dev/zero' 'ln -s gone' 'ln -s bad' 'ln -s ..'; do
   $make model/sub/bad
   expect_night 2
