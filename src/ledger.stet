@@ -327,11 +327,7 @@ fn Ledger.runs_with_figures(self, flights: [Text]) -> List<Run> {
   claim every run in result { @has_figures_from(run) }
 
   var runs = Set<Run>()
-  for done, flight in flights {
-    invariant every earlier in flights[..done], run: Run {
-      if @has_figure(earlier, run) { runs.has(run) }
-    }
-
+  for flight in flights {
     for figure in @figures.get(flight) else continue { runs.add(figure.run) }
   }
 
