@@ -54,10 +54,10 @@ fare was calculated for. Keep the folder from night to night, since its journal 
 A refused start leaves the report alone, so last night's rows still say `fresh`. Whoever loads it has
 to check `run` as well as `status`.
 
-**A wrong date** costs no other date's figures. A run keeps those that are dated one to seven days after
-it, and doesn't use them. It can't tell whether their date or its own is the wrong one, so they're
-removed when a run with their own date next begins. If none does, they count as that date's, even if
-they came from a mistyped deadline.
+**If a date is wrong,** a run may find figures that are dated one to seven days after it. It keeps them,
+and doesn't use them. It can't tell whether their date or its own is the wrong one, so they're removed
+when a run with their own date next begins. If none does, they count as that date's, even if they came
+from a mistyped deadline.
 
 | Exit code | Meaning |
 |-|-|
@@ -131,6 +131,8 @@ of them, of input folders and those beneath them, and of the links that lead to 
 misses a change that's undone within one flight and touches none of them: another folder on the way to
 an input that's renamed away and back, or a program that hides the command's in PATH and goes again.
 It may also miss a write through a memory mapping, or from another machine.
-The check takes about 0.25 s for each 100,000 files in input folders, and nothing else starts meanwhile.
+
+Each check takes about 0.25 s for 100,000 files in input folders. Other flights' results, signals and
+the deadline wait for it.
 
 A disk error during a search of PATH reads as "there's no such program", with exit code 2.
