@@ -1,21 +1,20 @@
 # Notes
 
 ## Open questions about the spec
-- **Which run counts as the later one, after a wrong date?** A run that's over is compared with the one
-  that began last. So after 16 March's run, and then 9 March's under a wrong clock, a start for 15 March
-  isn't refused, and removes the 15th's figures. Comparing with the latest date of all would refuse it,
-  but after one mistyped year no night could be restarted past its deadline to publish its report.
+None.
 
 ## Rules that must always hold
 1. No connecting itinerary ever combines figures from different runs.
 2. A saved result is reused only if its inputs are unchanged, including everything in an input folder.
 3. Groups that have reached the staleness limit are attempted before all others, however small their
    revenue.
-4. A group's figures become fresh all together, or not at all.
+4. A group's flights that aren't withheld become fresh all together, or not at all, through any crash.
 5. A crash loses no result that was saved, and never leaves half of the morning's output.
 6. A flight that keeps crashing is set aside, and doesn't take other groups down with it.
 7. Every flight is in the morning's output, and one that isn't fresh says why.
 8. Beginning a run never removes another date's figures from a flight that's still flown.
+9. A flight is withheld only if it's set aside, and a group's withheld flights together are never over
+   the limit.
 
 ## Other rules
 - A run is one night's work, with all of its restarts. Two starts with the same date are one run however
@@ -26,6 +25,7 @@
   It may use up the night, and again on the next one.
 - If a new itinerary joins flights whose older figures are from different runs, an unfinished group
   falls back on the run that has figures for most of its flights. Any other flight in it gets none.
+  With `--withhold-up-to`, that's only if no run lacks just flights whose share is within the limit.
 - A flight's name has only ASCII letters, digits and `-_./:`, and case matters. Amounts have at most
   four decimal places, and revenue isn't negative.
 - An itinerary that's listed twice, a change in demand for an unknown one, or a file with no
@@ -55,10 +55,16 @@
   cause may pass.
 - A summary or a log line that can't be written doesn't change the exit code.
 - New inputs or a new run clear a flight's crashes.
-- Once a flight is set aside, no more of its group's flights are started.
+- Once a flight is set aside, no more of its group's flights are started, unless the share of all that
+  are set aside is within `--withhold-up-to`. The plan then counts only the others' work, but still all
+  of the group's revenue, and "2 of 4 flights done" still counts all of its flights.
+- Flights are withheld as soon as all the others have results, even by a restart after the deadline.
+  That removes any figure that this run committed for them, and no other.
+- Each start goes by its own limit and itineraries, for the share that an older run lacks too. If it
+  no longer withholds a flight, the rest of the group isn't fresh until that flight is.
 - A group that was committed tonight, and whose inputs then changed, is `older` until it's done again.
 - Each flight keeps the figures of its last seven runs, besides any that a run found in the week after
   it, while their date is still ahead. One that leaves the itineraries is forgotten once its figures
   are over 30 days old.
-- A run is refused if its deadline has passed and a later run has begun. Figures that are dated after
-  tonight's morning aren't used, however far ahead they are.
+- A run is refused if its deadline has passed and the run that began last has a later date. Figures
+  that are dated after tonight's morning aren't used, however far ahead they are.
