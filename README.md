@@ -135,4 +135,8 @@ It may also miss a write through a memory mapping, or from another machine.
 Each check takes about 0.25 s for 100,000 files in input folders. Other flights' results, signals and
 the deadline wait for it.
 
+A start whose deadline has passed is refused only if the run that began last has a later date. So after
+16 March's run, and then 9 March's under a wrong clock, a start for 15 March isn't refused, and removes
+the 15th's figures.
+
 A disk error during a search of PATH reads as "there's no such program", with exit code 2.

@@ -199,6 +199,15 @@ test "a run with a second to go isn't refused, though a later one has begun" wit
   })
 }
 
+test "a run that's over is compared only with the run that began last" with scenarios {
+  with_airline("direct,A,5", () => {
+    for day in 14..=16 { expect night(day).exit_code == 0 }
+    expect night(9, "05:00:05").exit_code == 1
+    go_to(16)
+    expect run_command(command(15)).exit_code == 1 and morning() == "A:older:14"
+  })
+}
+
 test "the report can't also be an input, under any name" with scenarios {
   with_airline("direct,A,5", () => {
     contents = "itinerary,flights,revenue,change\ndirect,A,5,0\n"
