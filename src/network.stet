@@ -3,9 +3,10 @@ import graph
 import ./itineraries { Itinerary }
 
 pub data Group {
-  name: Text,           // The name of its first flight.
-  flights: List<Text>,  // In order of name.
-  revenue: F64,         // This only ranks the groups, so it needn't be exact.
+  name: Text,               // The name of its first flight.
+  flights: List<Text>,      // In order of name.
+  revenue: F64,             // This only ranks the groups, so it needn't be exact.
+  itineraries: List<Size>,  // Their positions in the network.
 }
 
 pub type Network {
@@ -91,14 +92,31 @@ pub fn Network.groups(self) -> Map<Text, Group> {
     invariant has_no_strays(groups, @group_of)
     invariant every done, its in @group_of { _rest.has(done) or lists(groups, its, done) }
 
-    groups.get_or_insert(name, Group { name, flights: [], revenue: 0.0 }).flights.push(flight)
+    empty = Group { name, flights: [], revenue: 0.0, itineraries: [] }
+    groups.get_or_insert(name, empty).flights.push(flight)
   }
 
-  for itinerary in @itineraries {
+  for position, itinerary in @itineraries {
     invariant are_groups_of(groups, @group_of)
 
-    groups[@group_of[itinerary.flights[0]]].revenue += F64(itinerary.revenue.units) / 10_000.0
+    edit group = groups[@group_of[itinerary.flights[0]]]
+    group.revenue += F64(itinerary.revenue.units) / 10_000.0
+    group.itineraries.push(position)
   }
 
   groups
+}
+
+// Returns the revenue of the itineraries that use any of these flights of the group, as a
+// percentage of the group's, rounded up.
+pub fn Network.share(self, group: Group, flights: [Text]) -> Int {
+  chosen = Set.of(flights)
+  var part: i128 = 0, whole: i128 = 0
+  for position in group.itineraries {
+    itinerary = @itineraries[position]
+    whole += itinerary.revenue.units
+    if itinerary.flights.any(flight => chosen.has(flight)) { part += itinerary.revenue.units }
+  }
+
+  if whole == 0 { 100 } else { Int((100 * part + whole - 1) / whole) }
 }
