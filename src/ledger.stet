@@ -36,6 +36,16 @@ pub type Event =
   | stopped(Job, after: Duration)  // It ended through no fault of its own.
   | committed(List<Result>)        // One event holds a whole group, so a crash can't split it.
   | forgot(flights: List<Text>)
+  // The same as a commit, for a group that goes without some of its flights.
+  | committed_without(List<Result>, withheld: List<Text>)
+
+pub spec fn Event.committed_results(self) -> [Result] {
+  if self is :committed(group) | :committed_without(group, _) { group } else { [] }
+}
+
+pub spec fn Event.withheld_flights(self) -> [Text] {
+  if self is :committed_without(_, withheld) { withheld } else { [] }
+}
 
 // A flight keeps more than its latest figure, because a new itinerary may join it to a flight that
 // only has one from an earlier run.
@@ -109,21 +119,29 @@ pub fn Ledger.apply(edit self, event: Event) {
   // Only a commit makes a figure, from its flight's result, and it's dated with the current run.
   claim every flight: Text, figure: Figure {
     if @holds(flight, figure) and not (old self).holds(flight, figure) {
-      @run == figure.run
-        and event is :committed(group)
-        and any saved in group { saved.job.flight == flight and saved.fare == figure.fare }
+      @run == figure.run and any saved in event.committed_results() {
+        saved.job.flight == flight and saved.fare == figure.fare
+      }
     }
   }
 
   // A commit leaves out none of its flights.
-  claim if event is :committed(group) and @run is some(run) {
-    every saved in group { @has_figure(saved.job.flight, run) }
+  claim if @run is some(run) {
+    every saved in event.committed_results() { @has_figure(saved.job.flight, run) }
+  }
+
+  // A flight that's withheld loses this run's figure, and keeps those of all other runs.
+  claim every flight in event.withheld_flights(), figure: Figure {
+    if every saved in event.committed_results() { saved.job.flight != flight } {
+      @holds(flight, figure) == ((old self).holds(flight, figure) and @run != figure.run)
+    }
   }
 
   // No other flight loses a figure, unless it's forgotten or a run begins on a doubted date.
   claim every flight: Text {
     @figures.get(flight) == (old @figures).get(flight)
-      or (event is :committed(group) and any saved in group { saved.job.flight == flight })
+      or (any saved in event.committed_results() { saved.job.flight == flight })
+      or event.withheld_flights().has(flight)
       or (event is :forgot(flights) and flights.has(flight))
       or (event is :began(run) and run != old @run and (old @doubted).has(run))
   }
@@ -155,7 +173,9 @@ pub fn Ledger.apply(edit self, event: Event) {
 
   // No commit pushes them out while their date is still ahead.
   claim every flight: Text, figure: Figure {
-    if event is :committed(_) and @run is some(run) and run < figure.run {
+    if event is :committed(_) | :committed_without(_, _)
+        and @run is some(run)
+        and run < figure.run {
       if @doubted.has(figure.run) and (old self).holds(flight, figure) { @holds(flight, figure) }
     }
   }
@@ -177,6 +197,10 @@ pub fn Ledger.apply(edit self, event: Event) {
       if after > @estimate(job.flight, 0s) { @timings[job.flight] = :at_least(after) }
     }
     :committed(group) => for saved in group { @add_figure(saved) }
+    :committed_without(group, withheld) => {
+      for flight in withheld { @withdraw_figure(flight) }
+      for saved in group { @add_figure(saved) }
+    }
     :forgot(flights) => for flight in flights {
       @figures.swap_remove(flight)
       @timings.swap_remove(flight)
@@ -250,6 +274,12 @@ fn Ledger.add_figure(edit self, saved: Result) {
   others = figures.filter(figure => not waiting.has(figure))
   figures.retain(figure => waiting.has(figure) or others.last_items(figures_kept - 1).has(figure))
   figures.push(Figure { run, fare: saved.fare })
+}
+
+// An earlier start of this run may have committed the flight, with inputs that have since changed.
+fn Ledger.withdraw_figure(edit self, flight: Str) {
+  run = @run else panic("a run begins before it commits")
+  if edit @figures.get(flight) is some(figures) { figures.retain(figure => figure.run != run) }
 }
 
 // Returns the fare that this run has saved for the job, if there is one.

@@ -34,6 +34,15 @@ test "a result is no figure until its whole group is committed" {
   expect ledger.is_fresh(jobs) and not ledger.is_fresh([job("A"), job("B", version: 1)])
 }
 
+test "a withheld flight loses tonight's figure, and keeps those of other runs" {
+  var ledger = Ledger.new()
+  for number in [30, 1, 2] { commit_on(edit ledger, number, "A X") }
+  ledger.apply(:committed_without([Result { job: job("A"), fare: "9" }], ["X", "N"]))
+  expect ledger.figure("A", day(2))?.fare == "9"
+  expect ledger.figure("X", day(2)) is none and ledger.figure("N", day(2)) is none
+  expect ledger.figure("X", day(each(1, 30))) is not none
+}
+
 test "flights fall back on the run that covers the most of them, and then on the latest" {
   var ledger = Ledger.new()
   commit_on(edit ledger, 1, "A B")
