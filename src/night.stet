@@ -2,9 +2,13 @@
 import ./ledger { Fingerprint, Job, Ledger, Run, Trouble }
 import ./network { Group, Network, are_groups_of }
 
+pub type Percent = Int where 1 <= it <= 99
+
 pub data Policy {
   stale_after: Int,  // Figures that are this many days old have reached the staleness limit.
   max_crashes: Int,  // A flight that has crashed this often is set aside.
+  // A group may go without flights whose share of its revenue is at most this.
+  withhold_up_to: Percent? = none,
 }
 
 pub type Night {
@@ -46,19 +50,42 @@ pub fn Night.new(
   Night { run, policy, network, groups, jobs }
 }
 
-// Returns the trouble with the group's first flight that has been set aside. Such a group can't be
-// finished, so no more time is spent on it.
-pub fn Night.set_aside(self, group: Str, ledger: Ledger) -> Trouble? {
-  claim (result is not none) == any job in @jobs[group] { @has_given_up_on(job, ledger) }
+// Returns the group's jobs that have been set aside.
+pub fn Night.set_aside(self, group: Str, ledger: Ledger) -> List<Job> {
+  claim result == @jobs[group].filter(job => @has_given_up_on(job, ledger))
 
-  for job in @jobs[group] {
-    trouble = ledger.trouble(job)
-    if trouble.crashes >= @policy.max_crashes and ledger.saved_fare(job) is none { return trouble }
-  }
+  @jobs[group].filter(job => @is_set_aside(job, ledger))
+}
 
-  none
+pub fn Night.is_set_aside(self, job: Job, ledger: Ledger) -> Bool {
+  claim result == @has_given_up_on(job, ledger)
+
+  ledger.saved_fare(job) is none and ledger.trouble(job).crashes >= @policy.max_crashes
 }
 
 pub spec fn Night.has_given_up_on(self, job: Job, ledger: Ledger) -> Bool {
   ledger.trouble(job).crashes >= @policy.max_crashes and ledger.saved_fare(job) is none
+}
+
+// Returns the jobs that make the group fresh, which are all but those that have been set aside.
+// It's none if the group can't go without those, and then no more time is spent on it.
+pub fn Night.jobs_to_commit(self, group: Str, ledger: Ledger) -> List<Job>? {
+  claim (result is not none) == @goes_on(group, ledger)
+  claim if result is some(jobs) {
+    jobs == @jobs[group].filter(job => not @has_given_up_on(job, ledger))
+  }
+
+  if not @can_go_without(group, @set_aside(group, ledger).map(job => job.flight)) { return none }
+  @jobs[group].filter(job => not @is_set_aside(job, ledger))
+}
+
+// Whether none of the group's flights has been set aside, or all that have are within the limit.
+pub spec fn Night.goes_on(self, group: Str, ledger: Ledger) -> Bool {
+  given_up = @jobs[group].filter(job => @has_given_up_on(job, ledger))
+  @can_go_without(group, given_up.map(job => job.flight))
+}
+
+pub fn Night.can_go_without(self, group: Str, flights: [Text]) -> Bool {
+  flights.is_empty()
+    or (@policy.withhold_up_to is some(limit) and @network.share(@groups[group], flights) <= limit)
 }

@@ -58,7 +58,8 @@ pub spec fn is_needed(job: Job, group: Text, night: Night, ledger: Ledger) -> Bo
     and night.jobs.get(group) is some(jobs)
     and jobs.has(job)
     and ledger.saved_fare(job) is none
-    and every other in jobs { not night.has_given_up_on(other, ledger) }
+    and not night.has_given_up_on(job, ledger)
+    and night.goes_on(group, ledger)
 }
 
 pub fn plan(night: Night, ledger: Ledger, situation: Situation) -> Plan {
@@ -67,7 +68,7 @@ pub fn plan(night: Night, ledger: Ledger, situation: Situation) -> Plan {
   // Flights of groups that have reached the staleness limit are queued before all others.
   claim has_stale_first(result.queue.items(), night, ledger)
 
-  // No time goes on work that's done, or on a group with a flight that has been set aside.
+  // No time goes on work that's done, on a flight that's set aside, or on a group that it stops.
   claim every job in result.queue {
     night.network.group_of.get(job.flight) is some(group)
       and is_needed(job, group, night, ledger)
@@ -182,10 +183,10 @@ fn needed_jobs(group: Text, night: Night, ledger: Ledger, typical: Duration) -> 
   proved require night.groups.has(group)
   claim are_needed(result, group, night, ledger)
 
-  if night.set_aside(group, ledger) is not none { return [] }
-  var jobs = night.jobs[group].filter(job => ledger.saved_fare(job) is none)
+  var jobs = night.jobs_to_commit(group, ledger) else return []
+  jobs.retain(job => ledger.saved_fare(job) is none)
 
-  // A flight that has crashed goes first, since the rest are wasted if it's set aside. Then the
+  // A flight that has crashed goes first, since the rest may be wasted if it's set aside. Then the
   // slowest do, so that the group doesn't end by waiting for one of them.
   jobs.sort_by(job => (-ledger.trouble(job).crashes, -ledger.estimate(job.flight, typical)))
   jobs

@@ -1,11 +1,18 @@
 import ./ledger { Result }
-import ./samples { commit_on, day, job, network_of, night_of }
+import ./night { Percent }
+import ./samples { commit_on, day, job, network_of, night_of, set_aside }
 
 // Every flight that's committed takes 10 s, and every route earns the same.
-fn queue_on(number: Int, routes: [Text], ledger: Ledger, situation: Situation) -> Text {
+fn queue_on(
+  number: Int,
+  routes: [Text],
+  ledger: Ledger,
+  situation: Situation,
+  limit: Percent? = none,
+) -> Text {
   var tonight = copy ledger
   tonight.apply(:began(day(number)))
-  planned = plan(night_of(number, network_of(routes)), tonight, situation)
+  planned = plan(night_of(number, network_of(routes), limit), tonight, situation)
   planned.queue.map(queued => queued.flight).join(" ")
 }
 
@@ -48,6 +55,39 @@ test "in a group, a flight that has crashed goes first, and then the slowest" {
   ledger.apply(:stopped(job("B"), 1m))
   ledger.apply(:crashed(job("C"), "it broke"))
   expect queue_on(2, ["A B C"], ledger, within(1h)) == "C B A"
+}
+
+test "a group goes on while all of its set-aside flights together are within the limit" {
+  routes: List<Text> = ["A B", "A", "A X", "B Y"]
+  var ledger = Ledger.new()
+  ledger.apply(:began(day(1)))
+  set_aside(edit ledger, "X")
+  expect queue_on(1, routes, ledger, within(1h), limit: 25) == "A B Y"
+  expect queue_on(1, routes, ledger, within(1h), limit: 24) == ""
+  expect queue_on(1, routes, ledger, within(1h)) == ""
+
+  set_aside(edit ledger, "Y")
+  expect queue_on(1, routes, ledger, within(1h), limit: 50) == "A B"
+  expect queue_on(1, routes, ledger, within(1h), limit: 49) == ""
+}
+
+test "a group with a set-aside flight costs only the work of its others" {
+  var ledger = Ledger.new()
+  commit_on(edit ledger, 1, "A B X C")
+  ledger.apply(:began(day(2)))
+  routes: List<Text> = ["A B", "A", "A", "A X", "C"]
+  expect queue_on(2, routes, ledger, within(25s), limit: 25) == "C A B X"
+  set_aside(edit ledger, "X")
+  expect queue_on(2, routes, ledger, within(25s), limit: 25) == "A B C"
+}
+
+test "a group grows stale while one of its flights is withheld, and that flight is tried again" {
+  var ledger = Ledger.new()
+  commit_on(edit ledger, 1, "A X")
+  commit_on(edit ledger, 2, "A C")
+  commit_on(edit ledger, 3, "A C")
+  routes = List.filled(20, Text("C")) + ["A", "A X"]
+  expect queue_on(4, routes, ledger, within(1h), limit: 50) == "A X C"
 }
 
 test "a flight that's running or resting isn't queued" {

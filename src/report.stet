@@ -132,7 +132,8 @@ fn outcome_of(group: Group, night: Night, ledger: Ledger, stage: Stage) -> Outco
 fn why_unfinished(group: Str, night: Night, ledger: Ledger, stage: Stage) -> Text {
   claim not result.is_empty()
 
-  if night.set_aside(group, ledger) is some(trouble) {
+  if night.set_aside(group, ledger).first() is some(job) {
+    trouble = ledger.trouble(job)
     crashes = trouble.crashes.with_noun("crash", "crashes")
     return "{trouble.job.flight} was set aside after {crashes} ({trouble.last_crash})"
   }

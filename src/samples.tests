@@ -5,7 +5,7 @@ import time
 import ./itineraries { Itinerary }
 import ./ledger { Job, Ledger, Result, Run }
 import ./network { Network }
-import ./night { Night, Policy }
+import ./night { Night, Percent, Policy }
 
 // Each route is an itinerary's flights, such as "A B". Each itinerary earns 100.
 pub fn network_of(routes: [Text]) -> Network {
@@ -62,10 +62,17 @@ pub fn commit_on(edit ledger: Ledger, number: Int, flights: Str) {
   ledger.apply(:committed(group))
 }
 
-pub fn night_of(number: Int, take network: Network) -> Night {
+// Has the flights, such as "X Y", crash often enough to be set aside.
+pub fn set_aside(edit ledger: Ledger, flights: Str) {
+  for flight in flights.words() {
+    for _ in 0..3 { ledger.apply(:crashed(job(flight), "{flight} broke")) }
+  }
+}
+
+pub fn night_of(number: Int, take network: Network, withhold_up_to: Percent? = none) -> Night {
   Night.new(
     day(number),
-    Policy { stale_after: 3, max_crashes: 3 },
+    Policy { stale_after: 3, max_crashes: 3, withhold_up_to },
     network,
     flight => job(flight).inputs,
   )
