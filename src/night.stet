@@ -89,3 +89,27 @@ pub fn Night.can_go_without(self, group: Str, flights: [Text]) -> Bool {
   flights.is_empty()
     or (@policy.withhold_up_to is some(limit) and @network.share(@groups[group], flights) <= limit)
 }
+
+// Whether tonight's run has committed the group, and has withheld any flight that's set aside.
+pub fn Night.is_finished(self, group: Str, ledger: Ledger) -> Bool {
+  claim result == @has_finished(group, ledger)
+
+  // The ledger is still on an earlier run if the journal couldn't record the start of tonight's.
+  ledger.run == @run
+    and @jobs_to_commit(group, ledger) is some(jobs)
+    and ledger.is_fresh(jobs)
+    and @set_aside(group, ledger).all(job => ledger.figure(job.flight, @run) is none)
+}
+
+pub spec fn Night.has_finished(self, group: Str, ledger: Ledger) -> Bool {
+  ledger.run == @run
+    and @jobs.get(group) is some(jobs)
+    and @goes_on(group, ledger)
+    and every job in jobs {
+      if @has_given_up_on(job, ledger) {
+        not ledger.has_figure(job.flight, @run)
+      } else {
+        ledger.has_committed(job, @run)
+      }
+    }
+}

@@ -1,8 +1,8 @@
 // The morning's output: a row for each flight, with its figure and why that isn't fresh.
 import csv
-import ./ledger { Figure, Ledger, Run }
+import ./ledger { Figure, Job, Ledger, Run }
 import ./network { Group }
-import ./night { Night }
+import ./night { Night, Policy }
 
 // Where the night's work stood when the report was made.
 pub table Stage | description: Str {
@@ -12,7 +12,7 @@ pub table Stage | description: Str {
   failed        | "the run was stopped by an error"
 }
 
-pub type Status = fresh | older | missing
+pub type Status = fresh | older | missing | withheld
 
 pub data Row { flight: Text, group: Text, figure: Figure?, status: Status, reason: Text }
 
@@ -30,16 +30,22 @@ pub fn rows(night: Night, ledger: Ledger, stage: Stage) -> List<Row> {
   claim result.map(row => row.flight) == night.network.group_of.keys()
   claim every row in result { night.network.group_of.get(row.flight) == row.group }
 
-  // A flight is fresh exactly when tonight's run has committed its whole group.
+  // A flight is fresh or withheld exactly when tonight's run has committed its group.
   claim every row in result {
-    (row.status is :fresh) == is_finished(row.group, night, ledger)
+    (row.status is :fresh | :withheld) == night.has_finished(row.group, ledger)
   }
 
-  // No passenger's journey is half fresh.
+  // It's then withheld exactly if it's set aside, which takes a limit.
+  claim every row in result {
+    (row.status is :withheld) == is_withheld(row.flight, row.group, night, ledger)
+      and if row.status is :withheld { night.policy.withhold_up_to is not none }
+  }
+
+  // No passenger's journey is half fresh, unless the rest of it is withheld and has no fare.
   claim every itinerary in night.network.itineraries {
     every a in result, b in result {
       if itinerary.flights.has(a.flight) and itinerary.flights.has(b.flight) {
-        (a.status is :fresh) == (b.status is :fresh)
+        (a.status is :fresh | :withheld) == (b.status is :fresh | :withheld)
       }
     }
   }
@@ -56,7 +62,7 @@ pub fn rows(night: Night, ledger: Ledger, stage: Stage) -> List<Row> {
   // A flight that isn't fresh says why, and any figure that it shows was committed for it.
   claim every row in result {
     row.reason.is_empty() == (row.status is :fresh)
-      and (row.figure is none) == (row.status is :missing)
+      and (row.figure is none) == (row.status is :missing | :withheld)
       and if row.figure is some(figure) { ledger.holds(row.flight, figure) }
   }
 
@@ -65,9 +71,9 @@ pub fn rows(night: Night, ledger: Ledger, stage: Stage) -> List<Row> {
     if row.figure is some(figure) { figure.run <= night.run }
   }
 
-  // If some run has figures for the whole group, no flight goes without, or gets an older one.
+  // If some run has figures for the whole group, no flight is missing, or gets an older one.
   claim every row in result, run: Run {
-    if can_fall_back(row.group, run, night, ledger) {
+    if can_fall_back(row.group, run, night, ledger) and row.status is not :withheld {
       row.figure is some(figure) and run <= figure.run
     }
   }
@@ -87,10 +93,9 @@ pub fn rows(night: Night, ledger: Ledger, stage: Stage) -> List<Row> {
   })
 }
 
-spec fn is_finished(group: Text, night: Night, ledger: Ledger) -> Bool {
-  ledger.run == night.run
-    and night.jobs.get(group) is some(jobs)
-    and every job in jobs { ledger.has_committed(job, night.run) }
+spec fn is_withheld(flight: Text, group: Text, night: Night, ledger: Ledger) -> Bool {
+  night.has_finished(group, ledger)
+    and any job in night.jobs[group] { job.flight == flight and night.has_given_up_on(job, ledger) }
 }
 
 spec fn can_fall_back(name: Text, run: Run, night: Night, ledger: Ledger) -> Bool {
@@ -100,15 +105,19 @@ spec fn can_fall_back(name: Text, run: Run, night: Night, ledger: Ledger) -> Boo
     and ledger.covers(group.flights, run)
 }
 
-// The one run that a group's figures come from, and why they aren't fresh.
-data Outcome { run: Run?, reason: Text? }
+// The one run that a group's figures come from, why they aren't fresh, and the jobs that it's fresh
+// without, by their flights.
+data Outcome { run: Run?, reason: Text?, withheld: Map<Text, Job> = Map() }
 
 spec fn Outcome.suits(self, group: Group, night: Night, ledger: Ledger) -> Bool {
-  (@reason is none) == is_finished(group.name, night, ledger)
+  (@reason is none) == night.has_finished(group.name, ledger)
+    and (every flight: Text {
+      @withheld.has(flight) == is_withheld(flight, group.name, night, ledger)
+    })
     and (if @run is some(used) { used <= night.run })
     and (if @reason is some(reason) { not reason.is_empty() } else { @run == night.run })
     and every run: Run {
-      if can_fall_back(group.name, run, night, ledger) {
+      if @reason is not none and can_fall_back(group.name, run, night, ledger) {
         @run is some(used) and run <= used and ledger.covers(group.flights, used)
       }
     }
@@ -118,34 +127,48 @@ fn outcome_of(group: Group, night: Night, ledger: Ledger, stage: Stage) -> Outco
   proved require identical(night.groups.get(group.name), some(group))
   claim result.suits(group, night, ledger)
 
-  // The ledger is still on an earlier run if the journal couldn't record the start of tonight's.
-  if ledger.run == night.run and ledger.is_fresh(night.jobs[group.name]) {
-    return Outcome { run: night.run, reason: none }
+  if night.is_finished(group.name, ledger) {
+    withheld = Map.of(night.set_aside(group.name, ledger), job => (job.flight, job))
+    return Outcome { run: night.run, reason: none, withheld }
   }
 
   Outcome {
     run: ledger.best_run(group.flights, night.run),
-    reason: why_unfinished(group.name, night, ledger, stage),
+    reason: why_unfinished(group, night, ledger, stage),
   }
 }
 
-fn why_unfinished(group: Str, night: Night, ledger: Ledger, stage: Stage) -> Text {
+fn why_unfinished(group: Group, night: Night, ledger: Ledger, stage: Stage) -> Text {
   claim not result.is_empty()
 
-  if night.set_aside(group, ledger).first() is some(job) {
-    trouble = ledger.trouble(job)
-    crashes = trouble.crashes.with_noun("crash", "crashes")
-    return "{trouble.job.flight} was set aside after {crashes} ({trouble.last_crash})"
+  set_aside = night.set_aside(group.name, ledger)
+  flights = set_aside.map(job => job.flight)
+  if not night.can_go_without(group.name, flights) {
+    reason = why_set_aside(set_aside[0], ledger)
+    if night.policy.withhold_up_to is none { return reason }
+    share = night.network.share(group, flights)
+    return "{reason}; withholding would cost {share}% of its group's revenue"
   }
 
-  jobs = night.jobs[group]
+  jobs = night.jobs[group.name]
   done = jobs.count(job => ledger.saved_fare(job) is not none)
   "{stage.description} with {done} of {jobs.size.with_noun("flight", "flights")} done"
+}
+
+fn why_set_aside(job: Job, ledger: Ledger) -> Text {
+  trouble = ledger.trouble(job)
+  crashes = trouble.crashes.with_noun("crash", "crashes")
+  "{job.flight} was set aside after {crashes} ({trouble.last_crash})"
 }
 
 fn row_for(flight: Str, group: Str, outcome: Outcome, ledger: Ledger) -> Row {
   claim result.flight == flight
   claim if result.figure is some(figure) { outcome.run == figure.run }
+
+  if outcome.withheld.get(flight) is some(job) {
+    why = "{why_set_aside(job, ledger)}; withheld so that the rest of its group is fresh"
+    return Row { flight, group, figure: none, status: :withheld, reason: why }
+  }
 
   figure = if outcome.run is some(run) { ledger.figure(flight, run) } else { none }
   reason = outcome.reason else return Row { flight, group, figure, status: :fresh, reason: "" }
@@ -176,6 +199,8 @@ pub fn to_csv(all: [Row]) -> Text {
   writer.take_text()
 }
 
-pub fn summary(all: [Row]) -> Text {
-  Status.all.map(status => "{all.count(row => row.status == status)} {status.name}").join(", ")
+pub fn summary(all: [Row], policy: Policy) -> Text {
+  counted =
+    Status.all.filter(status => status is not :withheld or policy.withhold_up_to is not none)
+  counted.map(status => "{all.count(row => row.status == status)} {status.name}").join(", ")
 }

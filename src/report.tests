@@ -1,8 +1,9 @@
 import ./ledger { Result }
-import ./samples { Route, commit_on, day, job, network_of, network_of_routes, night_of }
+import ./night { Percent }
+import ./samples { Route, commit_on, day, job, network_of, network_of_routes, night_of, set_aside }
 
-fn lines_on(number: Int, routes: [Text], ledger: Ledger) -> List<Text> {
-  text = to_csv(rows(night_of(number, network_of(routes)), ledger, :ended))
+fn lines_on(number: Int, routes: [Text], ledger: Ledger, limit: Percent? = none) -> List<Text> {
+  text = to_csv(rows(night_of(number, network_of(routes), limit), ledger, :ended))
   text.lines()[1..].map(line => copy line)
 }
 
@@ -36,6 +37,47 @@ test "a flight that shares no run with its group gets no figure" {
     `A,A,,,missing,"the deadline came with 0 of 2 flights done; it has no figure from 2027-01-02, the run that the rest of its group uses"`,
     "B,A,2,2027-01-02,older,the deadline came with 0 of 2 flights done",
   ]
+}
+
+// X and Y each have a share of 25.
+const hub: List<Text> = ["A B", "A", "A X", "B Y"]
+
+test "a withheld flight has no figure, and a reason of its own" {
+  var ledger = Ledger.new()
+  commit_on(edit ledger, 1, "A B X Y")
+  commit_on(edit ledger, 2, "A B")
+  set_aside(edit ledger, "X Y")
+  expect lines_on(2, hub, ledger, limit: 50) == [
+    "A,A,2,2027-01-02,fresh,",
+    "B,A,2,2027-01-02,fresh,",
+    "X,A,,,withheld,X was set aside after 3 crashes (X broke); withheld so that the rest of its group is fresh",
+    "Y,A,,,withheld,Y was set aside after 3 crashes (Y broke); withheld so that the rest of its group is fresh",
+  ]
+}
+
+test "a group that's over the limit says what withholding would cost" {
+  var ledger = Ledger.new()
+  ledger.apply(:began(day(1)))
+  set_aside(edit ledger, "Y X")
+  expect lines_on(1, hub, ledger, limit: 49)[0]
+    == "A,A,,,missing,X was set aside after 3 crashes (X broke); withholding would cost 50% of its group's revenue; it has no older figure"
+  expect lines_on(1, hub, ledger)[0]
+    == "A,A,,,missing,X was set aside after 3 crashes (X broke); it has no older figure"
+}
+
+test "a group that's within the limit is unfinished until all of its other flights are done" {
+  var ledger = Ledger.new()
+  commit_on(edit ledger, 1, "A B X Y")
+  ledger.apply(:began(day(2)))
+  for flight in ["A", "B"] {
+    ledger.apply(:calculated(Result { job: job(flight), fare: "2" }, 10s))
+  }
+
+  set_aside(edit ledger, "X")
+  ledger.apply(:crashed(job("Y"), "it broke"))
+  expect lines_on(2, hub, ledger, limit: 50).all(line => {
+    line.ends_with(",1,2027-01-01,older,the deadline came with 2 of 4 flights done")
+  })
 }
 
 // A fare is the number of the day that it was calculated on, so this doesn't trust a figure's date.

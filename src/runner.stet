@@ -329,7 +329,7 @@ fn Runner.finish(edit self, signal: unix.SignalKind?) -> Ending {
   @commands.stop_all()
 
   // With Console.print, a summary that was lost would replace the night's exit code.
-  io.write_stdout("{report.summary(rows)}\n") catch e {
+  io.write_stdout("{report.summary(rows, @night.policy)}\n") catch e {
     Log.line("the summary wasn't printed: {e}")
   }
 
