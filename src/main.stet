@@ -10,7 +10,7 @@ import ./itineraries { Itinerary }
 import ./journal { Journal }
 import ./ledger { Run }
 import ./network { Network }
-import ./night { Night, Policy }
+import ./night { Night, Percent, Policy }
 import ./planner
 import ./runner
 import ./watch { Changed }
@@ -29,6 +29,7 @@ data Arguments {
   jobs: Positive = 1,         // how many flights to calculate at once
   stale_after: Positive = 3,  // attempt a group first once its figures are this many days old
   max_crashes: Positive = 3,  // set a flight aside after this many crashes
+  withhold_up_to: Percent?,   // go without set-aside flights up to this share of a group's revenue
   retry_after: Pause = 30s,   // how long a flight waits after a crash
   timeout: Timeout?,          // count a calculation that takes longer as a crash
   input: List<cli.File>,      // another file, or a folder, that PROGRAM reads
@@ -40,6 +41,7 @@ Arguments is cli.Cli {
   folder as "--folder FOLDER"
   deadline as "--deadline TIME"
   stale_after as "--stale-after DAYS"
+  withhold_up_to as "--withhold-up-to PERCENT"
   program as "PROGRAM"
   rest as "ARGUMENT"
 }
@@ -112,7 +114,12 @@ fn recalculate(arguments: Arguments) -> runner.Ending {
     fail Unusable { cause }
   }
 
-  policy = Policy { stale_after: arguments.stale_after, max_crashes: arguments.max_crashes }
+  policy = Policy {
+    stale_after: arguments.stale_after,
+    max_crashes: arguments.max_crashes,
+    withhold_up_to: arguments.withhold_up_to,
+  }
+
   tonight = Night.new(run, policy, Network.new(all), flight => command.fingerprint(flight))
 
   folder = arguments.folder.path()

@@ -50,7 +50,7 @@ unique type Runner {
   plan_at: MonotonicTime,
   running: Map<Text, Attempt> = Map(),
   commands: children.Children<Text>,
-  // How many flights each group still lacks.
+  // How many flights each group still lacks, besides those that have been set aside.
   lacking: Map<Text, Int> = Map(),
   // When each flight that crashed may be tried again. Without this pause, a brief outage of
   // something that the command needs would set every flight aside.
@@ -167,10 +167,12 @@ fn Runner.resume(edit self) {
   if not retired.is_empty() { @journal.record(:forgot(retired)) }
 
   for name in @night.groups.keys() {
-    @lacking[name] = @night.jobs[name].count(job => @journal.ledger.saved_fare(job) is none)
+    @lacking[name] = @night.jobs[name].count(job => {
+      @journal.ledger.saved_fare(job) is none and not @night.is_set_aside(job, @journal.ledger)
+    })
 
-    // A crash may have come between a group's last result and its commit.
-    if not @journal.ledger.is_fresh(@night.jobs[name]) { @commit_if_complete(name) }
+    // A crash may have come between a group's last result and its commit, or the limit may be new.
+    if not @night.is_finished(name, @journal.ledger) { @commit_if_complete(name) }
   }
 }
 
@@ -281,9 +283,7 @@ fn Runner.settle(edit self, flight: Str, ended: exec.RunResult) {
         :calculated(Result { job: attempt.job, fare }, Clock.monotonic() - attempt.began)
       )
       @running.swap_remove(flight)
-      group = copy @night.network.group_of[flight]
-      @lacking[group] -= 1
-      @commit_if_complete(group)
+      @count_as_done(flight)
     }
     :crash(how) => {
       @journal.record(:crashed(attempt.job, how))
@@ -291,24 +291,44 @@ fn Runner.settle(edit self, flight: Str, ended: exec.RunResult) {
       Log.line("{flight} crashed: {system.unquoted_line(how)}")
       @retry_at[flight] = Clock.monotonic() + @options.retry_after
       @plan_at = Clock.monotonic()
+      if @night.is_set_aside(attempt.job, @journal.ledger) { @count_as_done(flight) }
     }
   }
 
   @has_news = true
 }
 
+// The flight has its result or has been set aside, so its group no longer waits for it.
+fn Runner.count_as_done(edit self, flight: Str) {
+  group = copy @night.network.group_of[flight]
+  @lacking[group] -= 1
+  @commit_if_complete(group)
+}
+
 fn Runner.commit_if_complete(edit self, group: Str) {
-  // A commit has the saved results of all of a group's flights, and of no others.
+  // A commit has the saved results of all of a group's flights that aren't set aside, and of no
+  // others. It withholds just those that are, and only if they're within the limit.
   claim before Journal.record(journal, event) {
-    event is :committed(results)
-      and results.map(saved => saved.job) == (old @night).jobs[group]
-      and every saved in results { journal.ledger.results.get(saved.job.flight) == saved }
+    jobs = (old @night).jobs[group]
+    given_up = jobs.filter(job => (old @night).has_given_up_on(job, journal.ledger))
+    others = jobs.filter(job => not (old @night).has_given_up_on(job, journal.ledger))
+    event is :committed(_) | :committed_without(_, _)
+      and event.committed_results().map(saved => saved.job) == others
+      and event.withheld_flights() == given_up.map(job => job.flight)
+      and (old @night).goes_on(group, journal.ledger)
+      and every saved in event.committed_results() {
+        journal.ledger.results.get(saved.job.flight) == saved
+      }
   }
 
   if @lacking[group] > 0 { return }
-  results = @journal.ledger.results_to_commit(@night.jobs[group])
+  jobs = @night.jobs_to_commit(group, @journal.ledger) else return
+  results = @journal.ledger.results_to_commit(jobs)
     else panic("a group that lacks no flight has all of its results")
-  @journal.record(:committed(results))
+  withheld = @night.set_aside(group, @journal.ledger).map(job => job.flight)
+  @journal.record(
+    if withheld.is_empty() { :committed(results) } else { :committed_without(results, withheld) }
+  )
 }
 
 // Keeps the next start from blaming the flights that are about to be stopped.

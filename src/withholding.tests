@@ -1,0 +1,168 @@
+// Tests --withhold-up-to, with the real main on a simulated machine.
+import csv
+import io
+import tasks
+import server/scenarios {
+  CommandResult, checkpoint, main_host, read_file, run_command, start_command, write_file,
+}
+import ./main
+import ./samples { day }
+
+// X's share is 8, Y's is 3, and together they have 10.
+const hub = "A,A,450\nB,B,300\nAB,A B,150\nAX,A X,40\nX,X,30\nXY,X Y,10\nBY,B Y,20\nC,C,50"
+
+// Takes a second, and crashes if the file "bad" lists the flight. A fare is its run's day.
+fn calculator() -> u8 {
+  flight = "{Env.get("FARES_FLIGHT") else ""}"
+  bad = io.read_text("bad") catch _ { return 9 }
+  _ = tasks.sleep(1s)
+  if bad.words().has(flight) { return 1 }
+  Console.print((Env.get("FARES_RUN") else "").last_bytes(2))
+  0
+}
+
+fn with_airline(rows: Str, scene: fn()) {
+  scenarios.run(main.main, autostart: false, other_programs: _ => calculator(), () => {
+    write_file("calc", "")
+    main_host().run_function(() => samples.make_executable("calc") catch e { panic("{e}") })
+    write_file("trips", "itinerary,flights,revenue\n{rows}\n")
+    set_demand("")
+    scene()
+  })
+}
+
+fn set_demand(rows: Str) { write_file("demand", "itinerary,change\n{rows}") }
+
+// Sets the clock this long before the day's deadline, and returns the command line for a start.
+fn prepare(number: Int, options: Str, bad: Str, time_left: Duration = 1h) -> Text {
+  write_file("bad", bad)
+  scenarios.move_clock(
+    day(number).start_of_day() + 6h - time_left - Moment.from_ms(checkpoint().at)
+  )
+  files = "--itineraries trips --demand demand --folder state"
+  retry = if options.contains("--retry-after") { "" } else { "--retry-after 0s" }
+  "{files} --deadline {day(number)}T06:00:00Z {retry} {options} ./calc"
+}
+
+// Returns the exit code and the summary.
+fn night(number: Int, options: Str, bad: Str, time_left: Duration = 1h) -> (Int, Text) {
+  result = run_command(prepare(number, options, bad, time_left))
+  (result.exit_code, copy result.stdout.trim())
+}
+
+fn report_rows() -> List<List<Text>> {
+  text = read_file("state/fares.csv") else return []
+  copy (csv.rows(text, ',') catch e { panic("{e}") })[1..]
+}
+
+// Each flight's status and fare, as in "A:fresh:10".
+fn morning() -> Text {
+  report_rows().map(row => "{row[0]}:{row[4]}:{row[2]}").join(" ")
+}
+
+fn row_of(flight: Str) -> List<Text> {
+  report_rows().first_where(row => row[0] == flight) else panic("it has a row")
+}
+
+fn reason_for(flight: Str) -> Text { row_of(flight)[5] }
+
+fn crashed(flight: Str) -> Text {
+  "{flight} was set aside after 3 crashes (it exited with code 1)"
+}
+
+const up_to_10 = "--withhold-up-to 10"
+
+test "each start of a run goes by its own limit, crashes and inputs" with scenarios {
+  with_airline(hub, () => {
+    expect night(10, up_to_10, bad: "") == (0, "5 fresh, 0 older, 0 missing, 0 withheld")
+
+    expect night(11, "--withhold-up-to 9", bad: "X Y")
+      == (1, "1 fresh, 4 older, 0 missing, 0 withheld")
+    expect reason_for("B") == "{crashed("X")}; withholding would cost 10% of its group's revenue"
+
+    expect night(11, up_to_10, bad: "X Y") == (1, "3 fresh, 0 older, 0 missing, 2 withheld")
+    expect morning() == "A:fresh:11 B:fresh:11 C:fresh:11 X:withheld: Y:withheld:"
+    for flight in ["X", "Y"] {
+      reason = "{crashed(flight)}; withheld so that the rest of its group is fresh"
+      expect row_of(flight) == [flight, "A", "", "", "withheld", reason]
+    }
+
+    // The other flights would crash now, so their saved results have to be reused.
+    expect night(11, "--max-crashes 4 {up_to_10}", bad: "A B C")
+      == (0, "5 fresh, 0 older, 0 missing, 0 withheld")
+
+    set_demand("X,5")
+    expect night(11, up_to_10, bad: "A B C X Y") == (1, "4 fresh, 0 older, 0 missing, 1 withheld")
+
+    // X's figure from the 11th has gone, and it still has the one from the 10th.
+    expect night(12, "", bad: "A B C X Y") == (1, "0 fresh, 5 older, 0 missing")
+    expect morning() == "A:older:10 B:older:10 C:older:11 X:older:10 Y:older:10"
+  })
+}
+
+test "a share that's over the limit by the smallest amount stops the group" with scenarios {
+  with_airline("A,A,900\nAX,A X,100.0001", () => {
+    expect night(10, up_to_10, bad: "X") == (1, "0 fresh, 0 older, 2 missing, 0 withheld")
+    expect reason_for("A")
+      == "{crashed("X")}; withholding would cost 11% of its group's revenue; it has no older figure"
+  })
+}
+
+test "the limit is a whole number from 1 to 99" with scenarios {
+  with_airline("A,A,1", () => {
+    for wrong in ["0", "100", "-1", "9.5", "10.0", "10%", "1e1", "0x10", "ten"] {
+      expect night(10, "--withhold-up-to {wrong}", bad: "") == (2, "")
+    }
+
+    expect report_rows().is_empty()
+    for limit in [1, 99] { expect night(10, "--withhold-up-to {limit}", bad: "").0 == 0 }
+  })
+}
+
+test "a group with no revenue can be fresh, but withholds nothing, and nor does a lone flight"
+    with scenarios {
+  with_airline("AX,A X,0\nBC,B C,0\nY,Y,5", () => {
+    expect night(10, "--withhold-up-to 99", bad: "X Y")
+      == (1, "2 fresh, 0 older, 3 missing, 0 withheld")
+    expect reason_for(each("A", "Y")).contains("; withholding would cost 100% of")
+  })
+}
+
+test "a group is committed whether a result or a crash is the last thing that it waits for"
+    with scenarios {
+  with_airline(hub, () => {
+    options = "--retry-after {each("0s", "1m")} --jobs {each(1, 4)} {up_to_10}"
+    expect night(10, options, bad: "X") == (1, "4 fresh, 0 older, 0 missing, 1 withheld")
+  })
+}
+
+test "a flight that's waiting for a retry isn't withheld" with scenarios {
+  with_airline(hub, () => {
+    expect night(10, "--retry-after 2h {up_to_10}", bad: "X")
+      == (1, "1 fresh, 0 older, 4 missing, 0 withheld")
+    expect reason_for("X") == "the deadline came with 3 of 4 flights done; it has no older figure"
+  })
+}
+
+test "a restart after the deadline can add the limit, or drop it" with scenarios {
+  with_airline(hub, () => {
+    expect night(10, "", bad: "").0 == 0
+    expect night(11, "--retry-after 1m", bad: "X") == (1, "1 fresh, 4 older, 0 missing")
+    expect reason_for("A") == crashed("X")
+    expect night(11, up_to_10, bad: "X", time_left: -1m)
+      == (1, "4 fresh, 0 older, 0 missing, 1 withheld")
+    expect night(11, "", bad: "X", time_left: -2m) == (1, "1 fresh, 4 older, 0 missing")
+    expect morning() == "A:older:10 B:older:10 C:fresh:11 X:older:10 Y:older:10"
+  })
+}
+
+test "a flight that brings the machine down is withheld" with scenarios {
+  with_airline("A,A,95\nAX,A X,5", () => {
+    options = "--max-crashes 1 {up_to_10}"
+    _ = start_command(prepare(10, options, bad: ""))
+    scenarios.wait(1500ms)
+    scenarios.power_loss()
+    expect night(10, options, bad: "A") == (1, "1 fresh, 0 older, 0 missing, 1 withheld")
+    expect reason_for("X").contains("(the whole run went down with it); withheld")
+  })
+}
