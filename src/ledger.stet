@@ -332,8 +332,6 @@ pub fn Ledger.figure(self, flight: Str, run: Run) -> Figure? {
 }
 
 // Returns the run that has figures for the most of these flights, and the latest of any that tie.
-// A run for a later morning than tonight's doesn't count. If tonight's start couldn't be recorded,
-// nor does one that's later than the ledger's own.
 pub fn Ledger.best_run(self, flights: [Text], tonight: Run) -> Run? {
   claim if result is some(best) { best <= tonight and @run is some(begun) and best <= begun }
 
@@ -344,9 +342,20 @@ pub fn Ledger.best_run(self, flights: [Text], tonight: Run) -> Run? {
     }
   }
 
-  begun = try @run
-  runs = @runs_with_figures(flights).filter(run => run <= tonight and run <= begun)
-  try runs.max_by(run => (@coverage(flights, run), run))
+  try @usable_runs(flights, tonight).max_by(run => (@coverage(flights, run), run))
+}
+
+// Returns the runs that have a figure for any of these flights. A run for a later morning than
+// tonight's doesn't count. If tonight's start couldn't be recorded, nor does one that's later than
+// the ledger's own.
+pub fn Ledger.usable_runs(self, flights: [Text], tonight: Run) -> List<Run> {
+  claim every run in result { run <= tonight and @run is some(begun) and run <= begun }
+  claim every flight in flights, run: Run {
+    if @run == tonight and run <= tonight and @has_figure(flight, run) { result.has(run) }
+  }
+
+  begun = @run else return []
+  @runs_with_figures(flights).filter(run => run <= tonight and run <= begun)
 }
 
 fn Ledger.runs_with_figures(self, flights: [Text]) -> List<Run> {

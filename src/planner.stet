@@ -224,8 +224,8 @@ fn summary_of(ranked: [Ranked], stale_after: Int) -> Text {
   "{groups} left, {stale.with_commas()} stale, {unlikely.with_commas()} unlikely to finish"
 }
 
-// Returns the age in days of the figures that the report would fall back on, or none if they
-// wouldn't cover every flight.
+// Returns the age in days of the latest run that has figures for every flight, if any does. So a
+// group grows stale while one flight is withheld, though the report falls back on a later run.
 fn age_of(group: Text, night: Night, ledger: Ledger) -> Int? {
   proved require ledger.run == night.run and night.groups.has(group)
   claim is_stale(group, night, ledger)

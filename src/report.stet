@@ -71,9 +71,27 @@ pub fn rows(night: Night, ledger: Ledger, stage: Stage) -> List<Row> {
     if row.figure is some(figure) { figure.run <= night.run }
   }
 
-  // If some run has figures for the whole group, no flight is missing, or gets an older one.
+  // If a group could fall back on some run, none of its flights gets an older figure. One is
+  // missing only if that run or a later one lacks it, and the group can go without all that it
+  // lacks.
   claim every row in result, run: Run {
     if can_fall_back(row.group, run, night, ledger) and row.status is not :withheld {
+      if row.figure is some(figure) {
+        run <= figure.run
+      } else {
+        any used: Run {
+          run <= used
+            and can_fall_back(row.group, used, night, ledger)
+            and not ledger.has_figure(row.flight, used)
+        }
+      }
+    }
+  }
+
+  // Without a limit, that's a run with figures for the whole group, and then no flight goes
+  // without.
+  claim every row in result, run: Run {
+    if night.policy.withhold_up_to is none and is_whole(row.group, run, night, ledger) {
       row.figure is some(figure) and run <= figure.run
     }
   }
@@ -98,11 +116,23 @@ spec fn is_withheld(flight: Text, group: Text, night: Night, ledger: Ledger) -> 
     and any job in night.jobs[group] { job.flight == flight and night.has_given_up_on(job, ledger) }
 }
 
-spec fn can_fall_back(name: Text, run: Run, night: Night, ledger: Ledger) -> Bool {
+spec fn is_whole(name: Text, run: Run, night: Night, ledger: Ledger) -> Bool {
   ledger.run == night.run
     and run <= night.run
     and night.groups.get(name) is some(group)
     and ledger.covers(group.flights, run)
+}
+
+// Whether the run has figures for the group, and lacks at most flights that it can go without.
+spec fn can_fall_back(name: Text, run: Run, night: Night, ledger: Ledger) -> Bool {
+  ledger.run == night.run
+    and run <= night.run
+    and night.groups.get(name) is some(group)
+    and (any flight in group.flights { ledger.has_figure(flight, run) })
+    and night.can_go_without(
+      name,
+      group.flights.filter(flight => not ledger.has_figure(flight, run)),
+    )
 }
 
 // The one run that a group's figures come from, why they aren't fresh, and the jobs that it's fresh
@@ -118,7 +148,7 @@ spec fn Outcome.suits(self, group: Group, night: Night, ledger: Ledger) -> Bool 
     and (if @reason is some(reason) { not reason.is_empty() } else { @run == night.run })
     and every run: Run {
       if @reason is not none and can_fall_back(group.name, run, night, ledger) {
-        @run is some(used) and run <= used and ledger.covers(group.flights, used)
+        @run is some(used) and run <= used and can_fall_back(group.name, used, night, ledger)
       }
     }
 }
@@ -133,9 +163,21 @@ fn outcome_of(group: Group, night: Night, ledger: Ledger, stage: Stage) -> Outco
   }
 
   Outcome {
-    run: ledger.best_run(group.flights, night.run),
+    run: run_to_fall_back_on(group, night, ledger),
     reason: why_unfinished(group, night, ledger, stage),
   }
+}
+
+// A run that withheld a flight still counts, so that fares don't step back to before it.
+fn run_to_fall_back_on(group: Group, night: Night, ledger: Ledger) -> Run? {
+  if night.policy.withhold_up_to is not none {
+    for run in reverse ledger.usable_runs(group.flights, night.run).sorted() {
+      lacking = group.flights.filter(flight => ledger.figure(flight, run) is none)
+      if night.can_go_without(group.name, lacking) { return run }
+    }
+  }
+
+  ledger.best_run(group.flights, night.run)
 }
 
 fn why_unfinished(group: Group, night: Night, ledger: Ledger, stage: Stage) -> Text {

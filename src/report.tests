@@ -80,6 +80,32 @@ test "a group that's within the limit is unfinished until all of its other fligh
   })
 }
 
+// Each flight's fare, as in "A:1 B:", on a night when nothing has been calculated.
+fn fares_on(number: Int, take ledger: Ledger, limit: Percent?) -> Text {
+  ledger.apply(:began(day(number)))
+  all = rows(night_of(number, network_of(hub), limit), ledger, :ended)
+  all.map(row => "{row.flight}:{row.figure?.fare else ""}").join(" ")
+}
+
+test "an unfinished group falls back on the latest run that lacks no more than the limit" {
+  var ledger = Ledger.new()
+  commit_on(edit ledger, 1, "A B X Y")
+  commit_on(edit ledger, 3, "A B")
+  commit_on(edit ledger, 2, "A B X")
+  commit_on(edit ledger, 20, "A B X Y")
+  expect fares_on(4, ledger, 50) == "A:3 B:3 X: Y:"
+  expect fares_on(4, ledger, each(25, 49)) == "A:2 B:2 X:2 Y:"
+  expect fares_on(4, ledger, each(24, none)) == "A:1 B:1 X:1 Y:1"
+}
+
+test "if every run lacks more than the limit, the one with the most figures is used" {
+  var ledger = Ledger.new()
+  commit_on(edit ledger, 1, "B X Y")
+  commit_on(edit ledger, 2, "A B")
+  expect fares_on(3, ledger, 49) == "A: B:1 X:1 Y:1"
+  expect fares_on(3, ledger, 50) == "A:2 B:2 X: Y:"
+}
+
 // A fare is the number of the day that it was calculated on, so this doesn't trust a figure's date.
 test "whatever was committed, an itinerary's fares were all calculated on one night" (
   commits: List<Route>,

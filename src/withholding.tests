@@ -95,6 +95,12 @@ test "each start of a run goes by its own limit, crashes and inputs" with scenar
     expect night(11, up_to_10, bad: "A B C X Y") == (1, "4 fresh, 0 older, 0 missing, 1 withheld")
 
     // X's figure from the 11th has gone, and it still has the one from the 10th.
+    expect night(12, up_to_10, bad: "A B C X Y") == (1, "0 fresh, 4 older, 1 missing, 0 withheld")
+    expect morning() == "A:older:11 B:older:11 C:older:11 X:missing: Y:older:11"
+    expect reason_for("X").ends_with(
+      "revenue; it has no figure from 2027-01-11, the run that the rest of its group uses"
+    )
+
     expect night(12, "", bad: "A B C X Y") == (1, "0 fresh, 5 older, 0 missing")
     expect morning() == "A:older:10 B:older:10 C:older:11 X:older:10 Y:older:10"
   })
@@ -153,6 +159,17 @@ test "a restart after the deadline can add the limit, or drop it" with scenarios
       == (1, "4 fresh, 0 older, 0 missing, 1 withheld")
     expect night(11, "", bad: "X", time_left: -2m) == (1, "1 fresh, 4 older, 0 missing")
     expect morning() == "A:older:10 B:older:10 C:fresh:11 X:older:10 Y:older:10"
+  })
+}
+
+test "while a withheld flight is tried again, the others keep tonight's fares as older ones"
+    with scenarios {
+  with_airline(hub, () => {
+    expect night(10, up_to_10, bad: "").0 == 0 and night(11, up_to_10, bad: "X").0 == 1
+    set_demand("X,5")
+    expect night(11, up_to_10, bad: "", time_left: 500ms).0 == 1
+    expect morning() == "A:older:11 B:older:11 C:fresh:11 X:missing: Y:older:11"
+    expect night(11, up_to_10, bad: "A B C Y") == (0, "5 fresh, 0 older, 0 missing, 0 withheld")
   })
 }
 
