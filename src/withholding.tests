@@ -173,6 +173,21 @@ test "while a withheld flight is tried again, the others keep tonight's fares as
   })
 }
 
+test "a restart that only adds the limit removes the figure that tonight had committed"
+    with scenarios {
+  with_airline(hub, () => {
+    expect night(10, "", bad: "").0 == 0 and night(11, "", bad: "").0 == 0
+    set_demand("X,5")
+    expect night(11, "", bad: "X").0 == 1 and morning().contains("X:older:11")
+    expect night(11, up_to_10, bad: "X") == (1, "4 fresh, 0 older, 0 missing, 1 withheld")
+    expect night(11, "", bad: "X").0 == 1 and morning().contains("X:older:10")
+
+    // Its first result was saved, so undoing the change brings it back with no calculation.
+    set_demand("")
+    expect night(11, up_to_10, bad: "X") == (0, "5 fresh, 0 older, 0 missing, 0 withheld")
+  })
+}
+
 test "a flight that brings the machine down is withheld" with scenarios {
   with_airline("A,A,95\nAX,A X,5", () => {
     options = "--max-crashes 1 {up_to_10}"
