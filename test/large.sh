@@ -26,3 +26,13 @@ night() {
 cp state/fares.csv first.csv
 night
 cmp first.csv state/fares.csv
+
+# The next night, five of the hub's flights always crash, and all of the others are still fresh.
+deadline=$(date -u -d '+2 days 12:00' +%FT%TZ)
+code=0
+summary=$("$PROGRAM" --itineraries itineraries.csv --demand demand.csv --folder state \
+  --deadline "$deadline" --jobs 4 --retry-after 0s --withhold-up-to 1 \
+  sh -c 'case $FARES_FLIGHT in H[1-5]) exit 1; esac; echo 7') || code=$?
+[ $code = 1 ]
+[ "$summary" = "$((flights - 5)) fresh, 0 older, 0 missing, 5 withheld" ]
+[ "$(grep -c '^H[1-5],H0,,,withheld,' state/fares.csv)" = 5 ]
