@@ -196,10 +196,10 @@ pub fn Ledger.apply(edit self, event: Event) {
       @running.swap_remove(job.flight)
       if after > @estimate(job.flight, 0s) { @timings[job.flight] = :at_least(after) }
     }
-    :committed(group) => for saved in group { @add_figure(saved) }
+    :committed(group) => @add_figures(group)
     :committed_without(group, withheld) => {
-      for flight in withheld { @withdraw_figure(flight) }
-      for saved in group { @add_figure(saved) }
+      @withdraw_figures(withheld)
+      @add_figures(group)
     }
     :forgot(flights) => for flight in flights {
       @figures.swap_remove(flight)
@@ -264,6 +264,32 @@ pub fn Ledger.trouble(self, job: Job) -> Trouble {
   }
 }
 
+fn Ledger.add_figures(edit self, group: [Result]) {
+  claim every flight: Text {
+    @figures.get(flight) == (old @figures).get(flight)
+      or any saved in group { saved.job.flight == flight }
+  }
+
+  claim every flight: Text, figure: Figure {
+    if @holds(flight, figure) and not (old self).holds(flight, figure) {
+      @run == figure.run
+        and any saved in group { saved.job.flight == flight and saved.fare == figure.fare }
+    }
+  }
+
+  claim if @run is some(run) {
+    every saved in group { @has_figure(saved.job.flight, run) }
+  }
+
+  claim every flight: Text, figure: Figure {
+    if @run is some(run) and run < figure.run and @doubted.has(figure.run) {
+      if (old self).holds(flight, figure) { @holds(flight, figure) }
+    }
+  }
+
+  for saved in group { @add_figure(saved) }
+}
+
 fn Ledger.add_figure(edit self, saved: Result) {
   run = @run else panic("a run begins before it commits")
   edit figures = @figures.get_or_insert(saved.job.flight, [])
@@ -276,10 +302,21 @@ fn Ledger.add_figure(edit self, saved: Result) {
   figures.push(Figure { run, fare: saved.fare })
 }
 
-// An earlier start of this run may have committed the flight, with inputs that have since changed.
-fn Ledger.withdraw_figure(edit self, flight: Str) {
+// An earlier start of this run may have committed these flights, with other inputs.
+fn Ledger.withdraw_figures(edit self, flights: [Text]) {
+  claim every flight: Text, figure: Figure {
+    @holds(flight, figure)
+      == ((old self).holds(flight, figure) and not (flights.has(flight) and @run == figure.run))
+  }
+
+  claim every flight: Text {
+    flights.has(flight) or @figures.get(flight) == (old @figures).get(flight)
+  }
+
   run = @run else panic("a run begins before it commits")
-  if edit @figures.get(flight) is some(figures) { figures.retain(figure => figure.run != run) }
+  for flight in flights {
+    if edit @figures.get(flight) is some(figures) { figures.retain(figure => figure.run != run) }
+  }
 }
 
 // Returns the fare that this run has saved for the job, if there is one.
@@ -349,6 +386,10 @@ pub fn Ledger.best_run(self, flights: [Text], tonight: Run) -> Run? {
 // tonight's doesn't count. If tonight's start couldn't be recorded, nor does one that's later than
 // the ledger's own.
 pub fn Ledger.usable_runs(self, flights: [Text], tonight: Run) -> List<Run> {
+  claim every run in result {
+    any flight in flights { @has_figure(flight, run) }
+  }
+
   claim every run in result { run <= tonight and @run is some(begun) and run <= begun }
   claim every flight in flights, run: Run {
     if @run == tonight and run <= tonight and @has_figure(flight, run) { result.has(run) }
@@ -361,6 +402,10 @@ pub fn Ledger.usable_runs(self, flights: [Text], tonight: Run) -> List<Run> {
 fn Ledger.runs_with_figures(self, flights: [Text]) -> List<Run> {
   claim every flight in flights, run: Run {
     if @has_figure(flight, run) { result.has(run) }
+  }
+
+  claim every run in result {
+    any flight in flights { @has_figure(flight, run) }
   }
 
   claim every run in result { @has_figures_from(run) }

@@ -83,14 +83,33 @@ spec fn is_in_one_set(flights: [Text], numbers: Map<Text, Size>, sets: graph.Uni
   }
 }
 
+pub spec fn Network.has_listed(self, group: Group) -> Bool {
+  group.itineraries == @positions_in(group.name, @itineraries.size)
+}
+
+// The positions of the group's itineraries, among the first `count`.
+spec fn Network.positions_in(self, group: Text, count: Int) -> [Int] {
+  claim every position in result { 0 <= position < @itineraries.size }
+
+  if not (0 < count <= @itineraries.size) { return [] }
+  before = @positions_in(group, count - 1)
+  if @is_in(@itineraries[count - 1], group) { before + [count - 1] } else { before }
+}
+
+spec fn Network.is_in(self, itinerary: Itinerary, group: Text) -> Bool {
+  itinerary.flights.first() is some(flight) and @group_of.get(flight) == group
+}
+
 // Returns the groups by name, in order of name.
 pub fn Network.groups(self) -> Map<Text, Group> {
   claim are_groups_of(result, @group_of)
+  claim every _, group in result { @has_listed(group) }
 
   var groups = Map<Text, Group>()
   for flight, name in @group_of {
     invariant has_no_strays(groups, @group_of)
     invariant every done, its in @group_of { _rest.has(done) or lists(groups, its, done) }
+    invariant every _, group in groups { group.itineraries.is_empty() }
 
     empty = Group { name, flights: [], revenue: 0.0, itineraries: [] }
     groups.get_or_insert(name, empty).flights.push(flight)
@@ -98,6 +117,7 @@ pub fn Network.groups(self) -> Map<Text, Group> {
 
   for position, itinerary in @itineraries {
     invariant are_groups_of(groups, @group_of)
+    invariant every name, its in groups { its.itineraries == @positions_in(name, position) }
 
     edit group = groups[@group_of[itinerary.flights[0]]]
     group.revenue += F64(itinerary.revenue.units) / 10_000.0
@@ -107,16 +127,73 @@ pub fn Network.groups(self) -> Map<Text, Group> {
   groups
 }
 
+pub spec fn Network.revenue_of(self, group: Text) -> Int {
+  @itineraries.sum(itinerary => if @is_in(itinerary, group) { itinerary.revenue.units } else { 0 })
+}
+
+// The revenue of the group's itineraries that use any of these flights.
+pub spec fn Network.revenue_over(self, group: Text, flights: [Text]) -> Int {
+  @itineraries.sum(itinerary => if @is_in(itinerary, group) {
+    earned_over(itinerary, flights)
+  } else {
+    0
+  })
+}
+
+spec fn earned_over(itinerary: Itinerary, flights: [Text]) -> Int {
+  if any flight in itinerary.flights { flights.has(flight) } { itinerary.revenue.units } else { 0 }
+}
+
 // Returns the revenue of the itineraries that use any of these flights of the group, as a
 // percentage of the group's, rounded up.
 pub fn Network.share(self, group: Group, flights: [Text]) -> Int {
+  proved require @has_listed(group)
+  spec all = @revenue_of(group.name)
+  claim if all > 0 {
+    (result - 1) * all < 100 * @revenue_over(group.name, flights) <= result * all
+  } else {
+    result == 100
+  }
+
   chosen = Set.of(flights)
   var part: i128 = 0, whole: i128 = 0
-  for position in group.itineraries {
+  for done, position in group.itineraries {
+    invariant whole == group.itineraries[..done].sum(at => @itineraries[at].revenue.units)
+    invariant part == group.itineraries[..done].sum(at => earned_over(@itineraries[at], flights))
+
     itinerary = @itineraries[position]
     whole += itinerary.revenue.units
     if itinerary.flights.any(flight => chosen.has(flight)) { part += itinerary.revenue.units }
   }
 
-  if whole == 0 { 100 } else { Int((100 * part + whole - 1) / whole) }
+  proof sum_over_positions(
+    self,
+    group.name,
+    @itineraries.size,
+    itinerary => itinerary.revenue.units,
+  )
+  proof sum_over_positions(
+    self,
+    group.name,
+    @itineraries.size,
+    itinerary => earned_over(itinerary, flights),
+  )
+  if whole > 0 { Int((100 * part + whole - 1).floor_div(whole)) } else { 100 }
+}
+
+proof fn sum_over_positions(
+  network: Network,
+  group: Text,
+  count: Int,
+  amount: fn(Itinerary) -> Int,
+) {
+  require 0 <= count <= network.itineraries.size
+  claim network.positions_in(group, count).sum(at => amount(network.itineraries[at]))
+    == network.itineraries[..count].sum(itinerary => if network.is_in(itinerary, group) {
+      amount(itinerary)
+    } else {
+      0
+    })
+
+  if count > 0 { sum_over_positions(network, group, count - 1, amount) }
 }

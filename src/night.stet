@@ -21,6 +21,7 @@ pub type Night {
 }
   claim are_groups_of(@groups, @network.group_of)
   claim every name, group in @groups { has_jobs_for(@jobs, name, group.flights) }
+  claim every _, group in @groups { @network.has_listed(group) }
 
 pub spec fn has_jobs_for(jobs: Map<Text, List<Job>>, group: Text, flights: [Text]) -> Bool {
   jobs.get(group) is some(list)
@@ -81,11 +82,23 @@ pub fn Night.jobs_to_commit(self, group: Str, ledger: Ledger) -> List<Job>? {
 
 // Whether none of the group's flights has been set aside, or all that have are within the limit.
 pub spec fn Night.goes_on(self, group: Str, ledger: Ledger) -> Bool {
-  given_up = @jobs[group].filter(job => @has_given_up_on(job, ledger))
-  @can_go_without(group, given_up.map(job => job.flight))
+  flights = @flights_given_up_on(group, ledger)
+  flights.is_empty() or @is_within_limit(group, flights)
+}
+
+pub spec fn Night.flights_given_up_on(self, group: Str, ledger: Ledger) -> [Text] {
+  @jobs[group].filter(job => @has_given_up_on(job, ledger)).map(job => job.flight)
+}
+
+pub spec fn Night.is_within_limit(self, group: Str, flights: [Text]) -> Bool {
+  @policy.withhold_up_to is some(limit)
+    and @network.revenue_of(group) > 0
+    and 100 * @network.revenue_over(group, flights) <= limit * @network.revenue_of(group)
 }
 
 pub fn Night.can_go_without(self, group: Str, flights: [Text]) -> Bool {
+  claim result == (flights.is_empty() or @is_within_limit(group, flights))
+
   flights.is_empty()
     or (@policy.withhold_up_to is some(limit) and @network.share(@groups[group], flights) <= limit)
 }

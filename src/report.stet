@@ -35,10 +35,17 @@ pub fn rows(night: Night, ledger: Ledger, stage: Stage) -> List<Row> {
     (row.status is :fresh | :withheld) == night.has_finished(row.group, ledger)
   }
 
-  // It's then withheld exactly if it's set aside, which takes a limit.
+  // It's then withheld exactly if it's set aside.
   claim every row in result {
     (row.status is :withheld) == is_withheld(row.flight, row.group, night, ledger)
-      and if row.status is :withheld { night.policy.withhold_up_to is not none }
+  }
+
+  // A group never goes without more revenue than the limit allows, nor any if there's no limit.
+  claim every row in result {
+    if row.status is :withheld {
+      flights = night.flights_given_up_on(row.group, ledger)
+      flights.has(row.flight) and night.is_within_limit(row.group, flights)
+    }
   }
 
   // No passenger's journey is half fresh, unless the rest of it is withheld and has no fare.
@@ -129,10 +136,12 @@ spec fn can_fall_back(name: Text, run: Run, night: Night, ledger: Ledger) -> Boo
     and run <= night.run
     and night.groups.get(name) is some(group)
     and (any flight in group.flights { ledger.has_figure(flight, run) })
-    and night.can_go_without(
-      name,
-      group.flights.filter(flight => not ledger.has_figure(flight, run)),
-    )
+    and lacks_little(group, run, night, ledger)
+}
+
+spec fn lacks_little(group: Group, run: Run, night: Night, ledger: Ledger) -> Bool {
+  lacking = group.flights.filter(flight => not ledger.has_figure(flight, run))
+  ledger.covers(group.flights, run) or night.is_within_limit(group.name, lacking)
 }
 
 // The one run that a group's figures come from, why they aren't fresh, and the jobs that it's fresh
@@ -170,17 +179,40 @@ fn outcome_of(group: Group, night: Night, ledger: Ledger, stage: Stage) -> Outco
 
 // A run that withheld a flight still counts, so that fares don't step back to before it.
 fn run_to_fall_back_on(group: Group, night: Night, ledger: Ledger) -> Run? {
-  if night.policy.withhold_up_to is not none {
-    for run in reverse ledger.usable_runs(group.flights, night.run).sorted() {
-      lacking = group.flights.filter(flight => ledger.figure(flight, run) is none)
-      if night.can_go_without(group.name, lacking) { return run }
+  proved require identical(night.groups.get(group.name), some(group))
+  claim if result is some(used) { used <= night.run }
+  claim every run: Run {
+    if can_fall_back(group.name, run, night, ledger) {
+      result is some(used) and run <= used and can_fall_back(group.name, used, night, ledger)
     }
+  }
+
+  if night.policy.withhold_up_to is not none {
+    runs = ledger.usable_runs(group.flights, night.run)
+    good = runs.filter(run => has_enough(group, run, night, ledger))
+    prove every run: Run {
+      if can_fall_back(group.name, run, night, ledger) { good.has(run) }
+    }
+
+    prove every run in good {
+      if ledger.run == night.run { can_fall_back(group.name, run, night, ledger) }
+    }
+
+    if good.max() is some(latest) { return latest }
   }
 
   ledger.best_run(group.flights, night.run)
 }
 
+fn has_enough(group: Group, run: Run, night: Night, ledger: Ledger) -> Bool {
+  claim result == lacks_little(group, run, night, ledger)
+
+  lacking = group.flights.filter(flight => ledger.figure(flight, run) is none)
+  night.can_go_without(group.name, lacking)
+}
+
 fn why_unfinished(group: Group, night: Night, ledger: Ledger, stage: Stage) -> Text {
+  proved require identical(night.groups.get(group.name), some(group))
   claim not result.is_empty()
 
   set_aside = night.set_aside(group.name, ledger)

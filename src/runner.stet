@@ -310,11 +310,10 @@ fn Runner.commit_if_complete(edit self, group: Str) {
   // others. It withholds just those that are, and only if they're within the limit.
   claim before Journal.record(journal, event) {
     jobs = (old @night).jobs[group]
-    given_up = jobs.filter(job => (old @night).has_given_up_on(job, journal.ledger))
     others = jobs.filter(job => not (old @night).has_given_up_on(job, journal.ledger))
     event is :committed(_) | :committed_without(_, _)
       and event.committed_results().map(saved => saved.job) == others
-      and event.withheld_flights() == given_up.map(job => job.flight)
+      and event.withheld_flights() == (old @night).flights_given_up_on(group, journal.ledger)
       and (old @night).goes_on(group, journal.ledger)
       and every saved in event.committed_results() {
         journal.ledger.results.get(saved.job.flight) == saved
