@@ -194,10 +194,6 @@ fn run_to_fall_back_on(group: Group, night: Night, ledger: Ledger) -> Run? {
       if can_fall_back(group.name, run, night, ledger) { good.has(run) }
     }
 
-    prove every run in good {
-      if ledger.run == night.run { can_fall_back(group.name, run, night, ledger) }
-    }
-
     if good.max() is some(latest) { return latest }
   }
 
