@@ -58,8 +58,7 @@ None.
 - Once a flight is set aside, no more of its group's flights are started, unless the share of all that
   are set aside is within `--withhold-up-to`. The plan then counts only the others' work, but still all
   of the group's revenue, and "2 of 4 flights done" still counts all of its flights.
-- Flights are withheld as soon as all the others have results, even by a restart after the deadline.
-  That removes any figure that this run committed for them, and no other.
+- A restart after the deadline can withhold flights too, if all the others already have results.
 - Each start goes by its own limit and itineraries, for the share that an older run lacks too. If it
   no longer withholds a flight, the rest of the group isn't fresh until that flight is.
 - A group that was committed tonight, and whose inputs then changed, is `older` until it's done again.

@@ -48,11 +48,29 @@ for the time that's left: a group is worth its revenue times the age of its figu
 its unfinished flights took last time, allowing for any that wait for a retry or run alone. A flight
 that crashes `--max-crashes` times is set aside.
 
+**With `--withhold-up-to PERCENT`,** from 1 to 99, a group can be fresh without its set-aside flights.
+The *share* of some flights is the revenue of the itineraries that use any of them, each counted once,
+as a percentage of their group's, rounded up. In a group with no revenue it's 100.
+- While the share of all of a group's set-aside flights is at most PERCENT, its others go on. Once they
+  all have results they're fresh together, and the set-aside ones are `withheld`, with no fare or run.
+  Over the limit, the group stops, and its reason gives the share: 31% for FF666 in the example.
+- An unfinished group falls back on the latest run that lacks no flights, or only ones whose share is
+  within the limit. Those are `missing`, even if an earlier run has figures for the whole group.
+- A withheld flight is tried again each night. Until it gets a figure its group grows stale, and once
+  that reaches `--stale-after`, the group is among those that go first every night.
+- It isn't an input, so a restart may add, change or drop it, and still reuse the saved results.
+
+Once a flight has been withheld, a release from before this option may not be able to read the folder.
+
 **The output** is fares.csv in `--folder`, which is replaced whole, every 10 s or so as results come
-in and again at the end. A flight is `fresh`, `older` or `missing`, and `run` says which morning its
-fare was calculated for. Keep the folder from night to night, since its journal has the older figures.
-A refused start leaves the report alone, so last night's rows still say `fresh`. Whoever loads it has
-to check `run` as well as `status`.
+in and again at the end. A flight is `fresh`, `older`, `missing` or `withheld`, and `run` says which
+morning its fare was calculated for. Keep the folder from night to night, since its journal has the
+older figures. The summary on standard output counts `withheld` only if the option is given.
+
+**If you load the report,** drop a withheld flight's previous fare, and price no itinerary over that
+flight. Its old fare would otherwise be combined with the fresh ones of its connections. The same goes
+for a missing flight. Check `run` as well as `status`, since a refused start leaves the report alone,
+and last night's rows then still say `fresh`.
 
 **If a date is wrong,** a run may find figures that are dated one to seven days after it. It keeps them,
 and doesn't use them. It can't tell whether their date or its own is the wrong one, so they're removed
@@ -62,7 +80,7 @@ from a mistyped deadline.
 | Exit code | Meaning |
 |-|-|
 | 0 | Every figure is fresh. |
-| 1 | The night is over, and some aren't. |
+| 1 | The night is over, and some are older, missing or withheld. |
 | 2 | The arguments, the input or the command can't be used, or another run has the folder. |
 | 3 | The disk, the journal or the system failed, or the command's files changed. Start it again. |
 
@@ -72,21 +90,28 @@ systemd, use `Restart=on-failure`, `SuccessExitStatus=1` and `RestartPreventExit
 ## What's proved
 **The report**
 - It has a row for every flight, and no itinerary's flights have figures from different runs.
-- A flight is fresh exactly when tonight's run has committed its whole group with the present
-  fingerprints, so no itinerary is half fresh. A fresh fare is that flight's saved result.
-- Every other flight has a reason, and any figure that it shows was committed for it, and isn't dated
+- A flight is fresh or withheld exactly when tonight's run has committed its group with the present
+  fingerprints, apart from set-aside flights that are within the limit and have no figure from tonight.
+  So an itinerary with a fresh flight has only fresh and withheld ones. A fresh fare is that flight's
+  saved result.
+- The withheld flights are exactly the set-aside ones of such a group, and show no figure. Together
+  their exact share is within the limit. Without the option there are none.
+- A flight that isn't fresh has a reason, and any figure that it shows was committed for it, and isn't dated
   after tonight's run.
 - Once tonight's start is in the journal, a flight whose whole group has figures from some run, up to
-  tonight's, shows a figure from that run or a later one.
+  tonight's, shows a figure from that run or a later one. With the option, a run also counts if it
+  lacks only flights within the limit, and a flight may instead be withheld, or be missing because
+  that run or a later such one lacks it.
 - While it works, the program writes only its journal and these rows, which replace a file whole.
 
-In these, a run is its date. What a reason says, writing the rows as CSV, and when they're published
-are only tested.
+In these, a run is its date. What a reason says, which run is used when none has enough figures,
+writing the rows as CSV, and when they're published are only tested.
 
 **Older figures**
 - Beginning a run removes no figure with another date, and forgets no flight that's still flown.
 - It removes its own date's figures exactly when a run has begun one to seven days before that date,
   since the date's last start. While such a date is still ahead, no commit removes them.
+- Withholding a flight removes this run's figure for it, and no other run's.
 
 Which figures a commit does remove, to keep the last seven runs', is only tested.
 
@@ -97,8 +122,9 @@ Which figures a commit does remove, to keep the last seven runs', is only tested
 - A result is offered for reuse exactly when its fingerprint matches. It's kept through the restarts
   of its run, until its flight is calculated again or another run begins, and is never carried into
   another run.
-- A commit has the saved results of one whole group. Nothing else makes a figure, and a figure is
-  dated with the run that committed it.
+- A commit is one event. It has the saved results of all of one group's flights but those that are set
+  aside, and withholds just those, within the limit. Nothing else makes a figure, and a figure is dated
+  with the run that committed it.
 - A flight's start is in the journal before its command starts, and recording an event only changes
   the ledger once the journal has accepted it.
 
@@ -109,8 +135,9 @@ after a crash are only tested.
 **The plan**
 - Its queue has the flights of stale groups before all others. A group is stale unless one run, less
   than `--stale-after` days old, has figures for all of its flights.
-- It has every flight that lacks a result, apart from those that are running or waiting for a retry,
-  and the groups of those that were set aside. It has no others.
+- It has every flight that lacks a result, apart from those that are running, waiting for a retry or
+  set aside, and the rest of a group whose set-aside flights aren't within a limit that was given.
+  It has no others.
 - Flights are started from the front of that queue, and none is skipped. By the program's own record
   of what's running, none starts beyond `--jobs`, or beside one that has to run alone.
 
@@ -122,8 +149,10 @@ brute force) are only tested.
 Besides the above: reading the inputs, that groups are no larger than they need be, the deadline,
 signals and forgetting flights. src/nights.tests takes drawn airlines, with one to three jobs, through
 kills, power failures, a failing disk and changes of input on a simulated machine. It traces every
-published fare back to what it was calculated from. The scripts in test/ use real processes and
-signals. With a trivial command, 40,000 flights and 810,000 itineraries took under a minute and 330 MB.
+published fare back to what it was calculated from. src/withheld_nights.tests compares nights with
+crashing flights and changing limits with a plain model. The scripts in test/ use real processes and
+signals. With a trivial command, 40,000 flights and 810,000 itineraries took about a minute and 340 MB,
+or two minutes if 100 flights of the hub were withheld, since a new plan follows each crash.
 
 ## Limits
 The command's files are checked at run time, each time that a flight ends, by what the system records
