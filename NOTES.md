@@ -1,7 +1,11 @@
 # Notes
 
 ## Open questions about the spec
-None.
+Should `--first` outrank the staleness limit? Its ticket puts a named group ahead of all that weren't
+named, but SPEC.md puts stale groups before all others, and the ticket doesn't mention them. So rule 3
+is kept: a named group that isn't stale waits for every stale one, named or not. On a short night they
+may leave it no time. A restart with a larger `--stale-after` gets round that, except for groups with a
+flight that has no figure.
 
 ## Rules that must always hold
 1. No connecting itinerary ever combines figures from different runs.
@@ -15,14 +19,20 @@ None.
 8. Beginning a run never removes another date's figures from a flight that's still flown.
 9. A flight is withheld only if it's set aside, and a group's withheld flights together are never over
    the limit.
+10. Naming a flight with `--first` changes only the order of the work. It never drops a group, or has a
+    saved result calculated again.
 
 ## Other rules
 - A run is one night's work, with all of its restarts. Two starts with the same date are one run however
   far apart they are, unless a run in the week before that date came between them.
 - A result that an earlier night saved is never reused, even if its inputs are the same. So a group that
   needs more than a whole night never finishes.
-- A stale group that can't finish in time still goes before the others, after the stale groups that can.
-  It may use up the night, and again on the next one.
+- A stale group that can't finish in time still goes before those that aren't stale. Unless it's named,
+  it goes after the stale groups that can. It may use up the night, and again on the next one.
+- A named group leaves the others any of the jobs' time that it can't use before the deadline, as when
+  it has one very long flight, or a retry that's due too late.
+- Any `--first` name that's in no itinerary is ignored, even one that no flight could have. It gets one
+  line at each start, however often it's given.
 - If a new itinerary joins flights whose older figures are from different runs, an unfinished group
   falls back on the run that has figures for most of its flights. Any other flight in it gets none.
   With `--withhold-up-to`, that's only if no run lacks just flights whose share is within the limit.
@@ -42,10 +52,10 @@ None.
 - A command that leaves a process running counts as a crash, and the process is killed.
 - A group is named after its first flight in order of name.
 - Age is counted in days up to tonight's morning. A group is stale if any of its flights has no figure.
-- A group that looks too long to finish still gets any time that's left at the end.
+- A group that isn't named and looks too long to finish still gets any time that's left at the end.
 - A flight that crashed waits `--retry-after` before its next try, and other groups go on meanwhile,
-  even if its own is stale. No running flight is stopped for it, so a long one can cost it its retry.
-  A restart ends the wait.
+  even if its own is stale or named. No running flight is stopped for it, so a long one can cost it its
+  retry. A restart ends the wait.
 - If the whole program dies, that counts as a crash of the flight that was running. If several were,
   none is blamed. Either way, each of them runs alone for the rest of the night.
 - A deadline or a signal is no crash. Nor is a command's death by SIGTERM, SIGINT or SIGHUP, if this
