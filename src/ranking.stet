@@ -9,12 +9,14 @@ pub data Candidate {
   // Estimates of the work that's left, and of how long that takes even with all of the jobs.
   work: Duration,
   span: Duration,
+  // Where it comes among the groups that were named with --first, if it's one of them.
+  place: Size? = none,
 }
 
 pub data Budget { time_left: Duration, max_jobs: Int } where max_jobs >= 1
 
-// Groups are attempted in this order. One that's unlikely to finish still gets any time that's left
-// at the end, since the estimates may be wrong.
+// Groups that weren't named are attempted in this order. One that's unlikely to finish still gets
+// any time that's left at the end, since the estimates may be wrong.
 pub type Outlook =
   | urgent  // It needs so long that it would miss the deadline if it went last.
   | fits
@@ -50,7 +52,11 @@ pub fn rank(candidates: [Candidate], stale_after: Int, budget: Budget) -> List<R
   var all =
     List.filled_by(candidates.size, i => Ranked { candidate: candidates[i], outlook: outlooks[i] })
   all.sort_by(ranked => -ranked.candidate.item(stale_after).value_per_second())
-  all.sort_by(ranked => (not ranked.candidate.is_stale(stale_after), Int(ranked.outlook)))
+  all.sort_by(ranked => {
+    place = ranked.candidate.place
+    (not ranked.candidate.is_stale(stale_after), place is none, place else 0, Int(ranked.outlook))
+  })
+
   all
 }
 
@@ -59,16 +65,27 @@ fn Candidate.item(self, stale_after: Int) -> Item {
   Item { value: @revenue * F64(max(@age else stale_after, 1)), work: @work }
 }
 
-// The stale groups compete for all of the time, and the others for what they leave.
+// The stale groups have all of the time, and the others what they leave. Of each kind, the named
+// ones take what they need in turn, and the rest compete.
 fn outlooks_of(candidates: [Candidate], stale_after: Int, budget: Budget) -> List<Outlook> {
   var outlooks = List.filled(candidates.size, Outlook.unlikely)
   var room = budget.time_left * budget.max_jobs
   for is_stale in [true, false] {
-    var rivals = List<Size>(), tier_work = 0s
+    var named = List<(Size, Size)>(), rivals = List<Size>(), unnamed_work = 0s
     for position, candidate in candidates {
       if candidate.is_stale(stale_after) != is_stale { continue }
-      tier_work += candidate.work
-      if candidate.span <= budget.time_left { rivals.push(position) }
+      if candidate.place is some(place) {
+        named.push((place, position))
+      } else {
+        unnamed_work += candidate.work
+        if candidate.span <= budget.time_left { rivals.push(position) }
+      }
+    }
+
+    for (_, position) in named.sorted() {
+      candidate = candidates[position]
+      room -= candidate.work
+      if room >= 0s and candidate.span <= budget.time_left { outlooks[position] = :fits }
     }
 
     items = rivals.map(position => candidates[position].item(stale_after))
@@ -80,7 +97,7 @@ fn outlooks_of(candidates: [Candidate], stale_after: Int, budget: Budget) -> Lis
       outlooks[position] = if candidate.span > time_if_last { :urgent } else { :fits }
     }
 
-    room -= tier_work
+    room -= unnamed_work
   }
 
   outlooks

@@ -47,3 +47,42 @@ test "ties keep their order, and nothing is lost when the time is up" {
   expect order([group("a", 0, 1), group("b", 0, 1)], -9) == "a:unlikely b:unlikely"
   expect order([], 9) == ""
 }
+
+fn named(place: Size, take candidate: Candidate) -> Candidate { Candidate { ..candidate, place } }
+
+test "a named group goes first, even if it earns nothing and can't finish" {
+  rich = group("rich", 1_000_000, 10, age: 2)
+  expect order([rich, named(0, group("sale", 0, 90))], 100) == "sale:fits rich:fits"
+  expect order([rich, named(0, group("sale", 0, 500))], 100) == "sale:unlikely rich:unlikely"
+}
+
+test "named groups go in the order of their places, and each has the time that's left by then" {
+  candidates = [named(7, group("rich", 900, 10)), named(2, group("poor", 1, 95))]
+  expect order(candidates, 105) == "poor:fits rich:fits"
+  expect order(candidates, 100) == "poor:fits rich:unlikely"
+  expect order(candidates, 50) == "poor:unlikely rich:unlikely"
+}
+
+test "a group that's named and isn't stale waits for all that are stale" {
+  candidates = [
+    group("rich", 900, 10),
+    named(0, group("sale", 1, 10)),
+    group("stale", 50, 10, age: 3),
+    named(1, group("stale_sale", 1, 10, age: each(3, none))),
+  ]
+  expect order(candidates, 100) == "stale_sale:fits stale:fits sale:fits rich:fits"
+  expect order(candidates, 25) == "stale_sale:fits stale:fits sale:unlikely rich:unlikely"
+  expect order(candidates, 15) == "stale_sale:fits stale:unlikely sale:unlikely rich:unlikely"
+}
+
+test "the others compete for the time that a named group leaves" {
+  age = each(1, 3)
+  candidates = [
+    group("hub", 1000, 100, age),
+    group("spoke", 200, 10, age),
+    named(0, group("sale", 1, 50, age)),
+  ]
+  expect order(candidates, 160) == "sale:fits spoke:fits hub:fits"
+  expect order(candidates, 155) == "sale:fits hub:fits spoke:unlikely"
+  expect order(candidates, 105) == "sale:fits spoke:fits hub:unlikely"
+}
