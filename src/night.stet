@@ -9,6 +9,7 @@ pub data Policy {
   max_crashes: Int,  // A flight that has crashed this often is set aside.
   // A group may go without flights whose share of its revenue is at most this.
   withhold_up_to: Percent? = none,
+  first: List<Text> = [],  // These flights' groups go ahead of others, in this order.
 }
 
 pub type Night {
@@ -49,6 +50,18 @@ pub fn Night.new(
   }
 
   Night { run, policy, network, groups, jobs }
+}
+
+// Returns each named group's place, which is where the first of its flights comes among the names.
+pub fn Night.places(self) -> Map<Text, Size> {
+  var places = Map<Text, Size>()
+  for place, flight in @policy.first {
+    if @network.group_of.get(flight) is some(group) and not places.has(group) {
+      places[group] = place
+    }
+  }
+
+  places
 }
 
 // Returns the group's jobs that have been set aside.

@@ -112,6 +112,7 @@ fn work_in_order(night: Night, ledger: Ledger, situation: Situation) -> (List<Jo
   }
 
   typical = ledger.mean_duration() else first_guess
+  places = night.places()
   var candidates = List<Candidate>(), lacking = Map<Text, List<Job>>()
   for name, group in night.groups {
     invariant every candidate in candidates {
@@ -136,6 +137,7 @@ fn work_in_order(night: Night, ledger: Ledger, situation: Situation) -> (List<Jo
       age: age_of(name, night, ledger),
       work: costs.sum(cost => cost.work),
       span: span_of(costs, situation.budget.max_jobs),
+      place: places.get(name),
     })
 
     lacking[name] = jobs

@@ -9,10 +9,11 @@ fn queue_on(
   ledger: Ledger,
   situation: Situation,
   limit: Percent? = none,
+  first: Str = "",
 ) -> Text {
   var tonight = copy ledger
   tonight.apply(:began(day(number)))
-  planned = plan(night_of(number, network_of(routes), limit), tonight, situation)
+  planned = plan(night_of(number, network_of(routes), limit, first), tonight, situation)
   planned.queue.map(queued => queued.flight).join(" ")
 }
 
@@ -122,6 +123,40 @@ test "the time that a flight has been running counts as work done" {
   (elapsed, expected) = each((1s, "C B"), (9s, "B C"))
   situation = Situation { ..within(15s), running: Map.of_pairs([("A", elapsed)]) }
   expect queue_on(2, ["A B", "A", "C"], ledger, situation) == expected
+}
+
+test "a group takes the earliest place of any of its flights, and keeps its own order" {
+  var ledger = Ledger.new()
+  commit_on(edit ledger, 1, "A B C D E")
+  (first, expected) = each(
+    ("", "A B C D E"),
+    ("E", "D E A B C"),
+    ("E C", "D E B C A"),
+    ("C E", "B C D E A"),
+    ("E C D E", "D E B C A"),
+    ("Z C e", "B C A D E"),
+  )
+  expect queue_on(2, ["A", "B C", "D E"], ledger, within(1h), first: first) == expected
+}
+
+test "a named group goes after another from the morning that the other is stale" {
+  var ledger = Ledger.new()
+  commit_on(edit ledger, 1, "A")
+  commit_on(edit ledger, 2, "B")
+  expect queue_on(3, ["A", "B"], ledger, within(1h), first: "B") == "B A"
+  expect queue_on(4, ["A", "B"], ledger, within(1h), first: "B") == "A B"
+  expect queue_on(4, ["A", "B"], ledger, within(1h), first: "B A") == "A B"
+  expect queue_on(5, ["A", "B"], ledger, within(1h), first: "B A") == "B A"
+}
+
+test "naming a set-aside flight doesn't bring it back, but places the rest of its group" {
+  routes: List<Text> = ["A B", "A", "A", "A X", "C", "C", "C"]
+  var ledger = Ledger.new()
+  ledger.apply(:began(day(1)))
+  set_aside(edit ledger, "X")
+  expect queue_on(1, routes, ledger, within(1h), limit: 25) == "C A B"
+  expect queue_on(1, routes, ledger, within(1h), limit: 25, first: "X") == "A B C"
+  expect queue_on(1, routes, ledger, within(1h), limit: 24, first: "X") == "C"
 }
 
 // Time goes in turns of 10 s, which is what each flight takes.

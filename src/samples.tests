@@ -69,10 +69,20 @@ pub fn set_aside(edit ledger: Ledger, flights: Str) {
   }
 }
 
-pub fn night_of(number: Int, take network: Network, withhold_up_to: Percent? = none) -> Night {
+pub fn night_of(
+  number: Int,
+  take network: Network,
+  withhold_up_to: Percent? = none,
+  first: Str = "",
+) -> Night {
   Night.new(
     day(number),
-    Policy { stale_after: 3, max_crashes: 3, withhold_up_to },
+    Policy {
+      stale_after: 3,
+      max_crashes: 3,
+      withhold_up_to,
+      first: first.words().map(flight => copy flight),
+    },
     network,
     flight => job(flight).inputs,
   )
