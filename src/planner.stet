@@ -131,13 +131,16 @@ fn work_in_order(night: Night, ledger: Ledger, situation: Situation) -> (List<Jo
     if jobs.is_empty() { continue }
 
     costs = jobs.map(job => cost_of(job, ledger, typical, situation))
+
+    // A named group is attempted whether or not it fits, so all that matters is what it leaves.
+    place = places.get(name)
     candidates.push(Candidate {
       group: name,
       revenue: group.revenue,
       age: age_of(name, night, ledger),
-      work: costs.sum(cost => cost.work),
+      work: costs.sum(cost => if place is none { cost.work } else { cost.work_by_deadline }),
       span: span_of(costs, situation.budget.max_jobs),
-      place: places.get(name),
+      place,
     })
 
     lacking[name] = jobs
@@ -194,8 +197,9 @@ fn needed_jobs(group: Text, night: Night, ledger: Ledger, typical: Duration) -> 
   jobs
 }
 
-// How long a flight has to wait, how long it then takes, and how much of the jobs' time that uses.
-data Cost { wait: Duration, time: Duration, work: Duration }
+// How long a flight has to wait, how long it then takes, and how much of the jobs' time that uses,
+// in all and if the deadline stops it.
+data Cost { wait: Duration, time: Duration, work: Duration, work_by_deadline: Duration }
 
 fn cost_of(job: Job, ledger: Ledger, typical: Duration, situation: Situation) -> Cost {
   elapsed = situation.running.get(job.flight) else 0s
@@ -203,7 +207,9 @@ fn cost_of(job: Job, ledger: Ledger, typical: Duration, situation: Situation) ->
 
   // A suspect runs alone, and so keeps the other jobs idle.
   jobs_used = if ledger.trouble(job).is_suspect { situation.budget.max_jobs } else { 1 }
-  Cost { wait: situation.resting.get(job.flight) else 0s, time: left, work: left * jobs_used }
+  wait = situation.resting.get(job.flight) else 0s
+  by_deadline = min(left, max(situation.budget.time_left - wait, 0s))
+  Cost { wait, time: left, work: left * jobs_used, work_by_deadline: by_deadline * jobs_used }
 }
 
 // Returns a time that no schedule of these flights could beat.

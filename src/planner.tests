@@ -159,6 +159,26 @@ test "naming a set-aside flight doesn't bring it back, but places the rest of it
   expect queue_on(1, routes, ledger, within(1h), limit: 24, first: "X") == "C"
 }
 
+// H and J earn the most, and S the most for its time. N is the one to name.
+fn hub_spoke_and_sale() -> List<Text> { List.filled(3, Text("H J")) + ["S", "S", "N"] }
+
+test "a named flight that's far too long takes only one job's time from the others" {
+  var ledger = Ledger.new()
+  commit_on(edit ledger, 1, "H J S N")
+  ledger.apply(:stopped(job("N"), 10h))
+  (time_left, expected) = each((15s, "N S H J"), (25s, "N H J S"))
+  situation = Situation { budget: Budget { time_left, max_jobs: 2 } }
+  expect queue_on(2, hub_spoke_and_sale(), ledger, situation, first: "N") == expected
+}
+
+test "the plan keeps time for a named flight's retry, as far as that's before the deadline" {
+  var ledger = Ledger.new()
+  commit_on(edit ledger, 1, "H J S N")
+  (wait, expected) = each((1s, "S H J"), (19s, "S H J"), (20s, "H J S"), (1h, "H J S"))
+  situation = Situation { ..within(25s), resting: Map.of_pairs([("N", wait)]) }
+  expect queue_on(2, hub_spoke_and_sale(), ledger, situation, first: "N") == expected
+}
+
 // Time goes in turns of 10 s, which is what each flight takes.
 type Turns = Int where 0 <= it <= 6
 type Jobs = Int where 1 <= it <= 3
