@@ -33,6 +33,8 @@ data Arguments {
   retry_after: Pause = 30s,   // how long a flight waits after a crash
   timeout: Timeout?,          // count a calculation that takes longer as a crash
   input: List<cli.File>,      // another file, or a folder, that PROGRAM reads
+  // attempt this flight's group first, in the order given, but stale groups before any that aren't
+  first: List<Text>,
   program: cli.Setting,
   rest: cli.Rest,
 }
@@ -42,6 +44,7 @@ Arguments is cli.Cli {
   deadline as "--deadline TIME"
   stale_after as "--stale-after DAYS"
   withhold_up_to as "--withhold-up-to PERCENT"
+  first as "--first FLIGHT"
   program as "PROGRAM"
   rest as "ARGUMENT"
 }
@@ -118,6 +121,7 @@ fn recalculate(arguments: Arguments) -> runner.Ending {
     stale_after: arguments.stale_after,
     max_crashes: arguments.max_crashes,
     withhold_up_to: arguments.withhold_up_to,
+    first: arguments.first,
   }
 
   tonight = Night.new(run, policy, Network.new(all), flight => command.fingerprint(flight))
@@ -140,6 +144,12 @@ fn recalculate(arguments: Arguments) -> runner.Ending {
   saved = Journal.open(folder)
   if saved.ledger.run is some(latest) and run < latest and deadline <= Clock.now() {
     fail Refusal { message: "the run for {run} is over, and the one for {latest} has begun" }
+  }
+
+  for flight in Set.of(arguments.first) {
+    if not tonight.network.group_of.has(flight) {
+      Log.line("--first {flight} is ignored, since it's in no itinerary")
+    }
   }
 
   options = runner.Options {

@@ -454,6 +454,62 @@ test "a small group is passed over until it's stale, and then goes before the ri
   })
 }
 
+test "a named group is fresh after a short night, though it earns nothing" with scenarios {
+  with_airline("rich,A,1000000\nsale,B C,0", () => {
+    expect night(1).exit_code == 0
+    result = night(2, "05:00:25", "--first C")
+    expect result.exit_code == 1 and result.stdout == "2 fresh, 1 older, 0 missing\n"
+    expect morning() == "A:older:01 B:fresh:02 C:fresh:02"
+  })
+}
+
+test "a named group that's too long is attempted anyway, until another is stale" with scenarios {
+  with_airline("rich,A,1000000\nsale,L,0", () => {
+    expect night(1).exit_code == 0
+    Started.clear()
+    expect night(3, "05:00:15", "--first L").exit_code == 1 and started() == "L"
+
+    // With more time L is finished, so only A is stale on the next night.
+    expect night(3, "05:01:05", "--first L").exit_code == 1 and morning() == "A:older:01 L:fresh:03"
+    Started.clear()
+    expect night(4, "05:00:15", "--first L").exit_code == 1 and started() == "A L"
+  })
+}
+
+test "others go on while a named flight waits for a retry, and then it's next" with scenarios {
+  with_airline("rich,A4 B4 C4,1000\nsale,Y1,0", () => {
+    expect night(options: "--first Y1 --retry-after 6s").exit_code == 0
+    expect timeline() == "Y1@0 A4@1 B4@5 Y1@9 C4@10"
+  })
+}
+
+test "a restart may add, change or drop a name, and no result is calculated again" with scenarios {
+  with_airline("rich,A B,1000\nsome,C D,10\nsale,E F,0", () => {
+    for options in ["", "--first F", "--first D"] {
+      _ = start_command(command(options: options))
+      scenarios.wait(15s)
+      scenarios.power_loss()
+    }
+
+    expect night().exit_code == 0 and started() == "A B E F C D B D F"
+    expect night(options: "--first A").exit_code == 0 and started() == "A B E F C D B D F"
+  })
+}
+
+test "a name that's in no itinerary gets one line, and the night goes on" with scenarios {
+  with_airline("rich,A,100\nsale,B,0", () => {
+    result = night(options: "--first Z9 --first a --first B --first Z9 --first=A,B --first=")
+    expect result.exit_code == 0 and result.stdout == "2 fresh, 0 older, 0 missing\n"
+    expect started() == "B A"
+    expect result.stderr.lines().filter(line => line.cut(':').0 is not "plan" | "journal") == [
+      "--first Z9 is ignored, since it's in no itinerary",
+      "--first a is ignored, since it's in no itinerary",
+      `--first "A,B" is ignored, since it's in no itinerary`,
+      `--first "" is ignored, since it's in no itinerary`,
+    ]
+  })
+}
+
 test "after a restart, the plan suits the time that's left" with scenarios {
   with_airline("hub,A B C D,1000\nspoke,E,10", () => {
     expect night(1).exit_code == 0
