@@ -65,7 +65,7 @@ type Change =
   | two_nights_later
 
 type Ending = killed(Seconds) | power_fails(Seconds) | signaled(Seconds) | finishes
-data Restart { change: Change, ending: Ending }
+data Restart { change: Change, ending: Ending, first: [Flight?; 3] = [none, none, none] }
 type Restarts = List<Restart> where it.size <= 6
 
 data Airline { routes: [Route; 3], jobs: Jobs }
@@ -77,6 +77,7 @@ type World {
   demand: [Int; 3] = [0; 3],
   model: Int = 0,
   rate: Int = 0,
+  named: List<Text> = [],
   // The serial number of each flight's latest result, and of its figure from each night.
   saved: Map<Text, Int> = Map(),
   figures: Map<(Text, Int), Int> = Map(),
@@ -121,6 +122,21 @@ fn World.is_stale(self, flight: Text) -> Bool {
   @tonight - night >= 2
 }
 
+// Whether the flight's group was named, and the other's wasn't, or only later.
+fn World.is_named_before(self, flight: Text, other: Text) -> Bool {
+  for name in @named {
+    if @group_of(other).has(name) { return false }
+    if @group_of(flight).has(name) { return true }
+  }
+
+  false
+}
+
+fn World.goes_before(self, flight: Text, other: Text) -> Bool {
+  if @is_stale(flight) != @is_stale(other) { return @is_stale(flight) }
+  @is_named_before(flight, other)
+}
+
 // Makes the change, and returns the command line for the next start.
 fn World.prepare(edit self, change: Change) -> Text {
   match change {
@@ -142,7 +158,8 @@ fn World.prepare(edit self, change: Change) -> Text {
 
   files = "--itineraries trips --demand demand --input model --input rates --folder state"
   policy = "--stale-after 2 --max-crashes 99 --retry-after 0s --jobs {@airline.jobs}"
-  "{files} {policy} --deadline {day(@tonight)}T06:00:00Z ./calc"
+  names = @named.map(flight => "--first {flight}").join(" ")
+  "{files} {policy} {names} --deadline {day(@tonight)}T06:00:00Z ./calc"
 }
 
 // Calculations end on whole seconds, so it's certain which of them were done in time.
@@ -167,6 +184,7 @@ fn run_until(ending: Ending, command: Str) {
 }
 
 fn World.restart(edit self, restart: Restart) {
+  @named = restart.first.filter_map(flight => flight.map(its => Text(its.name)))
   command = @prepare(restart.change)
   first = Calculations.list().size
   run_until(restart.ending, command)
@@ -208,12 +226,11 @@ fn World.check_starts(self, calculations: [Calculated]) {
 
     expect running < @airline.jobs
 
-    if not @is_stale(flight) {
-      for stale in @flights().filter(other => @is_stale(other) and not @has_result(other)) {
-        expect calculations.any(other => {
-          other.given.flight == stale and other.began <= calculated.began + 100ms
-        })
-      }
+    for ahead in @flights()
+        .filter(other => @goes_before(other, flight) and not @has_result(other)) {
+      expect calculations.any(other => {
+        other.given.flight == ahead and other.began <= calculated.began + 100ms
+      })
     }
   }
 }
@@ -264,6 +281,28 @@ test "through restarts and changes of input, the program agrees with a plain mod
     var world = World { airline }
     for restart in restarts { world.restart(restart) }
     world.restart(Restart { change: :nothing, ending: :finishes })
+  })
+}
+
+// A drawn airline is often one group, and all of it stale. This one's three groups differ in age.
+test "groups of different ages agree with the model, whichever are named" (
+  jobs: Jobs,
+  first: [Flight?; 3],
+  restarts: Restarts,
+) with scenarios {
+  set_time_limit(120s)
+  routes = [
+    Route { first: :c, second: :e, third: none },
+    Route { first: :b, second: :f, third: none },
+    Route { first: :a, second: :d, third: none },
+  ]
+
+  with_calculator(() => {
+    var world = World { airline: Airline { routes, jobs } }
+    world.restart(Restart { change: :nothing, ending: :finishes })
+    world.restart(Restart { change: :next_night, ending: :signaled(2) })
+    world.restart(Restart { change: :next_night, ending: :finishes, first })
+    for restart in restarts { world.restart(restart) }
   })
 }
 

@@ -86,3 +86,22 @@ test "the others compete for the time that a named group leaves" {
   expect order(candidates, 155) == "sale:fits hub:fits spoke:unlikely"
   expect order(candidates, 105) == "sale:fits spoke:fits hub:unlikely"
 }
+
+type Small = Int where 0 <= it <= 9
+data Drawn { revenue: Small, seconds: Small, is_stale: Bool }
+
+test "behind a named group, the others rank as they would on a night that's so much shorter" (
+  drawn: List<Drawn>,
+  sale_seconds: Small,
+  seconds_left: Small,
+) {
+  var others = List<Candidate>()
+  for index, its in drawn {
+    other = group("{index}", its.revenue, its.seconds, age: if its.is_stale { 3 } else { 1 })
+    others.push(Candidate { ..other, span: other.work })
+  }
+
+  sale = named(0, group("sale", 1, sale_seconds, age: 3))
+  (head, rest) = order(others + [sale], sale_seconds + 3 * seconds_left).cut(' ')
+  expect head.starts_with("sale:") and (rest else "") == order(others, 3 * seconds_left)
+}

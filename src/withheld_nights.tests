@@ -59,6 +59,7 @@ data Start {
   limit: Limit = :half,
   max_crashes: OneOrTwo = 1,
   bad: [Flight?; 2] = [none, none],
+  first: Flight? = none,  // The model takes no notice of this, since it only changes the order.
   ending: Ending = :finishes,
 }
 
@@ -180,7 +181,8 @@ fn World.prepare(edit self, start: Start) -> Text {
   limit = if start.limit.percent is some(percent) { "--withhold-up-to {percent}" } else { "" }
   policy = "{limit} --max-crashes {start.max_crashes} --retry-after 0s --jobs {@airline.jobs}"
   files = "--itineraries trips --demand demand --folder state"
-  "{files} {policy} --deadline {day(@tonight)}T06:00:00Z ./calc"
+  named = if start.first is some(flight) { "--first {flight.name}" } else { "" }
+  "{files} {policy} {named} --deadline {day(@tonight)}T06:00:00Z ./calc"
 }
 
 fn World.run(edit self, start: Start) {
