@@ -54,6 +54,8 @@ pub fn Night.new(
 
 // Returns each named group's place, which is where the first of its flights comes among the names.
 pub fn Night.places(self) -> Map<Text, Size> {
+  claim every group: Text { result.get(group) == @place_of(group) }
+
   var places = Map<Text, Size>()
   for place, flight in @policy.first {
     if @network.group_of.get(flight) is some(group) and not places.has(group) {
@@ -62,6 +64,10 @@ pub fn Night.places(self) -> Map<Text, Size> {
   }
 
   places
+}
+
+pub spec fn Night.place_of(self, group: Text) -> Int? {
+  @policy.first.find_where(flight => @network.group_of.get(flight) == group)
 }
 
 // Returns the group's jobs that have been set aside.

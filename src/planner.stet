@@ -52,6 +52,20 @@ pub spec fn has_stale_first(jobs: [Job], night: Night, ledger: Ledger) -> Bool {
   }
 }
 
+// Only staleness lets a group go before one that was named ahead of it.
+pub spec fn may_go_before(group: Text, other: Text, night: Night, ledger: Ledger) -> Bool {
+  not ranking.is_ahead(night.place_of(other), night.place_of(group))
+    or (is_stale(group, night, ledger) and not is_stale(other, night, ledger))
+}
+
+pub spec fn has_named_first(jobs: [Job], night: Night, ledger: Ledger) -> Bool {
+  every later in 0..jobs.size, earlier in 0..later {
+    night.network.group_of.get(jobs[earlier].flight) is some(group)
+      and night.network.group_of.get(jobs[later].flight) is some(other)
+      and may_go_before(group, other, night, ledger)
+  }
+}
+
 // Whether the job is one of the group's, has no result, and could still help to finish it.
 pub spec fn is_needed(job: Job, group: Text, night: Night, ledger: Ledger) -> Bool {
   night.groups.has(group)
@@ -67,6 +81,10 @@ pub fn plan(night: Night, ledger: Ledger, situation: Situation) -> Plan {
 
   // Flights of groups that have reached the staleness limit are queued before all others.
   claim has_stale_first(result.queue.items(), night, ledger)
+
+  // Apart from that, those of named groups come first, in the order that the groups were first
+  // named.
+  claim has_named_first(result.queue.items(), night, ledger)
 
   // No time goes on work that's done, on a flight that's set aside, or on a group that it stops.
   claim every job in result.queue {
@@ -106,6 +124,7 @@ spec fn are_all_needed(jobs: [Job], night: Night, ledger: Ledger) -> Bool {
 fn work_in_order(night: Night, ledger: Ledger, situation: Situation) -> (List<Job>, Text) {
   proved require ledger.run == night.run
   claim has_stale_first(result.0, night, ledger)
+  claim has_named_first(result.0, night, ledger)
   claim are_all_needed(result.0, night, ledger)
   claim every group: Text, job: Job {
     if is_needed(job, group, night, ledger) { result.0.has(job) }
@@ -119,6 +138,7 @@ fn work_in_order(night: Night, ledger: Ledger, situation: Situation) -> (List<Jo
       lacking.get(candidate.group) is some(jobs)
         and are_needed(jobs, candidate.group, night, ledger)
         and candidate.is_stale(night.policy.stale_after) == is_stale(candidate.group, night, ledger)
+        and candidate.place == night.place_of(candidate.group)
     }
 
     invariant every done: Text, job: Job {
@@ -150,6 +170,12 @@ fn work_in_order(night: Night, ledger: Ledger, situation: Situation) -> (List<Jo
   var all = List<Job>()
   for done, entry in ranked {
     invariant has_stale_first(all, night, ledger)
+    invariant has_named_first(all, night, ledger)
+    invariant every job in all, later in done..ranked.size {
+      night.network.group_of.get(job.flight) is some(group)
+        and may_go_before(group, ranked[later].candidate.group, night, ledger)
+    }
+
     invariant are_all_needed(all, night, ledger)
     invariant every earlier in ranked[..done], job: Job {
       if is_needed(job, earlier.candidate.group, night, ledger) { all.has(job) }

@@ -30,11 +30,24 @@ pub fn Candidate.is_stale(self, stale_after: Int) -> Bool {
   (@age else stale_after) >= stale_after
 }
 
+// Whether a group with this place would be ahead of one with the other, if neither were stale.
+pub spec fn is_ahead(place: Int?, other: Int?) -> Bool {
+  place is some(its) and (other is none or (other is some(others) and its < others))
+}
+
 pub fn rank(candidates: [Candidate], stale_after: Int, budget: Budget) -> List<Ranked> {
   // Groups that have reached the staleness limit come before all others, whatever their revenue.
   claim every later in 0..result.size, earlier in 0..later {
     if result[later].candidate.is_stale(stale_after) {
       result[earlier].candidate.is_stale(stale_after)
+    }
+  }
+
+  // Apart from that, named groups come first, in the order of their places.
+  claim every later in 0..result.size, earlier in 0..later {
+    if is_ahead(result[later].candidate.place, result[earlier].candidate.place) {
+      result[earlier].candidate.is_stale(stale_after)
+        and not result[later].candidate.is_stale(stale_after)
     }
   }
 
