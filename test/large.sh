@@ -36,3 +36,12 @@ summary=$("$PROGRAM" --itineraries itineraries.csv --demand demand.csv --folder 
 [ $code = 1 ]
 [ "$summary" = "$((flights - 5)) fresh, 0 older, 0 missing, 5 withheld" ]
 [ "$(grep -c '^H[1-5],H0,,,withheld,' state/fares.csv)" = 5 ]
+
+# The night after that, every flight of a pair is named, with the poorest pair first.
+deadline=$(date -u -d '+3 days 12:00' +%FT%TZ)
+"$PROGRAM" --itineraries itineraries.csv --demand demand.csv --folder state \
+  --deadline "$deadline" --stale-after 9 $(seq -f '--first P%.0f' 0 $((flights / 2 - 1))) \
+  sh -c 'echo $FARES_FLIGHT >> started; echo 8'
+seq 0 $((flights / 2 - 1)) | awk '{ print int($1 / 2) }' > pairs
+head -n $((flights / 2)) started | awk -F P '{ print int($2 / 2) }' | cmp - pairs
+[ "$(grep -c '^H' started)" = $((flights / 2)) ]
