@@ -48,6 +48,17 @@ for the time that's left: a group is worth its revenue times the age of its figu
 its unfinished flights took last time, allowing for any that wait for a retry or run alone. A flight
 that crashes `--max-crashes` times is set aside.
 
+**`--first FLIGHT`,** which can be repeated, has that flight's whole group attempted ahead of those that
+weren't named, whatever their revenue, and even if it looks too long to finish. The others compete for
+the time that it leaves.
+- Stale groups still go before all that aren't. So the order is: stale and named, stale, named, the rest.
+- Named groups go in the order given, and each takes the earliest place of any of its flights.
+- Other groups go on while a named flight waits for a retry. Naming one that's set aside doesn't bring
+  it back, but if it's within `--withhold-up-to`, the rest of its group keeps its place.
+- A name that's in no itinerary is ignored, with a line on standard error.
+- It isn't an input, and isn't remembered. A restart may add, change or drop it, and still reuse the
+  saved results.
+
 **With `--withhold-up-to PERCENT`,** from 1 to 99, a group can be fresh without its set-aside flights.
 The *share* of some flights is the revenue of the itineraries that use any of them, each counted once,
 as a percentage of their group's, rounded up. In a group with no revenue it's 100.
@@ -135,24 +146,28 @@ after a crash are only tested.
 **The plan**
 - Its queue has the flights of stale groups before all others. A group is stale unless one run, less
   than `--stale-after` days old, has figures for all of its flights.
-- It has every flight that lacks a result, apart from those that are running, waiting for a retry or
-  set aside, and the rest of a group whose set-aside flights aren't within a limit that was given.
-  It has no others.
+- Among the stale groups, and among the others, those that were named come first, in the order that any
+  of their flights was first named.
+- Whatever is named, it has every flight that lacks a result, apart from those that are running, waiting
+  for a retry or set aside, and the rest of a group whose set-aside flights aren't within a limit that
+  was given. It has no others.
 - Flights are started from the front of that queue, and none is skipped. By the program's own record
   of what's running, none starts beyond `--jobs`, or beside one that has to run alone.
 
 That a new plan follows each crash, that the queue is worked to its end, the record of crashes that
 sets a flight aside or has it run alone, what a group costs, and the choice of what fits (both against
-brute force) are only tested.
+brute force) are only tested. So are reading `--first`, the time that a named group leaves, and the
+order within a group.
 
 ## What's tested
 Besides the above: reading the inputs, that groups are no larger than they need be, the deadline,
 signals and forgetting flights. src/nights.tests takes drawn airlines, with one to three jobs, through
 kills, power failures, a failing disk and changes of input on a simulated machine. It traces every
-published fare back to what it was calculated from. src/withheld_nights.tests compares nights with
-crashing flights and changing limits with a plain model. The scripts in test/ use real processes and
-signals. With a trivial command, 40,000 flights and 810,000 itineraries took about a minute and 340 MB,
-or two minutes if 100 flights of the hub were withheld, since a new plan follows each crash.
+published fare back to what it was calculated from, and checks the order of stale and named groups.
+src/withheld_nights.tests compares nights with crashing flights and changing limits with a plain model.
+The scripts in test/ use real processes and signals. With a trivial command, 40,000 flights and 810,000
+itineraries took about a minute and 340 MB, or two minutes if 100 flights of the hub were withheld,
+since a new plan follows each crash.
 
 ## Limits
 The command's files are checked at run time, each time that a flight ends, by what the system records
