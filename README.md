@@ -99,65 +99,72 @@ SIGTERM, SIGINT and SIGHUP publish what's finished, and then end it. It doesn't 
 systemd, use `Restart=on-failure`, `SuccessExitStatus=1` and `RestartPreventExitStatus=2`.
 
 ## What's proved
+A *figure* is a fare that has been *committed*: made ready for the report, along with the rest of its
+group. A *fingerprint* is a hash of a flight's inputs. A run is known only by its date, so two figures
+from one run may come from different commands, if you changed the command between that night's starts.
+The proofs take the itineraries and the options as they were read. Reading them is only tested.
+
 **The report**
 - It has a row for every flight, and no itinerary's flights have figures from different runs.
-- A flight is fresh or withheld exactly when tonight's run has committed its group with the present
-  fingerprints, apart from set-aside flights that are within the limit and have no figure from tonight.
-  So an itinerary with a fresh flight has only fresh and withheld ones. A fresh fare is that flight's
-  saved result.
-- The withheld flights are exactly the set-aside ones of such a group, and show no figure. Together
-  their exact share is within the limit. Without the option there are none.
-- A flight that isn't fresh has a reason, and any figure that it shows was committed for it, and isn't dated
+- A group is fresh exactly when tonight's run has committed all of its flights with their present
+  fingerprints, apart from any that are withheld. So an itinerary with a fresh flight has only fresh and
+  withheld ones. A fresh fare is that flight's saved result.
+- The withheld flights are exactly the set-aside ones of a fresh group, and show no figure. Together
+  their share is within `--withhold-up-to`. Without that option there are none.
+- A flight that isn't fresh has a reason. Any figure that it shows was committed for it, and isn't dated
   after tonight's run.
-- Once tonight's start is in the journal, a flight whose whole group has figures from some run, up to
-  tonight's, shows a figure from that run or a later one. With the option, a run also counts if it
-  lacks only flights within the limit, and a flight may instead be withheld, or be missing because
-  that run or a later such one lacks it.
+- If a run up to tonight's has figures for a whole group, each of its flights shows one from that run
+  or a later one. With `--withhold-up-to`, a run also counts if it lacks only flights within the limit,
+  and the flights that the chosen run lacks show none. Both need tonight's start to be in the journal.
 - While it works, the program writes only its journal and these rows, which replace a file whole.
 
-In these, a run is its date. What a reason says, which run is used when none has enough figures,
-writing the rows as CSV, and when they're published are only tested.
+What a reason says, which run is used when none has enough figures, writing the rows as CSV, and when
+they're published are only tested.
 
 **Older figures**
-- Beginning a run removes no figure with another date, and forgets no flight that's still flown.
-- It removes its own date's figures exactly when a run has begun one to seven days before that date,
-  since the date's last start. While such a date is still ahead, no commit removes them.
+- Starting a run removes no other date's figures from a flight that's in tonight's itineraries.
+- It removes its own date's figures exactly when the dates went backward: since this date's last start,
+  there was a start for a date one to seven days earlier. While the runs' dates are still earlier than
+  theirs, no commit removes those figures.
 - Withholding a flight removes this run's figure for it, and no other run's.
 
-Which figures a commit does remove, to keep the last seven runs', is only tested.
+That a flight which isn't in tonight's itineraries keeps its figures for 30 days is only tested. So is
+which figures a commit removes, to keep the last seven runs'.
 
 **Saved results**
-- A command's output counts as a fare only if it exited with 0 and all of the output was read. It's
+- A command's output counts as a fare only if it exited with 0 and its output was read to the end. It's
   saved under the fingerprint that its flight was started with, once the check for changed files has
   passed.
 - A result is offered for reuse exactly when its fingerprint matches. It's kept through the restarts
   of its run, until its flight is calculated again or another run begins, and is never carried into
   another run.
-- A commit is one event. It has the saved results of all of one group's flights but those that are set
-  aside, and withholds just those, within the limit. Nothing else makes a figure, and a figure is dated
-  with the run that committed it.
-- A flight's start is in the journal before its command starts, and recording an event only changes
-  the ledger once the journal has accepted it.
+- A group is committed in one entry of the journal. That has the saved results of all of its flights
+  but the set-aside ones, which it withholds, within the limit. Nothing else makes a figure, and a
+  figure is dated with the run that committed it.
+- A flight's start is in the journal before its command starts. No result or commit counts until the
+  journal has accepted it.
 
-Saving and committing are proved of the one function that does each. That they happen at all, that the
-fingerprint covers every input, that the check notices a changed file, and reading the journal back
-after a crash are only tested.
+Saving and committing are proved of the one function that does each. These are only tested: that they
+happen at all, collecting the command's output, that the fingerprint covers every input, that the check
+notices a changed file, and reading the journal back after a crash.
 
-**The plan**
-- Its queue has the flights of stale groups before all others. A group is stale unless one run, less
-  than `--stale-after` days old, has figures for all of its flights.
-- Among the stale groups, and among the others, those that were named come first, in the order that any
-  of their flights was first named.
-- Whatever is named, it has every flight that lacks a result, apart from those that are running, waiting
-  for a retry or set aside, and the rest of a group whose set-aside flights aren't within a limit that
-  was given. It has no others.
-- Flights are started from the front of that queue, and none is skipped. By the program's own record
+**The plan,** which is a queue of flights
+- Stale groups come before all others. A group is stale unless one run, less than `--stale-after` days
+  old, has figures for all of its flights.
+- Among the stale groups, and among the others, those named with `--first` come first, in the order
+  given. A group that's named twice takes its earlier place.
+- Whatever is named, the queue has exactly the flights that lack a result, apart from those that are
+  running, waiting for a retry or set aside, and the rest of a group that can't go without its
+  set-aside flights.
+- Flights are started from the front of the queue, and none is skipped. By the program's own record
   of what's running, none starts beyond `--jobs`, or beside one that has to run alone.
 
-That a new plan follows each crash, that the queue is worked to its end, the record of crashes that
-sets a flight aside or has it run alone, what a group costs, and the choice of what fits (both against
-brute force) are only tested. So are reading `--first`, the time that a named group leaves, and the
-order within a group.
+It isn't proved that the plan picks the groups that are most worth finishing, or that any group
+finishes. These are only tested:
+- what a group costs and the choice of what fits (both against brute force), the time that stale and
+  named groups leave to the others, and the order within a group;
+- that a new plan follows each crash, and that the queue is worked to its end;
+- which flights wait for a retry, are set aside or have to run alone.
 
 ## What's tested
 Besides the above: reading the inputs, that groups are no larger than they need be, the deadline,
