@@ -223,6 +223,98 @@ test "however it's spelled, each link that leads to a file is watched, and no ot
   }
 }
 
+// As on Linux, with each of this program's descriptors open on a file of its own.
+fn install_descriptors() {
+  for folder in ["/dev", "/proc/7/fd", "/proc/7/task/7/fd"] {
+    io.make_folders(system.any_path(folder))
+  }
+
+  point_link("/proc/self", "7")
+  point_link("/proc/thread-self", "7/task/7")
+  point_link("/dev/fd", "/proc/self/fd")
+  for number, name in ["stdin", "stdout", "stderr"] {
+    open_descriptor(number)
+    point_link("/dev/{name}", system.any_path("/proc/self/fd/{number}"))
+  }
+}
+
+fn open_descriptor(number: Int) {
+  io.save("./ours{number}", "first")
+  file = system.any_path("/here/ours{number}")
+  point_link("/proc/7/fd/{number}", file)
+  point_link("/proc/7/task/7/fd/{number}", file)
+}
+
+fn names_for_stream(number: Int) -> List<Text> {
+  name = ["stdin", "stdout", "stderr"][number]
+  folders = ["/dev/fd", "/proc/self/fd", "/proc/thread-self/fd", "../dev/./fd/"]
+  folders.map(folder => Text("{folder}/{number}")) + ["/dev/{name}", "//dev//{name}"]
+}
+
+type Use = input | link_as_word | link_in_input_folder
+
+fn calculation_using(path: Path, use: Use) -> Calculation {
+  io.make_folders("rates")
+  point_link("link", path)
+  match use {
+    :link_as_word => calculation_of(sample(), ["link"])
+    :input => Calculation.new("./calc", [], [path], day(1), sample())
+    :link_in_input_folder => {
+      point_link("rates/link", "../link")
+      Calculation.new("./calc", [], ["rates"], day(1), sample())
+    }
+  }
+}
+
+test "wherever our streams go, they're no file of the command's, unless it names that file itself" {
+  install()
+  install_descriptors()
+  (number, use, names_the_file) = (each(0..3), each(Use.all), each(false, true))
+  name = if names_the_file { "ours{number}" } else { each(names_for_stream(number)) }
+  before = calculation_using(system.any_path(name), use)
+
+  io.save("./ours{number}", "second")
+  has_changed = {
+    before.check_unchanged()
+    false
+  } catch Changed(_) {
+    true
+  }
+
+  expect has_changed == names_the_file
+  after = calculation_using(system.any_path(name), use)
+  expect (after.fingerprint("A") != before.fingerprint("A")) == names_the_file
+}
+
+test "a file that we open is no change to a word such as /dev/fd/3, which the command has to open" {
+  install()
+  install_descriptors()
+  calculation = calculation_of(sample(), ["/dev/fd/3"])
+  open_descriptor(3)
+  expect calculation.check_unchanged() succeeds
+}
+
+test "a real file still counts if it's an input by a descriptor, or has a name like a stream's" {
+  install()
+  install_descriptors()
+  open_descriptor(3)
+  file = system.any_path(each("/dev/fd/3", "dev/stdout", "proc/self/fd/1"))
+  for folder in ["dev", "proc/self/fd"] { io.make_folders(system.any_path(folder)) }
+  for name in ["dev/stdout", "proc/self/fd/1"] { point_link(system.any_path(name), "/here/ours3") }
+  calculation = calculation_using(file, :input)
+  io.save("./ours3", "second")
+  expect calculation.check_unchanged() fails Changed { .. }
+}
+
+test "a link to a stream that was pointed at a file and back is a change" {
+  install()
+  install_descriptors()
+  calculation = calculation_using("/dev/stdin", each(Use.link_as_word, :link_in_input_folder))
+  point_link("link", "script")
+  point_link("link", "/dev/stdin")
+  expect calculation.check_unchanged() fails Changed { .. }
+}
+
 test "a program that comes to hide the command's in PATH is a change"
     with Env = FakeEnv { vars: Map.of_pairs([("PATH", "/new:/old")]), arguments: [] } {
   for folder in ["new", "old"] { io.make_folders("/{folder}") }
