@@ -45,6 +45,8 @@ flight that has no figure.
 - A fare can't be negative, and is published exactly as the command printed it.
 - An `--input` has to be a regular file or a folder. An empty folder beneath it counts too, by its
   name. A path beneath it that's too long for the system to open is refused.
+- A stream isn't among the command's files even as an `--input`, or through a link. Nor is a word such as
+  `/dev/fd/3`, since the command inherits no such descriptor. `--input /dev/fd/3` is ours, and counts.
 - A command's file counts as changed during the run even if it's put back, or only its permissions or
   hard links change. The flights that were running aren't saved, and a restart keeps all the others.
   The same goes for an input folder and all that's beneath it, for a symbolic link that leads to any

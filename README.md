@@ -36,7 +36,8 @@ exit with 0. Anything else is a crash. Set `--timeout`, or one that hangs runs u
 the command's words or its files. Those are its program, any argument that names a file, and each
 `--input`. So pass a file that the command *writes* as `--log=FILE`, and not as a word of its own.
 A folder argument or a `--model=FILE` counts only if you also name it with `--input`. A variable counts
-only among the command's words, as in `env RATE=10 ./calc`.
+only among the command's words, as in `env RATE=10 ./calc`. `/dev/stdin`, `/dev/stdout` and `/dev/stderr`,
+also as `/dev/fd/N` or `/proc/self/fd/N`, mean the command's own streams, and never count.
 
 **`--input` may name a folder.** The names and contents of all that's beneath it then count, at any
 depth, and links are followed. An exact copy in its place between starts is no change. During a run,

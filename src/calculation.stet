@@ -29,7 +29,8 @@ pub type Calculation {
 pub data CannotRun { reason: Text, cause: system.FsError? = none }
 
 // The command's files are its program, any argument that names a file, and `inputs`, with all
-// that's beneath those that are folders.
+// that's beneath those that are folders. Its own streams, such as /dev/stdout, are never among
+// them.
 pub fn Calculation.new(
   program: Setting,
   arguments: [Setting],
@@ -43,7 +44,7 @@ pub fn Calculation.new(
   var file_positions = List<Int>()
   for position, argument in arguments {
     path: Path = "{argument}"
-    if watch.add(path) {
+    if watch.add_word(path) {
       files.push(Entry { path })
       file_positions.push(position)
     }

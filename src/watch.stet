@@ -17,8 +17,16 @@ pub data Changed { file: Text }
 
 pub fn Watch.new() -> Watch { Watch {} }
 
+// Returns whether one of the command's words names a file. A descriptor that it names is its own,
+// and has nothing to do with the file that this program has open under that number.
+pub fn Watch.add_word(edit self, path: Path) -> Bool {
+  if descriptor_behind(path) is none { return @add(path) }
+  @add_links("", path.display())
+  false
+}
+
 // Returns whether the path names a file. If it doesn't, a file that appears there is a change.
-pub fn Watch.add(edit self, path: Path) -> Bool {
+fn Watch.add(edit self, path: Path) -> Bool {
   version = version_of(path, :file)
   @watched.push(Watched { path, kind: :file, version })
   if version is none { return false }
@@ -32,6 +40,11 @@ pub data Entry { path: Path, name: Text = "", is_folder: Bool = false }
 
 // Returns the file or folder, and then all that's beneath it, in order of name. Links are followed.
 pub fn Watch.add_input(edit self, path: Path) -> List<Entry> {
+  if is_stream(path) {
+    @add_links("", path.display())
+    return []
+  }
+
   if metadata_of(path, follow: true)?.kind is not some(:folder) {
     _ = @add(path)
     return [Entry { path }]
@@ -60,8 +73,13 @@ fn Watch.add_tree(edit self, path: Path, name: Str, above: [unix.Metadata]) -> L
   inside = "{path.display().trim_suffix("/")}/"
   folders = above + [found]
   for child in io.list_names(path) {
-    @add_links(inside, child)
-    entries.append(@add_tree(system.any_path("{inside}{child}"), "{name}/{child}", folders))
+    below = system.any_path("{inside}{child}")
+    if is_link(below) {
+      @add_links(inside, child)
+      if is_stream(below) { continue }
+    }
+
+    entries.append(@add_tree(below, "{name}/{child}", folders))
   }
 
   entries
@@ -85,7 +103,9 @@ fn find_links(folder: Str, route: Str, edit links: List<Path>) {
   var above = if route.starts_with("/") { "" } else { Text(folder) }
   for name in route.split('/') {
     step = system.any_path("{above}{name}")
-    if metadata_of(step, follow: false)?.kind is some(:link) and links.size < max_links {
+
+    // The system makes a descriptor's link afresh when it likes, which would look like a change.
+    if is_link(step) and links.size < max_links and descriptor_in(above, name) is none {
       links.push(step)
 
       // A link that can't be read, such as /proc/self, ends the search.
@@ -95,6 +115,40 @@ fn find_links(folder: Str, route: Str, edit links: List<Path>) {
 
     above.add("{name}/")
   }
+}
+
+fn is_link(path: Path) -> Bool { metadata_of(path, follow: false)?.kind is some(:link) }
+
+// Whether the path leads to standard input, output or error, which for the command are its own.
+fn is_stream(path: Path) -> Bool { descriptor_behind(path) is some(0..=2) }
+
+// Returns the descriptor that the path leads to, as /dev/stdout does to 1, however it's spelled.
+fn descriptor_behind(path: Path) -> Int? {
+  var route = Text(path.display())
+  for _ in 0..=max_links {
+    name = copy (route.cut_last('/').1 else route)
+    folder = copy route.trim_suffix(name)
+    if descriptor_in(folder, name) is some(number) { return number }
+
+    step = system.any_path(route)
+    if not is_link(step) { break }
+    target = system.decode_file_name(
+      file_details.link_target(step) catch io.Error { reason: :denied, .. } { break }
+    )
+    route = if target.starts_with("/") { target } else { "{folder}{target}" }
+  }
+
+  none
+}
+
+// `folder` ends with a slash, or is empty. The descriptor needn't be open.
+fn descriptor_in(folder: Str, name: Str) -> Int? {
+  number = try name.to_int()
+  found = try metadata_of(system.any_path("{folder}."), follow: true)
+  ours: List<Path> = ["/proc/self/fd", "/proc/thread-self/fd"]
+  is_ours =
+    ours.any(path => metadata_of(path, follow: true) is some(its) and its.is_same_file(found))
+  if is_ours { number } else { none }
 }
 
 pub fn Watch.check_unchanged(self) {
