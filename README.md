@@ -185,7 +185,9 @@ an input that's renamed away and back, or a program that hides the command's in 
 It may also miss a write through a memory mapping, or from another machine.
 
 Each check takes about 0.25 s for 100,000 files in input folders. Other flights' results, signals and
-the deadline wait for it.
+the deadline wait for it. Running commands don't: they get their input meanwhile, and are stopped at
+their `--timeout`. They may wait for their next 64 KB of input during one write to the journal, one
+plan or one report.
 
 A start whose deadline has passed is refused only if the run that began last has a later date. So after
 16 March's run, and then 9 March's under a wrong clock, a start for 15 March isn't refused, and removes

@@ -90,8 +90,8 @@ fn why_not_found(program: Setting) -> CannotRun {
 
 // Fails if the fingerprints may no longer describe the command. A result that was saved under them
 // would be reused by mistake once a bad release had been rolled back.
-pub fn Calculation.check_unchanged(self) {
-  @watch.check_unchanged()
+pub fn Calculation.check_unchanged(self, meanwhile: fn() = watch.do_nothing) {
+  @watch.check_unchanged(meanwhile)
 
   // Each start looks the program up again, and might find another one earlier in PATH.
   if exec.which(@program)?.display() != @program_file { fail Changed { file: "{@program}" } }

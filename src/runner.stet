@@ -37,7 +37,17 @@ const grace = 2s
 // How long after a command this program may get a shutdown's signal.
 const shutdown_lag = 200ms
 
+// How often the commands are attended to while this program is busy.
+const attention_interval = 1ms
+
 data Attempt { job: Job, began: MonotonicTime, output: List<u8> = [] }
+
+// The commands' processes. They get their input, and --timeout is enforced, only during a wait.
+unique type Commands {
+  children: children.Children<Text>,
+  ended: List<(Text, exec.RunResult)> = [],  // These flights are still to be settled.
+  attended_at: MonotonicTime,
+}
 
 unique type Runner {
   night: Night,
@@ -49,7 +59,7 @@ unique type Runner {
   plan: Plan = Plan.empty(),
   plan_at: MonotonicTime,
   running: Map<Text, Attempt> = Map(),
-  commands: children.Children<Text>,
+  commands: Commands,
   // How many flights each group still lacks, besides those that have been set aside.
   lacking: Map<Text, Int> = Map(),
   // When each flight that crashed may be tried again. Without this pause, a brief outage of
@@ -82,7 +92,7 @@ pub fn run(
     journal,
     options,
     published_at: Clock.monotonic(),
-    commands: children.Children<Text>.new(0),
+    commands: Commands { children: children.Children<Text>.new(0), attended_at: Clock.monotonic() },
     plan_at: Clock.monotonic(),
   }
 
@@ -91,7 +101,7 @@ pub fn run(
     signal = runner.work(signals) catch e {
       runner.excuse_running() catch _ {}  // The first failure is the one to report.
       runner.publish_or_warn(:failed)
-      runner.commands.stop_all()
+      runner.commands.children.stop_all()
       fail e
     }
 
@@ -130,23 +140,46 @@ fn Runner.handle_events(
 ) -> unix.SignalKind? {
   claim @has_resumed() == (old self).has_resumed()
 
-  (_, received) = tasks.race(() => @commands.wait(), () => signals.next(wait: pause))
+  (_, received) = tasks.race(() => @commands.wait(edit @running), () => signals.next(wait: pause))
   var signal = received
-  while @commands.next() is some(event) {
+  for (flight, ended) in replace(edit @commands.ended, []) {
     invariant @has_resumed() == (old self).has_resumed()
 
     // A shutdown signals the commands too, perhaps first, and that's no crash of theirs.
-    if event is :exited(flight, ended)
-        and not calculation.gave_fare(ended, @running[flight].output) {
+    if not calculation.gave_fare(ended, @running[flight].output) {
       wait = if calculation.was_asked_to_stop(ended) { shutdown_lag } else { 0s }
       if signal is none { signal = signals.next(wait) }
       if signal is not none { continue }
     }
 
-    @handle(event)
+    @settle(flight, ended)
   }
 
   signal
+}
+
+// Waits for news, unless a flight has ended already, and collects what the commands have printed.
+fn Commands.wait(edit self, edit running: Map<Text, Attempt>) {
+  tasks.limit_waits(if @ended.is_empty() { forever } else { 0s }, () => @children.wait())
+  @attended_at = Clock.monotonic()
+  while @children.next() is some(event) {
+    match take event {
+      :output(flight, bytes) => {
+        edit output = running[flight].output
+        if output.size <= calculation.max_output_bytes { output.extend(bytes) }
+      }
+      :exited(flight, ended) => @ended.push((flight, ended))
+      :error(_, _) | :writable(_) => {}
+    }
+  }
+}
+
+// Work that may take long has to call this as it goes. A command would otherwise wait for its
+// input, with its --timeout running, and one that overran and then ended wouldn't be noticed.
+fn Commands.attend(edit self, edit running: Map<Text, Attempt>) {
+  if Clock.monotonic() - @attended_at >= attention_interval {
+    tasks.limit_waits(0s, () => @wait(edit running))
+  }
 }
 
 spec fn Runner.has_resumed(self) -> Bool { @journal.ledger.run == @night.run }
@@ -197,7 +230,10 @@ fn Runner.replan(edit self) {
 fn Runner.start_jobs(edit self) {
   claim @has_resumed() == (old self).has_resumed()
 
-  while @plan.queue.first() is some(job) and @has_room_for(job) { @start_next() }
+  while @plan.queue.first() is some(job) and @has_room_for(job) {
+    @start_next()
+    @commands.attend(edit @running)
+  }
 }
 
 // A suspect runs alone, so that if the program dies again, no other flight shares the blame.
@@ -237,25 +273,14 @@ fn Runner.start_next(edit self) {
   job = @plan.take_next()
   @journal.record(:started(job))
   started = @calculation.start(job.flight)
-  if not @commands.add(job.flight, started, @options.timeout, exec.StopOptions { grace }) {
+  if not @commands.children.add(job.flight, started, @options.timeout, exec.StopOptions { grace }) {
     panic("a flight that's running isn't queued")
   }
 
   // If the command has gone or didn't start, its `exited` event says so.
-  _ = @commands.send(job.flight, @calculation.input_for(job.flight))
-  @commands.close(job.flight)
+  _ = @commands.children.send(job.flight, @calculation.input_for(job.flight))
+  @commands.children.close(job.flight)
   @running[job.flight] = Attempt { job, began: Clock.monotonic() }
-}
-
-fn Runner.handle(edit self, event: children.Event<Text>) {
-  match event {
-    :output(flight, bytes) => {
-      edit output = @running[flight].output
-      if output.size <= calculation.max_output_bytes { output.extend(bytes) }
-    }
-    :exited(flight, ended) => @settle(flight, ended)
-    :error(_, _) | :writable(_) => {}
-  }
 }
 
 fn Runner.settle(edit self, flight: Str, ended: exec.RunResult) {
@@ -273,8 +298,8 @@ fn Runner.settle(edit self, flight: Str, ended: exec.RunResult) {
     }
   }
 
-  @calculation.check_unchanged()
   attempt = copy @running[flight]
+  @calculation.check_unchanged(() => @commands.attend(edit @running))
 
   // It counts as running until its end is on disk, so that it's excused if that fails.
   match calculation.answer_of(ended, attempt.output) {
@@ -345,7 +370,7 @@ fn Runner.finish(edit self, signal: unix.SignalKind?) -> Ending {
 
   rows = report.rows(@night, @journal.ledger, if signal is none { :ended } else { :interrupted })
   io.save(@options.report_file, report.to_csv(rows))
-  @commands.stop_all()
+  @commands.children.stop_all()
 
   // With Console.print, a summary that was lost would replace the night's exit code.
   io.write_stdout("{report.summary(rows, @night.policy)}\n") catch e {

@@ -151,13 +151,17 @@ fn descriptor_in(folder: Str, name: Str) -> Int? {
   if is_ours { number } else { none }
 }
 
-pub fn Watch.check_unchanged(self) {
+// This takes a while for a large folder, so `meanwhile` is called before each path is looked up.
+pub fn Watch.check_unchanged(self, meanwhile: fn() = do_nothing) {
   for each_one in @watched {
+    meanwhile()
     if version_of(each_one.path, each_one.kind) != each_one.version {
       fail Changed { file: each_one.path.display() }
     }
   }
 }
+
+pub fn do_nothing() {}
 
 // Only the kind that's watched has a version. So the command may write in a folder that's just one
 // of its arguments.
