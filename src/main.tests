@@ -553,6 +553,26 @@ test "the plan gives up on a group whose crashed flight can't be retried in time
   })
 }
 
+// Returns names for that many one-second flights, such as "H0-1 H1-1".
+fn one_second_flights(prefix: Str, count: Size) -> Text {
+  List.filled_by(count, i => Text("{prefix}{i}-1")).join(" ")
+}
+
+test "a stale flight that can't finish leaves the hub the time that it can't use" with scenarios {
+  others = "hub,{one_second_flights("H", 8)},8000\nsmall,{one_second_flights("S", 2)},2200"
+  with_airline(others, () => {
+    expect night(1).exit_code == 0
+
+    // L is too long for tonight, and X0 crashes at once, and then has to wait for 30 s.
+    (stale, until, jobs) = each(("L", "05:00:08.8", 2), ("X0", "05:00:08.7", 1))
+    set_itineraries("{others}\nnew,{stale},1")
+    if stale == "L" { expect night(2, "05:00:12").exit_code == 1 }
+    Started.clear()
+    expect night(2, until, "--jobs {jobs}").stdout == "8 fresh, 2 older, 1 missing\n"
+    expect started().starts_with(stale)
+  })
+}
+
 test "the plan counts the time of all of the jobs" with scenarios {
   with_airline("hub,A B C D,1000\nspoke,E,10", () => {
     expect night(1).exit_code == 0 and night(2, "05:00:25", "--jobs 2").exit_code == 1
