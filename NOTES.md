@@ -29,8 +29,8 @@ flight that has no figure.
   needs more than a whole night never finishes.
 - A stale group that can't finish in time still goes before those that aren't stale. Unless it's named,
   it goes after the stale groups that can. It may use up the night, and again on the next one.
-- A named group leaves the others any of the jobs' time that it can't use before the deadline, as when
-  it has one very long flight, or a retry that's due too late.
+- A stale or named group leaves the others any of the jobs' time that it can't use before the deadline,
+  as when it has one very long flight, or a retry that's due too late.
 - Any `--first` name that's in no itinerary is ignored, even one that no flight could have. It gets one
   line at each start, however often it's given.
 - If a new itinerary joins flights whose older figures are from different runs, an unfinished group

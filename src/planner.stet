@@ -151,16 +151,14 @@ fn work_in_order(night: Night, ledger: Ledger, situation: Situation) -> (List<Jo
     if jobs.is_empty() { continue }
 
     costs = jobs.map(job => cost_of(job, ledger, typical, situation))
-
-    // A named group is attempted whether or not it fits, so all that matters is what it leaves.
-    place = places.get(name)
     candidates.push(Candidate {
       group: name,
       revenue: group.revenue,
       age: age_of(name, night, ledger),
-      work: costs.sum(cost => if place is none { cost.work } else { cost.work_by_deadline }),
+      work: costs.sum(cost => cost.work),
+      work_by_deadline: costs.sum(cost => cost.work_by_deadline),
       span: span_of(costs, situation.budget.max_jobs),
-      place,
+      place: places.get(name),
     })
 
     lacking[name] = jobs

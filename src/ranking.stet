@@ -6,8 +6,10 @@ pub data Candidate {
   revenue: F64,
   // How many days old its figures will be if it isn't finished, or none if a flight has no figure.
   age: Int?,
-  // Estimates of the work that's left, and of how long that takes even with all of the jobs.
+  // Estimates of the work that's left, of how much of it could come before the deadline, and of how
+  // long it takes even with all of the jobs.
   work: Duration,
+  work_by_deadline: Duration,
   span: Duration,
   // Where it comes among the groups that were named with --first, if it's one of them.
   place: Size? = none,
@@ -90,14 +92,14 @@ fn outlooks_of(candidates: [Candidate], stale_after: Int, budget: Budget) -> Lis
       if candidate.place is some(place) {
         named.push((place, position))
       } else {
-        unnamed_work += candidate.work
+        unnamed_work += candidate.work_by_deadline
         if candidate.span <= budget.time_left { rivals.push(position) }
       }
     }
 
     for (_, position) in named.sorted() {
       candidate = candidates[position]
-      room -= candidate.work
+      room -= candidate.work_by_deadline
       if room >= 0s and candidate.span <= budget.time_left { outlooks[position] = :fits }
     }
 

@@ -1,6 +1,7 @@
 // A group whose flights take a second each.
 fn group(name: Str, revenue: Int, seconds: Int, age: Int? = 1) -> Candidate {
-  Candidate { group: name, revenue: F64(revenue), age, work: 1s * seconds, span: 1s }
+  work = 1s * seconds
+  Candidate { group: name, revenue: F64(revenue), age, work, work_by_deadline: work, span: 1s }
 }
 
 fn order(candidates: [Candidate], seconds: Int, max_jobs: Size = 1) -> Text {
