@@ -24,13 +24,18 @@ with Started = Starts {}
 
 // Stands in for the calculation. It takes as many seconds as the digit that ends the flight's name,
 // or else 10, but L takes a minute. It crashes if the name begins with X, or for Y, only the first
-// time. T traps SIGTERM, and exits with 0. The fare is the run's day of the month, and then the
+// time. T traps SIGTERM, and exits with 0. Names that begin with W take 5% longer after the first
+// night. The fare is the run's day of the month, and then the
 // number of bytes that it was sent.
 fn calculator() -> u8 {
   flight = "{Env.get("FARES_FLIGHT") else ""}"
   Started.add(Start { flight, at: Clock.now(), pid: Process.pid() })
   input = io.read_stdin() catch _ { return 9 }
-  duration = if flight == "L" { 1m } else { 1s * (flight.last_bytes(1).to_int() else 10) }
+  var duration = if flight == "L" { 1m } else { 1s * (flight.last_bytes(1).to_int() else 10) }
+  if flight.starts_with("W") and not (Env.get("FARES_RUN") else "").ends_with("-01") {
+    duration += duration / 20
+  }
+
   (_, signal) = sockets.until_signal(if flight == "T" { [:term] } else { [] }, 1s, () => {
     tasks.sleep(duration)
   })
@@ -570,6 +575,32 @@ test "a stale flight that can't finish leaves the hub the time that it can't use
     Started.clear()
     expect night(2, until, "--jobs {jobs}").stdout == "8 fresh, 2 older, 1 missing\n"
     expect started().starts_with(stale)
+  })
+}
+
+test "a hub that barely fits goes ahead of far smaller groups, in case it's slower" with scenarios {
+  pairs = List.filled_by(7, i => Text("pair{i},{one_second_flights("WP{i}.", 2)},6000"))
+  with_airline("hub,{one_second_flights("WH", 32)},288000\n{pairs.join("\n")}", () => {
+    expect night(1).exit_code == 0
+    expect night(2, "05:00:10.7", "--jobs 4").stdout == "40 fresh, 6 older, 0 missing\n"
+    expect morning().starts_with("WH0-1:fresh:02")
+  })
+}
+
+test "the plan judges what fits by whole flights" with scenarios {
+  (others, until, expected) = each(
+    ("x,P2,1600\ny,Q2,1600", "05:00:09", "5 fresh, 0 older, 0 missing\n"),
+    ("x,P4,2000\ny,Q4,2000", "05:00:07", "2 fresh, 3 older, 0 missing\n"),
+  )
+  with_airline("hub,A4 B4 C4,9000\n{others}", () => {
+    expect night(1).exit_code == 0 and night(2, until, "--jobs 2").stdout == expected
+  })
+}
+
+test "with plenty of time, a small group with a better rate still goes before the hub"
+    with scenarios {
+  with_airline("hub,A1 B1 C1,9000\nsmall,Z1,4000", () => {
+    expect night().exit_code == 0 and started() == "Z1 A1 B1 C1"
   })
 }
 
