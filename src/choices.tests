@@ -41,7 +41,8 @@ fn Airline.ledger(self) -> Ledger {
   ledger
 }
 
-fn Airline.queue(self) -> List<Key> {
+// Returns the queue, and how many groups the plan counts on.
+fn Airline.plan(self) -> (List<Key>, Int) {
   var itineraries = List<Itinerary>(), resting = Map<Text, Duration>(), first = ""
   for position, group in @groups {
     flights = @keys_of(position).map(name_of)
@@ -57,9 +58,13 @@ fn Airline.queue(self) -> List<Key> {
   budget = Budget { time_left: 1s * @seconds_left, max_jobs: @jobs }
   night = night_of(2, Network.new(itineraries), first: first)
   keys = @positions().flat_map(position => @keys_of(position))
-  planner.plan(night, @ledger(), Situation { budget, resting }).queue.map(queued => {
+  planned = planner.plan(night, @ledger(), Situation { budget, resting })
+  queue = planned.queue.map(queued => {
     keys.first_where(key => name_of(key) == queued.flight) else panic("it's one of the flights")
   })
+
+  unlikely = planned.summary.words().get(5)?.to_int() else panic("the summary has that count")
+  (queue, @groups.size - unlikely)
 }
 
 // Returns the second at which each group ends, or none if it has a flight that isn't in the queue.
@@ -77,11 +82,13 @@ fn Airline.ends(self, queue: [Key]) -> List<Int?> {
   })
 }
 
-fn Airline.fresh_revenue(self, queue: [Key]) -> Int {
+fn Airline.fresh_groups(self, queue: [Key]) -> List<Int> {
   ends = @ends(queue)
-  @positions().sum(group => {
-    if ends[group] is some(end) and end <= @seconds_left { @groups[group].revenue } else { 0 }
-  })
+  @positions().filter(group => ends[group] is some(end) and end <= @seconds_left)
+}
+
+fn Airline.fresh_revenue(self, queue: [Key]) -> Int {
+  @fresh_groups(queue).sum(group => @groups[group].revenue)
 }
 
 // Returns the most that any choice of these groups could earn, behind the flights in `ahead`.
@@ -118,7 +125,86 @@ test "whatever a stale or named group can't use goes to the groups that are most
 
   airline = Airline { groups, jobs, seconds_left }
   ahead = airline.keys_of(0).filter(key => airline.flight(key).wait == 0)
-  queue = airline.queue()
+  (queue, _) = airline.plan()
   expect queue[..ahead.size] == ahead
   expect airline.fresh_revenue(queue) == airline.best_revenue(ahead, [1, 2, 3, 4])
+}
+
+// The flights take from 1 to 4 s, and the revenues are far enough apart for any rule to matter.
+type Length = Int where 1 <= it <= 4
+type Rank = Int where 1 <= it <= 6
+data Drawn { first: Length, others: [Length?; 3], rank: Rank }
+
+fn Drawn.group(self) -> Group {
+  lengths = ([@first] + @others.filter_map(length => length)).sorted_by(length => -length)
+  Group { flights: lengths.map(seconds => Flight { seconds }), revenue: @rank * @rank }
+}
+
+// Whether a group worth under half as much goes ahead of one that ends in time, but wouldn't if
+// the flights were a tenth slower. Neither staleness nor a name may be the reason.
+fn Airline.takes_a_risk(self, queue: [Key]) -> Bool {
+  ends = @ends(queue)
+  @fresh_groups(queue).any(position => {
+    group = @groups[position]
+    last = queue.find_last_where(key => key.0 == position) else panic("it's fresh")
+    11 * (ends[position] else panic("it's fresh")) > 10 * @seconds_left
+      and queue[..last].any(key => {
+        other = @groups[key.0]
+        2 * other.revenue < group.revenue
+          and other.is_stale == group.is_stale
+          and not other.is_named
+      })
+  })
+}
+
+// Tries every order of every choice of the groups that takes no such risk.
+fn Airline.best_safe_revenue(self, ahead: [Key], groups: [Int]) -> Int {
+  var best = if @takes_a_risk(ahead) { 0 } else { @fresh_revenue(ahead) }
+  for group in groups {
+    queue = ahead + @keys_of(group)
+    if not @fresh_groups(queue).has(group) { continue }
+    best = max(best, @best_safe_revenue(queue, groups.filter(other => other != group)))
+  }
+
+  best
+}
+
+test "the plan earns as much as any order of the groups that takes no risk" (
+  drawn: [Drawn; 4],
+  jobs: Jobs,
+  seconds_left: Seconds,
+) {
+  airline = Airline { groups: drawn.map(its => its.group()), jobs, seconds_left }
+  expect airline.fresh_revenue(airline.plan().0) >= airline.best_safe_revenue([], [0, 1, 2, 3])
+}
+
+type Long = Int where 1 <= it <= 60
+
+test "each group that's counted on finishes, and none that's at risk waits for a far smaller one" (
+  drawn: [(Drawn, Bool); 14],
+  has_name: Bool,
+  jobs: Jobs,
+  seconds_left: Long,
+) {
+  var groups = drawn.map(((its, is_stale)) => Group { ..its.group(), is_stale })
+  groups[0].is_named = has_name
+  airline = Airline { groups, jobs, seconds_left }
+  (queue, counted_on) = airline.plan()
+  expect airline.fresh_groups(queue).size >= counted_on
+
+  // A group that wasn't chosen may be lucky with the time that's left at the end.
+  if airline.fresh_groups(queue).size == counted_on { expect not airline.takes_a_risk(queue) }
+}
+
+test "with plenty of time, the groups that earn the most for their work go first" (
+  drawn: [Drawn; 6],
+  jobs: Jobs,
+) {
+  airline = Airline { groups: drawn.map(its => its.group()), jobs, seconds_left: 999 }
+  by_rate = airline.positions().sorted_by(position => {
+    group = airline.groups[position]
+    -F64(group.revenue) / F64(group.flights.sum(flight => flight.seconds))
+  })
+
+  expect airline.plan().0 == by_rate.flat_map(group => airline.keys_of(group))
 }
