@@ -54,6 +54,8 @@ flight that has no figure.
 - A command that leaves a process running counts as a crash, and the process is killed.
 - A group is named after its first flight in order of name.
 - Age is counted in days up to tonight's morning. A group is stale if any of its flights has no figure.
+- A chosen group is *at risk* if it would miss the deadline with flights a tenth slower, going by the
+  time that's left. Groups worth under half as much then move to just behind it, richest first.
 - A group that isn't named and looks too long to finish still gets any time that's left at the end.
 - A flight that crashed waits `--retry-after` before its next try, and other groups go on meanwhile,
   even if its own is stale or named. No running flight is stopped for it, so a long one can cost it its

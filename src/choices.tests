@@ -3,8 +3,8 @@ import ./ledger { Ledger, Result }
 import ./itineraries { Amount, Itinerary }
 import ./network { Network }
 import ./planner { Situation }
-import ./ranking { Budget }
 import ./samples { day, job, night_of }
+import ./timetable { Budget }
 
 // A flight takes whole seconds. One with a wait has crashed, and can't start until that's over.
 data Flight { seconds: Int, wait: Int = 0 }
@@ -194,6 +194,19 @@ test "each group that's counted on finishes, and none that's at risk waits for a
 
   // A group that wasn't chosen may be lucky with the time that's left at the end.
   if airline.fresh_groups(queue).size == counted_on { expect not airline.takes_a_risk(queue) }
+}
+
+test "a group that's put at risk by the moves for another's sake is protected too" {
+  lengths: List<List<Int>> = [[4, 2], [4, 2], [4, 4, 4, 3], [1, 1, 1, 1]]
+  groups = lengths.map(its => {
+    Group {
+      flights: its.map(seconds => Flight { seconds }),
+      revenue: if its.size == 2 { 4 } else { 9 },
+    }
+  })
+
+  airline = Airline { groups, jobs: 3, seconds_left: 11 }
+  expect not airline.takes_a_risk(airline.plan().0)
 }
 
 test "with plenty of time, the groups that earn the most for their work go first" (

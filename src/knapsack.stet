@@ -1,9 +1,9 @@
-// Chooses the most valuable work that fits in a given time.
+// Proposes the most valuable work that fits in a given time.
 //
 // Taking the best value per second isn't enough, since one small group can then crowd out a hub
 // that's worth far more. So every combination of the most valuable items is tried, and only the
-// room that each one leaves is filled in that way. The result falls short of the best possible by
-// no more than the value of one of the lesser items.
+// room that each one leaves is filled in that way. The first choice falls short of the best
+// possible by no more than the value of one of the lesser items.
 
 pub data Item { value: F64, work: Duration }
 
@@ -15,14 +15,12 @@ pub fn Item.value_per_second(self) -> F64 {
 
 data Choice { positions: List<Size> = [], value: F64 = 0.0, room: Duration }
 
-// Returns the positions of the chosen items.
-pub fn choose(items: [Item], room: Duration) -> Set<Size> {
+// Returns up to `count` choices, with the best first. Each has its items' positions, in order.
+pub fn best_choices(items: [Item], room: Duration, count: Size) -> List<List<Size>> {
   var positions = List<Size>()
   for position, item in items {
     if item.work <= room { positions.push(position) }
   }
-
-  if positions.sum(position => items[position].work) <= room { return Set.of(positions) }
 
   positions.sort_by(position => -items[position].value)
   var lesser = positions.split_off(min(searched_items, positions.size))
@@ -36,14 +34,16 @@ pub fn choose(items: [Item], room: Duration) -> Set<Size> {
     }))
   }
 
-  var best = Choice { room }
-  for combination in take combinations {
-    var choice = combination
-    for position in lesser { _ = choice.add_if_it_fits(position, items[position]) }
-    if choice.merit() > best.merit() { best = choice }
-  }
+  // Only the best are kept once they're filled, since there may be very many lesser items.
+  var ranked = combinations.map(choice => (choice.filled(lesser, items).merit(), choice))
+  ranked.sort_with((a, b) => a.0 > b.0)
+  ranked.first_items(count).map(((_, choice)) => choice.filled(lesser, items).positions.sorted())
+}
 
-  Set.of(best.positions)
+fn Choice.filled(self, lesser: [Size], items: [Item]) -> Choice {
+  var choice = copy self
+  for position in lesser { _ = choice.add_if_it_fits(position, items[position]) }
+  choice
 }
 
 // Of equally valuable choices, prefer the one that finishes more, and then the quicker one.

@@ -9,6 +9,12 @@ fn best_possible(items: [Item], room: Duration) -> F64 {
   max(without, first.value + best_possible(items[1..], room - first.work))
 }
 
+fn choose(items: [Item], room: Duration) -> Set<Size> { Set.of(best_choices(items, room, 1)[0]) }
+
+test "the other choices follow in order of value" {
+  expect best_choices(items_of([(2, 1), (3, 1), (4, 1)]), 2s, 4) == [[1, 2], [0, 2], [0, 1], [2]]
+}
+
 test "a small item with a better rate doesn't crowd out a far more valuable one" {
   expect choose(items_of([(2, 1), (100, 100)]), 100s).keys() == [1]
 }

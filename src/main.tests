@@ -582,7 +582,9 @@ test "a hub that barely fits goes ahead of far smaller groups, in case it's slow
   pairs = List.filled_by(7, i => Text("pair{i},{one_second_flights("WP{i}.", 2)},6000"))
   with_airline("hub,{one_second_flights("WH", 32)},288000\n{pairs.join("\n")}", () => {
     expect night(1).exit_code == 0
-    expect night(2, "05:00:10.7", "--jobs 4").stdout == "40 fresh, 6 older, 0 missing\n"
+
+    // Starting and saving flights takes time too, which leaves two pairs time to finish.
+    expect night(2, "05:00:10.7", "--jobs 4").stdout == "36 fresh, 10 older, 0 missing\n"
     expect morning().starts_with("WH0-1:fresh:02")
   })
 }

@@ -70,6 +70,11 @@ pub spec fn Night.place_of(self, group: Text) -> Int? {
   @policy.first.find_where(flight => @network.group_of.get(flight) == group)
 }
 
+pub fn Night.job_for(self, flight: Str) -> Job {
+  jobs = @jobs[@network.group_of[flight]]
+  jobs.first_where(job => job.flight == flight) else panic("each of a group's flights has a job")
+}
+
 // Returns the group's jobs that have been set aside.
 pub fn Night.set_aside(self, group: Str, ledger: Ledger) -> List<Job> {
   claim result == @jobs[group].filter(job => @has_given_up_on(job, ledger))

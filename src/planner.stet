@@ -3,7 +3,8 @@
 import time
 import ./ledger { Job, Ledger, Run }
 import ./night { Night }
-import ./ranking { Budget, Candidate, Ranked }
+import ./ranking { Candidate, Ranked }
+import ./timetable { Budget, Flight, Timetable }
 
 pub data Situation {
   budget: Budget,
@@ -147,24 +148,27 @@ fn work_in_order(night: Night, ledger: Ledger, situation: Situation) -> (List<Jo
       }
     }
 
-    jobs = needed_jobs(name, night, ledger, typical)
+    jobs = needed_jobs(name, night, ledger, typical, situation.budget)
     if jobs.is_empty() { continue }
 
-    costs = jobs.map(job => cost_of(job, ledger, typical, situation))
     candidates.push(Candidate {
       group: name,
       revenue: group.revenue,
       age: age_of(name, night, ledger),
-      work: costs.sum(cost => cost.work),
-      work_by_deadline: costs.sum(cost => cost.work_by_deadline),
-      span: span_of(costs, situation.budget.max_jobs),
+      flights: jobs.map(job => flight_for(job, ledger, typical, situation)),
       place: places.get(name),
     })
 
     lacking[name] = jobs
   }
 
-  ranked = ranking.rank(candidates, night.policy.stale_after, situation.budget)
+  // A flight that's running takes a job's time, even if its group has been stopped since.
+  running = situation.running.keys().map(flight => {
+    flight_for(night.job_for(flight), ledger, typical, situation)
+  })
+
+  ranked =
+    ranking.rank(candidates, night.policy.stale_after, Timetable.new(situation.budget, running))
   var all = List<Job>()
   for done, entry in ranked {
     invariant has_stale_first(all, night, ledger)
@@ -208,45 +212,46 @@ proof fn needed_are_in_group(jobs: [Job], group: Text, night: Night, ledger: Led
   claim every job in jobs { night.network.group_of.get(job.flight) == group }
 }
 
-fn needed_jobs(group: Text, night: Night, ledger: Ledger, typical: Duration) -> List<Job> {
+fn needed_jobs(
+  group: Text,
+  night: Night,
+  ledger: Ledger,
+  typical: Duration,
+  budget: Budget,
+) -> List<Job> {
   proved require night.groups.has(group)
   claim are_needed(result, group, night, ledger)
 
   var jobs = night.jobs_to_commit(group, ledger) else return []
   jobs.retain(job => ledger.saved_fare(job) is none)
 
-  // A flight that has crashed goes first, since the rest may be wasted if it's set aside. Then the
-  // slowest do, so that the group doesn't end by waiting for one of them.
-  jobs.sort_by(job => (-ledger.trouble(job).crashes, -ledger.estimate(job.flight, typical)))
+  // Flights that run alone go together, so that the jobs are only emptied for them once. A flight
+  // that has crashed goes next, since the rest may be wasted if it's set aside. Then the slowest
+  // do, so that the group doesn't end by waiting for one of them.
+  jobs.sort_by(job => {
+    (
+      not runs_alone(job, ledger, budget),
+      -ledger.trouble(job).crashes,
+      -ledger.estimate(job.flight, typical),
+    )
+  })
+
   jobs
 }
 
-// How long a flight has to wait, how long it then takes, and how much of the jobs' time that uses,
-// in all and if the deadline stops it.
-data Cost { wait: Duration, time: Duration, work: Duration, work_by_deadline: Duration }
-
-fn cost_of(job: Job, ledger: Ledger, typical: Duration, situation: Situation) -> Cost {
-  elapsed = situation.running.get(job.flight) else 0s
-  left = max(ledger.estimate(job.flight, typical) - elapsed, 0s)
-
-  // A suspect runs alone, and so keeps the other jobs idle.
-  jobs_used = if ledger.trouble(job).is_suspect { situation.budget.max_jobs } else { 1 }
-  wait = situation.resting.get(job.flight) else 0s
-  by_deadline = min(left, max(situation.budget.time_left - wait, 0s))
-  Cost { wait, time: left, work: left * jobs_used, work_by_deadline: by_deadline * jobs_used }
+// With one job, a suspect is no different from any other flight.
+fn runs_alone(job: Job, ledger: Ledger, budget: Budget) -> Bool {
+  budget.max_jobs > 1 and ledger.trouble(job).is_suspect
 }
 
-// Returns a time that no schedule of these flights could beat.
-fn span_of(costs: [Cost], max_jobs: Int) -> Duration {
-  require max_jobs >= 1
-
-  var span = 0s, work_after_wait = 0s
-  for cost in costs.sorted_by(cost => -cost.wait) {
-    work_after_wait += cost.work
-    span = max(span, cost.wait + max(cost.time, work_after_wait / max_jobs))
+fn flight_for(job: Job, ledger: Ledger, typical: Duration, situation: Situation) -> Flight {
+  elapsed = situation.running.get(job.flight)
+  Flight {
+    time: max(ledger.estimate(job.flight, typical) - (elapsed else 0s), 0s),
+    wait: situation.resting.get(job.flight) else 0s,
+    runs_alone: runs_alone(job, ledger, situation.budget),
+    is_running: elapsed is not none,
   }
-
-  span
 }
 
 fn summary_of(ranked: [Ranked], stale_after: Int) -> Text {

@@ -119,10 +119,21 @@ test "a group whose slowest flight can't finish waits, however many jobs there a
 
 test "the time that a flight has been running counts as work done" {
   var ledger = Ledger.new()
-  commit_on(edit ledger, 1, "A B C")
-  (elapsed, expected) = each((1s, "C B"), (9s, "B C"))
-  situation = Situation { ..within(15s), running: Map.of_pairs([("A", elapsed)]) }
-  expect queue_on(2, ["A B", "A", "C"], ledger, situation) == expected
+  commit_on(edit ledger, 1, "A B C D")
+  (elapsed, expected) = each((1s, "D B C"), (9s, "B C D"))
+  budget = Budget { time_left: 15s, max_jobs: 2 }
+  situation = Situation { budget, running: Map.of_pairs([("A", elapsed)]) }
+  expect queue_on(2, ["A B C", "A", "A", "A", "D"], ledger, situation) == expected
+}
+
+test "a running flight takes a job's time, even if its group has been stopped" {
+  var ledger = Ledger.new()
+  commit_on(edit ledger, 1, "H J S A X")
+  ledger.apply(:began(day(2)))
+  set_aside(edit ledger, "X")
+  (elapsed, expected) = each((1s, "S H J"), (9s, "H J S"))
+  situation = Situation { ..within(25s), running: Map.of_pairs([("A", elapsed)]) }
+  expect queue_on(2, ["H J", "H", "H", "S", "S", "A X"], ledger, situation) == expected
 }
 
 test "a group takes the earliest place of any of its flights, and keeps its own order" {

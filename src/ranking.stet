@@ -1,30 +1,24 @@
 // Decides the order in which the unfinished groups are attempted.
+import ./contest { Rival }
 import ./knapsack { Item }
+import ./timetable { Budget, Flight, Timetable }
 
 pub data Candidate {
   group: Text,
   revenue: F64,
   // How many days old its figures will be if it isn't finished, or none if a flight has no figure.
   age: Int?,
-  // Estimates of the work that's left, of how much of it could come before the deadline, and of how
-  // long it takes even with all of the jobs.
-  work: Duration,
-  work_by_deadline: Duration,
-  span: Duration,
+  flights: List<Flight>,  // Those that it still needs, in the order to attempt them.
   // Where it comes among the groups that were named with --first, if it's one of them.
   place: Size? = none,
 }
 
-pub data Budget { time_left: Duration, max_jobs: Int } where max_jobs >= 1
+// A group that's unlikely to finish still gets any time that's left, since the estimates may be
+// wrong.
+pub type Outlook = fits | unlikely
 
-// Groups that weren't named are attempted in this order. One that's unlikely to finish still gets
-// any time that's left at the end, since the estimates may be wrong.
-pub type Outlook =
-  | urgent  // It needs so long that it would miss the deadline if it went last.
-  | fits
-  | unlikely
-
-pub data Ranked { candidate: Candidate, outlook: Outlook }
+// `turn` orders the groups that neither staleness nor a name sets apart.
+pub data Ranked { candidate: Candidate, outlook: Outlook, turn: Int }
 
 pub fn Candidate.is_stale(self, stale_after: Int) -> Bool {
   claim result == (@age is none or (@age is some(days) and days >= stale_after))
@@ -37,7 +31,8 @@ pub spec fn is_ahead(place: Int?, other: Int?) -> Bool {
   place is some(its) and (other is none or (other is some(others) and its < others))
 }
 
-pub fn rank(candidates: [Candidate], stale_after: Int, budget: Budget) -> List<Ranked> {
+// `running` has the flights that are running now.
+pub fn rank(candidates: [Candidate], stale_after: Int, running: Timetable) -> List<Ranked> {
   // Groups that have reached the staleness limit come before all others, whatever their revenue.
   claim every later in 0..result.size, earlier in 0..later {
     if result[later].candidate.is_stale(stale_after) {
@@ -63,57 +58,55 @@ pub fn rank(candidates: [Candidate], stale_after: Int, budget: Budget) -> List<R
     candidates.any(candidate => identical(ranked.candidate, candidate))
   }
 
-  outlooks = outlooks_of(candidates, stale_after, budget)
-  var all =
-    List.filled_by(candidates.size, i => Ranked { candidate: candidates[i], outlook: outlooks[i] })
-  all.sort_by(ranked => -ranked.candidate.item(stale_after).value_per_second())
-  all.sort_by(ranked => {
-    place = ranked.candidate.place
-    (not ranked.candidate.is_stale(stale_after), place is none, place else 0, Int(ranked.outlook))
+  turns = turns_of(candidates, stale_after, running)
+  var all = List.filled_by(candidates.size, i => {
+    Ranked { candidate: candidates[i], outlook: turns[i].0, turn: turns[i].1 }
   })
 
+  all.sort_by(ranked => (ranked.candidate.standing(stale_after), ranked.turn))
   all
 }
 
-// Finishing a group is worth more the more revenue it carries, and the older its figures are.
-fn Candidate.item(self, stale_after: Int) -> Item {
-  Item { value: @revenue * F64(max(@age else stale_after, 1)), work: @work }
+// A group with a lower standing always goes first.
+fn Candidate.standing(self, stale_after: Int) -> (Bool, Bool, Int) {
+  (not @is_stale(stale_after), @place is none, @place else 0)
 }
+
+// Finishing a group is worth more the more revenue it carries, and the older its figures are.
+fn Candidate.worth(self, stale_after: Int) -> F64 { @revenue * F64(max(@age else stale_after, 1)) }
 
 // The stale groups have all of the time, and the others what they leave. Of each kind, the named
 // ones take what they need in turn, and the rest compete.
-fn outlooks_of(candidates: [Candidate], stale_after: Int, budget: Budget) -> List<Outlook> {
-  var outlooks = List.filled(candidates.size, Outlook.unlikely)
-  var room = budget.time_left * budget.max_jobs
-  for is_stale in [true, false] {
-    var named = List<(Size, Size)>(), rivals = List<Size>(), unnamed_work = 0s
-    for position, candidate in candidates {
-      if candidate.is_stale(stale_after) != is_stale { continue }
-      if candidate.place is some(place) {
-        named.push((place, position))
-      } else {
-        unnamed_work += candidate.work_by_deadline
-        if candidate.span <= budget.time_left { rivals.push(position) }
-      }
-    }
+fn turns_of(candidates: [Candidate], stale_after: Int, running: Timetable) -> List<(Outlook, Int)> {
+  budget = running.budget
+  var timetable = copy running, turns = List.filled(candidates.size, (Outlook.unlikely, 0))
+  for positions in tiers_of(candidates, stale_after, budget) {
+    rivals = positions.map(position => {
+      Rival.new(candidates[position].worth(stale_after), candidates[position].flights, budget)
+    })
 
-    for (_, position) in named.sorted() {
-      candidate = candidates[position]
-      room -= candidate.work_by_deadline
-      if room >= 0s and candidate.span <= budget.time_left { outlooks[position] = :fits }
+    chosen = contest.choose(rivals, timetable)
+    is_chosen = Set.of(chosen)
+    others = List.filled_by(rivals.size, group => group).filter(group => not is_chosen.has(group))
+    for turn, group in chosen + others {
+      _ = rivals[group].add_to(edit timetable)
+      turns[positions[group]] = (if is_chosen.has(group) { :fits } else { :unlikely }, turn)
     }
-
-    items = rivals.map(position => candidates[position].item(stale_after))
-    chosen = knapsack.choose(items, room).map(index => rivals[index])
-    spare = room - chosen.sum(position => candidates[position].work)
-    for position in chosen {
-      candidate = candidates[position]
-      time_if_last = (spare + candidate.work) / budget.max_jobs
-      outlooks[position] = if candidate.span > time_if_last { :urgent } else { :fits }
-    }
-
-    room -= unnamed_work
   }
 
-  outlooks
+  turns
+}
+
+// Returns the positions of the groups that compete with each other, which for a named one is just
+// itself. Those that are worth the most for their work come first.
+fn tiers_of(candidates: [Candidate], stale_after: Int, budget: Budget) -> List<List<Int>> {
+  rates = candidates.map(candidate => {
+    work = candidate.flights.sum(flight => flight.work(budget))
+    Item { value: candidate.worth(stale_after), work }.value_per_second()
+  })
+
+  positions = List
+    .filled_by(candidates.size, position => position)
+    .sorted_by(position => (candidates[position].standing(stale_after), -rates[position]))
+  positions.chunks_by(position => candidates[position].standing(stale_after)).map(tier => copy tier)
 }

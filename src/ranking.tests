@@ -1,11 +1,15 @@
 // A group whose flights take a second each.
-fn group(name: Str, revenue: Int, seconds: Int, age: Int? = 1) -> Candidate {
-  work = 1s * seconds
-  Candidate { group: name, revenue: F64(revenue), age, work, work_by_deadline: work, span: 1s }
+fn group(name: Str, revenue: Int, seconds: Size, age: Int? = 1) -> Candidate {
+  Candidate {
+    group: name,
+    revenue: F64(revenue),
+    age,
+    flights: List.filled(seconds, Flight { time: 1s }),
+  }
 }
 
 fn order(candidates: [Candidate], seconds: Int, max_jobs: Size = 1) -> Text {
-  ranked = rank(candidates, 3, Budget { time_left: 1s * seconds, max_jobs })
+  ranked = rank(candidates, 3, Timetable.new(Budget { time_left: 1s * seconds, max_jobs }, []))
   ranked.map(each_one => "{each_one.candidate.group}:{each_one.outlook}").join(" ")
 }
 
@@ -29,7 +33,19 @@ test "the choice depends on the time that's left" {
   expect order(candidates, 200) == "spoke:fits hub:fits"
   expect order(candidates, 105) == "hub:fits spoke:unlikely"
   expect order(candidates, 50) == "spoke:fits hub:unlikely"
-  expect order(candidates, 60, max_jobs: 2) == "spoke:fits hub:fits"
+  expect order(candidates, 61, max_jobs: 2) == "spoke:fits hub:fits"
+}
+
+test "a group that a tenth more would make late waits for none that's worth under half as much" {
+  hub = group("hub", 1000, 90)
+  expect order([hub, group("spoke", 499, 10)], 110) == "spoke:fits hub:fits"
+  expect order([hub, group("spoke", 499, 10)], 109) == "hub:fits spoke:fits"
+  expect order([hub, group("spoke", 500, 10)], 109) == "spoke:fits hub:fits"
+
+  // Worth goes by age too, and staleness and names come before all of this.
+  expect order([hub, group("spoke", 250, 10, age: 2)], 109) == "spoke:fits hub:fits"
+  spoke = each(group("spoke", 1, 10, age: 3), named(0, group("spoke", 1, 10)))
+  expect order([hub, spoke], 109) == "spoke:fits hub:fits"
 }
 
 test "older figures outweigh a little more revenue" {
@@ -37,9 +53,10 @@ test "older figures outweigh a little more revenue" {
   expect order(candidates, 100) == "older:fits newer:unlikely"
 }
 
-test "a slow flight is started early, unless no number of jobs could finish it" {
-  slow = Candidate { ..group("slow", 1, 90), span: 90s }
-  expect order([group("quick", 900, 100), slow], 100, max_jobs: 2) == "slow:urgent quick:fits"
+test "a slow flight is started early, unless that's a risk or no number of jobs could finish it" {
+  slow = Candidate { ..group("slow", 1, 1), flights: [Flight { time: 90s }] }
+  expect order([group("quick", 900, 100), slow], 105, max_jobs: 2) == "slow:fits quick:fits"
+  expect order([group("quick", 900, 100), slow], 100, max_jobs: 2) == "quick:fits slow:unlikely"
   expect order([group("quick", 900, 100), slow], 80, max_jobs: 9) == "quick:fits slow:unlikely"
 }
 
@@ -83,7 +100,8 @@ test "the others compete for the time that a named group leaves" {
     group("spoke", 200, 10, age),
     named(0, group("sale", 1, 50, age)),
   ]
-  expect order(candidates, 160) == "sale:fits spoke:fits hub:fits"
+  expect order(candidates, 176) == "sale:fits spoke:fits hub:fits"
+  expect order(candidates, 160) == "sale:fits hub:fits spoke:fits"
   expect order(candidates, 155) == "sale:fits hub:fits spoke:unlikely"
   expect order(candidates, 105) == "sale:fits spoke:fits hub:unlikely"
 }
@@ -91,18 +109,19 @@ test "the others compete for the time that a named group leaves" {
 type Small = Int where 0 <= it <= 9
 data Drawn { revenue: Small, seconds: Small, is_stale: Bool }
 
-test "behind a named group, the others rank as they would on a night that's so much shorter" (
+test "behind a named group, the same others fit as on a night that's so much shorter" (
   drawn: List<Drawn>,
   sale_seconds: Small,
   seconds_left: Small,
 ) {
   var others = List<Candidate>()
   for index, its in drawn {
-    other = group("{index}", its.revenue, its.seconds, age: if its.is_stale { 3 } else { 1 })
-    others.push(Candidate { ..other, span: other.work })
+    others.push(group("{index}", its.revenue, its.seconds, age: if its.is_stale { 3 } else { 1 }))
   }
 
   sale = named(0, group("sale", 1, sale_seconds, age: 3))
   (head, rest) = order(others + [sale], sale_seconds + 3 * seconds_left).cut(' ')
-  expect head.starts_with("sale:") and (rest else "") == order(others, 3 * seconds_left)
+  expect head.starts_with("sale:")
+  expect (rest else "").words().list().sorted()
+    == order(others, 3 * seconds_left).words().list().sorted()
 }

@@ -11,8 +11,8 @@ import ./journal { Journal }
 import ./ledger { Job, Result }
 import ./night { Night }
 import ./planner { Plan, Situation }
-import ./ranking { Budget }
 import ./report { Stage }
+import ./timetable { Budget }
 
 pub data Options {
   report_file: Path,
