@@ -434,6 +434,35 @@ test "a suspect waits for the flights that are running to end" with scenarios {
   })
 }
 
+test "after a kill, no jobs stand idle behind a long flight" with scenarios {
+  killed = "s1,P1,400\ns2,Q1,400\ns3,R1,400\ns4,S1,400"
+  with_airline("{killed}\nlong,M8,2400\nhub,{one_second_flights("H", 18)},1700", () => {
+    expect night(1).exit_code == 0
+    go_to(2)
+    _ = start_command(command(2, options: "--jobs 4"))
+    scenarios.wait(500ms)
+    scenarios.kill()
+    expect started().last_bytes(11).words().list().sorted() == ["P1", "Q1", "R1", "S1"]
+
+    // The killed flights need 4 s, and all the others 8 s side by side.
+    Started.clear()
+    (until, first) = (each("05:00:14.5", "06:00:00"), each("", "--first M8"))
+    expect night(2, until, "--jobs 4 {first}").exit_code == 0
+    expect Moment.from_ms(checkpoint().at) - Started.all()[0].at < 12500ms
+  })
+}
+
+test "after a kill, a flight that hangs costs only the flights that have to wait for it"
+    with scenarios {
+  with_airline("a,A1,400\nb,B1,400\nl,L,300\nc,C1,1\nd,D1,1\ne,E1,1", () => {
+    crash_after(500ms, "--jobs 2")
+    Started.clear()
+    (first, expected) =
+      each(("", "A1@0 B1@1 L@2 C1@2 D1@3 E1@4"), ("--first L", "L@0 C1@0 D1@1 E1@2"))
+    expect night(1, "05:00:10", "--jobs 2 {first}").exit_code == 1 and timeline() == expected
+  })
+}
+
 test "a flight that comes back has its figures, unless it was away and they passed 30 days"
     with scenarios {
   both = "first,A,100\nsecond,B,5"
