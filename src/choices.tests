@@ -7,7 +7,7 @@ import ./samples { day, job, night_of }
 import ./timetable { Budget }
 
 // A flight takes whole seconds. One with a wait has crashed, and can't start until that's over.
-data Flight { seconds: Int, wait: Int = 0 }
+data Flight { seconds: Int, wait: Int = 0, was_killed: Bool = false }
 data Group { flights: List<Flight>, revenue: Int, is_stale: Bool = false, is_named: Bool = false }
 data Airline { groups: List<Group>, jobs: Size, seconds_left: Int }
 
@@ -38,6 +38,13 @@ fn Airline.ledger(self) -> Ledger {
   }
 
   ledger.apply(:began(day(2)))
+  for key in @positions().flat_map(group => @keys_of(group)) {
+    if @flight(key).was_killed { ledger.apply(:started(job(name_of(key)))) }
+  }
+
+  // Another flight went down with them, so none is blamed.
+  ledger.apply(:started(job("other")))
+  ledger.apply(:began(day(2)))
   ledger
 }
 
@@ -67,15 +74,29 @@ fn Airline.plan(self) -> (List<Key>, Int) {
   (queue, @groups.size - unlikely)
 }
 
-// Returns the second at which each group ends, or none if it has a flight that isn't in the queue.
-fn Airline.ends(self, queue: [Key]) -> List<Int?> {
-  var free_at = List.filled(@jobs, 0), ends = Map<Key, Int>()
+// Follows the queue a second at a time, as the runner would. Returns when each flight starts.
+fn Airline.starts(self, queue: [Key]) -> List<Int> {
+  var starts = List<Int>(), now = 0, running = List<(Flight, Int)>()
   for key in queue {
-    free_at.sort()
-    free_at[0] += @flight(key).seconds
-    ends[key] = free_at[0]
+    flight = @flight(key)
+    loop {
+      running.retain(((_, end)) => end > now)
+      can_share = not flight.was_killed and not running.any(((other, _)) => other.was_killed)
+      if running.is_empty() or (can_share and running.size < @jobs) { break }
+      now += 1
+    }
+
+    starts.push(now)
+    running.push((flight, now + flight.seconds))
   }
 
+  starts
+}
+
+// Returns the second at which each group ends, or none if it has a flight that isn't in the queue.
+fn Airline.ends(self, queue: [Key]) -> List<Int?> {
+  var ends = Map<Key, Int>()
+  for index, start in @starts(queue) { ends[queue[index]] = start + @flight(queue[index]).seconds }
   @positions().map(group => {
     keys = @keys_of(group)
     if keys.all(key => ends.has(key)) { keys.map(key => ends[key]).max() } else { none }
@@ -135,9 +156,25 @@ type Length = Int where 1 <= it <= 4
 type Rank = Int where 1 <= it <= 6
 data Drawn { first: Length, others: [Length?; 3], rank: Rank }
 
+// Which flights were killed, as positions among all of the groups'.
+type Kills = [u8?; 4]
+
 fn Drawn.group(self) -> Group {
   lengths = ([@first] + @others.filter_map(length => length)).sorted_by(length => -length)
   Group { flights: lengths.map(seconds => Flight { seconds }), revenue: @rank * @rank }
+}
+
+// A group's killed flights go first, and then the slowest.
+fn Airline.after(self, kills: Kills) -> Airline {
+  var airline = copy self
+  keys = @positions().flat_map(group => @keys_of(group))
+  for kill in kills.filter_map(kill => kill) {
+    (group, position) = keys[kill % keys.size]
+    airline.groups[group].flights[position].was_killed = true
+  }
+
+  for edit group in airline.groups { group.flights.sort_by(flight => not flight.was_killed) }
+  airline
 }
 
 // Whether a group worth under half as much goes ahead of one that ends in time, but wouldn't if
@@ -171,10 +208,11 @@ fn Airline.best_safe_revenue(self, ahead: [Key], groups: [Int]) -> Int {
 
 test "the plan earns as much as any order of the groups that takes no risk" (
   drawn: [Drawn; 4],
+  kills: Kills,
   jobs: Jobs,
   seconds_left: Seconds,
 ) {
-  airline = Airline { groups: drawn.map(its => its.group()), jobs, seconds_left }
+  airline = Airline { groups: drawn.map(its => its.group()), jobs, seconds_left }.after(kills)
   expect airline.fresh_revenue(airline.plan().0) >= airline.best_safe_revenue([], [0, 1, 2, 3])
 }
 
@@ -183,12 +221,13 @@ type Long = Int where 1 <= it <= 60
 test "each group that's counted on finishes, and none that's at risk waits for a far smaller one" (
   drawn: [(Drawn, Bool); 14],
   has_name: Bool,
+  kills: Kills,
   jobs: Jobs,
   seconds_left: Long,
 ) {
   var groups = drawn.map(((its, is_stale)) => Group { ..its.group(), is_stale })
   groups[0].is_named = has_name
-  airline = Airline { groups, jobs, seconds_left }
+  airline = Airline { groups, jobs, seconds_left }.after(kills)
   (queue, counted_on) = airline.plan()
   expect airline.fresh_groups(queue).size >= counted_on
 
@@ -220,4 +259,57 @@ test "with plenty of time, the groups that earn the most for their work go first
   })
 
   expect airline.plan().0 == by_rate.flat_map(group => airline.keys_of(group))
+}
+
+type Several = Int where 2 <= it <= 4
+
+// This doesn't go by the timings, since any flight may hang.
+test "with plenty of time, no flight that could go on is left waiting behind a killed one" (
+  drawn: [Drawn; 6],
+  ahead: Drawn?,
+  kills: Kills,
+  jobs: Several,
+) {
+  var airline =
+    Airline { groups: drawn.map(its => its.group()), jobs, seconds_left: 999 }.after(kills)
+  if ahead is some(its) {
+    is_stale = each(true, false)
+    airline.groups.push(Group { ..its.group(), is_stale, is_named: not is_stale })
+  }
+
+  (queue, _) = airline.plan()
+  for index, key in queue {
+    has_to_wait = index > 0 and not airline.flight(queue[index - 1]).was_killed
+    if airline.flight(key).was_killed and has_to_wait {
+      expect queue[index..].all(later => airline.flight(later).was_killed)
+    }
+  }
+}
+
+// On a short night, a killed flight may be needed before others. Its wait still mustn't be wasted.
+test "while a killed flight waits, a job stays idle only if no other flight can safely use it" (
+  drawn: [(Drawn, Bool); 8],
+  kills: Kills,
+  jobs: Several,
+  seconds_left: Long,
+) {
+  groups = drawn.map(((its, is_stale)) => Group { ..its.group(), is_stale })
+  airline = Airline { groups, jobs, seconds_left }.after(kills)
+  (queue, _) = airline.plan()
+  starts = airline.starts(queue)
+  waiting = queue.find_last_where(key => airline.flight(key).was_killed) else return
+  first =
+    (queue[..waiting].find_last_where(key => not airline.flight(key).was_killed) else return) + 1
+  for later in waiting + 1..queue.size {
+    group = airline.groups[queue[later].0]
+    moved = queue[..first] + [queue[later]] + queue[first..later] + queue[later + 1..]
+    is_free = airline.starts(moved)[first + 1] == starts[first]
+    is_allowed = queue[first..later].all(key => {
+      other = airline.groups[key.0]
+      is_at_risk = airline.ends(queue)[key.0] is some(end) and 11 * end > 10 * seconds_left
+      other.is_stale == group.is_stale and not (is_at_risk and other.revenue > 2 * group.revenue)
+    })
+
+    expect not (is_free and is_allowed)
+  }
 }
