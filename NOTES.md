@@ -28,7 +28,8 @@ flight that has no figure.
 - A result that an earlier night saved is never reused, even if its inputs are the same. So a group that
   needs more than a whole night never finishes.
 - A stale group that can't finish in time still goes before those that aren't stale. Unless it's named,
-  it goes after the stale groups that can. It may use up the night, and again on the next one.
+  it goes after the stale groups that can, apart from any flights that run alone and put none of those
+  at risk. It may use up the night, and again on the next one.
 - A stale or named group leaves the others any of the jobs' time that it can't use before the deadline,
   as when it has one very long flight, or a retry that's due too late.
 - Any `--first` name that's in no itinerary is ignored, even one that no flight could have. It gets one
@@ -62,6 +63,11 @@ flight that has no figure.
   retry. A restart ends the wait.
 - If the whole program dies, that counts as a crash of the flight that was running. If several were,
   none is blamed. Either way, each of them runs alone for the rest of the night.
+- Among the groups that may go in any order, the chosen ones' flights that run alone go first if nothing
+  is running. Otherwise they go after the other chosen flights, unless that would put them at risk, or
+  they're stale and groups that aren't would have to wait too.
+- While such a flight waits, any later one that's allowed ahead of it starts if it should end within
+  the wait. A running flight that has overrun its estimate is expected to overrun by as much again.
 - A deadline or a signal is no crash. Nor is a command's death by SIGTERM, SIGINT or SIGHUP, if this
   program gets one of those within 200 ms, as in a shutdown. One that traps the signal and fails in
   another way, before this program gets it, has crashed.

@@ -6,8 +6,8 @@ import ./knapsack { Item }
 import ./timetable { Budget, Flight, Timetable }
 
 pub type Rival {
-  pub readonly worth: F64,
-  pub readonly flights: List<Flight>,
+  worth: F64,
+  flights: List<Flight>,
   earliest_end: Duration,
   longest: Duration,
   queued_work: Duration,  // What its flights would take, apart from those that are running.
@@ -24,11 +24,6 @@ pub fn Rival.new(worth: F64, take flights: List<Flight>, budget: Budget) -> Riva
   }
 }
 
-// Returns when the group ends.
-pub fn Rival.add_to(self, edit timetable: Timetable) -> Duration {
-  max(timetable.add_all(@flights), @earliest_end)
-}
-
 // The search stops at sets that hold this many flights between them, but not before this many sets.
 const flights_searched = 20_000
 const min_sets_searched = 4
@@ -36,63 +31,126 @@ const min_sets_searched = 4
 // A set of up to this many groups is tried in every order.
 const max_permuted = 4
 
-// A group is known by its position in `rivals`. `ahead` has the flights that go before them all.
-type Contest { rivals: [Rival], ahead: read Timetable }
+// A group is known by its position in `rivals`. `ahead` has the flights that go before them all,
+// and `is_last` says that none has to go after them all.
+type Contest { rivals: [Rival], ahead: read Timetable, is_last: Bool }
 
-// Takes the rivals in their usual order, which is kept if it leaves none at risk. Returns the
-// positions of the chosen ones, in the order to attempt them.
-pub fn choose(rivals: [Rival], ahead: Timetable) -> List<Int> {
-  contest = Contest { rivals, ahead }
-  hopeful = List.filled_by(rivals.size, group => group).filter(group => contest.could_end(group))
-  if not contest.ends(hopeful).any(end => ahead.budget.is_at_risk(end)) { return hopeful }
+// A group's flights that run alone, or its others. The two needn't be next to each other in an
+// order.
+data Part { group: Int, runs_alone: Bool }
 
-  items = hopeful.map(group => Item { value: rivals[group].worth, work: rivals[group].queued_work })
-  flights = hopeful.sum(group => rivals[group].flights.size)
-  var best = List<Int>()
-  for choice in knapsack.best_choices(
-    items,
-    ahead.room(),
-    max(flights_searched / flights, min_sets_searched),
-  ) {
+// When a flight starts, and its part's position, which settles a tie.
+pub type Slot = (Duration, Int)
+
+pub data Placing { is_chosen: Bool, slots: List<Slot> }
+
+// Adds all of the rivals' flights to the timetable, and returns each rival's placing. They come in
+// their usual order, which is kept if it leaves none at risk and no flight has to run alone.
+pub fn settle(rivals: [Rival], edit timetable: Timetable, is_last: Bool) -> List<Placing> {
+  ahead = copy timetable
+  contest = Contest { rivals, ahead, is_last }
+  chosen = contest.choose()
+  var placings = rivals.map(rival => {
+    Placing { is_chosen: false, slots: List.filled(rival.flights.size, (0s, 0)) }
+  })
+
+  for part in chosen { placings[part.group].is_chosen = true }
+  others = contest.groups().filter(group => not placings[group].is_chosen)
+  for position, part in contest.followed_by(chosen, others) {
+    edit slots = placings[part.group].slots
+    _ = contest.add(part, edit timetable, (flight, start) => { slots[flight] = (start, position) })
+  }
+
+  timetable.hold_back_all()
+  placings
+}
+
+fn Contest.groups(self) -> List<Int> { List.filled_by(@rivals.size, group => group) }
+
+fn Contest.choose(self) -> List<Part> {
+  hopeful =
+    @groups().filter(group => @ends(@whole([group])).all(end => end <= @ahead.budget.time_left))
+  usual = @in_usual_way(hopeful)
+  if not @ends(usual).any(end => @ahead.budget.is_at_risk(end)) { return usual }
+
+  items =
+    hopeful.map(group => Item { value: @rivals[group].worth, work: @rivals[group].queued_work })
+  flights = hopeful.sum(group => @rivals[group].flights.size)
+  count = max(flights_searched / flights, min_sets_searched)
+  var best = List<Part>()
+  for choice in knapsack.best_choices(items, @ahead.room(), count) {
     set = choice.map(index => hopeful[index])
-    if contest.merit(set) <= contest.merit(best) { break }
+    if @merit(set) <= @merit(groups_in(best)) { break }
 
-    kept = contest.best_order(set)
-    best = contest.better(best, kept)
+    order = @best_order(set)
+    kept = Set.of(groups_in(order))
+    best = @better(best, order)
 
     // A group that didn't fit may have left room for others.
     if kept.size < set.size {
-      chosen = Set.of(kept)
-      refilled = contest.those_in_time(kept + hopeful.filter(group => not chosen.has(group)))
-      best = contest.better(best, contest.made_safe(refilled))
+      refilled = @those_in_time(order + @whole(hopeful.filter(group => not kept.has(group))))
+      best = @better(best, @made_safe(refilled))
     }
   }
 
   best
 }
 
-fn Contest.could_end(self, group: Int) -> Bool { @ends([group])[0] <= @ahead.budget.time_left }
+fn groups_in(order: [Part]) -> List<Int> {
+  var groups = order.map(part => part.group).sorted()
+  groups.dedup()
+  groups
+}
 
-// Of equally valuable choices, prefer the one that finishes more, and then the quicker one. The sum
-// is in one fixed order, so that rounding can't favor another order of the same groups.
+// Of equally valuable choices, prefer the one that finishes more, and then the quicker one.
 fn Contest.merit(self, groups: [Int]) -> (F64, Int, Duration) {
-  worth = groups.sorted().sum(group => @rivals[group].worth)
+  worth = groups.sum(group => @rivals[group].worth)
   (worth, groups.size, -groups.sum(group => @rivals[group].queued_work))
 }
 
-fn Contest.better(self, take order: List<Int>, take other: List<Int>) -> List<Int> {
-  if @merit(other) > @merit(order) { other } else { order }
+fn Contest.better(self, take order: List<Part>, take other: List<Part>) -> List<Part> {
+  if @merit(groups_in(other)) > @merit(groups_in(order)) { other } else { order }
+}
+
+// Returns the groups one after another, each with its flights that run alone first.
+fn Contest.whole(self, groups: [Int]) -> List<Part> {
+  var parts = List<Part>()
+  for group in groups {
+    flights = @rivals[group].flights
+    if flights.any(flight => flight.runs_alone) { parts.push(Part { group, runs_alone: true }) }
+    if flights.any(flight => not flight.runs_alone) {
+      parts.push(Part { group, runs_alone: false })
+    }
+  }
+
+  parts
+}
+
+// Returns the groups with all of their flights that run alone at the front, or else at the back.
+fn Contest.split(self, groups: [Int], is_alone_last: Bool) -> List<Part> {
+  @whole(groups).sorted_by(part => part.runs_alone == is_alone_last)
+}
+
+// A flight that runs alone waits for all that are running, and any of those may hang. So it goes
+// first if there are none, and otherwise last, unless groups that can't go before it would then
+// wait.
+fn Contest.in_usual_way(self, groups: [Int]) -> List<Part> {
+  @split(groups, @is_last and @ahead.is_shared())
 }
 
 // Returns as much of the set as can be made to end in time.
-fn Contest.best_order(self, set: [Int]) -> List<Int> {
-  var orders: List<List<Int>> = [set, set.sorted_by(group => -@rivals[group].longest)]
-  if set.size <= max_permuted { orders.append(permutations(set)) }
+fn Contest.best_order(self, set: [Int]) -> List<Part> {
+  longest_first = set.sorted_by(group => -@rivals[group].longest)
+  var orders: List<List<Part>> = [@in_usual_way(set), @in_usual_way(longest_first)]
+  orders.push_unique(@split(set, false))
+  if set.size <= max_permuted {
+    orders.append(permutations(set).map(groups => @whole(groups)))
+  }
 
-  var best = List<Int>()
-  for order in orders {
+  var best = List<Part>()
+  for order in take orders {
     best = @better(best, @made_safe(order))
-    if best.size == set.size { break }
+    if groups_in(best).size == set.size { break }
   }
 
   best
@@ -105,15 +163,53 @@ fn permutations(groups: [Int]) -> List<List<Int>> {
   })
 }
 
-fn Contest.ends(self, order: [Int]) -> List<Duration> {
+// The groups that weren't chosen get any time that's left, since the estimates may be wrong.
+fn Contest.followed_by(self, chosen: [Part], others: [Int]) -> List<Part> {
+  if @is_last { return chosen + @split(others, is_alone_last: true) }
+
+  // Later groups have to wait for the others' flights that run alone. So those go as early as is
+  // safe.
+  parts = @split(others, is_alone_last: false)
+  alone = parts.count(part => part.runs_alone)
+  early = parts[..alone] + chosen
+  is_safe = not @ends(early)[alone..].any(end => @ahead.budget.is_at_risk(end))
+  if is_safe { early + parts[alone..] } else { chosen + parts }
+}
+
+// Adds the part's flights that aren't running yet, and returns when the part ends.
+fn Contest.add(
+  self,
+  part: Part,
+  edit timetable: Timetable,
+  on_start: fn(Int, Duration) = ignore_start,
+) -> Duration {
+  rival = @rivals[part.group]
+  var end = rival.earliest_end
+  for position, flight in rival.flights {
+    if flight.runs_alone != part.runs_alone or flight.is_running { continue }
+    start = timetable.add(flight, rival.worth)
+    on_start(position, start)
+    end = max(end, start + flight.time)
+  }
+
+  if timetable.budget.is_at_risk(end) and end <= timetable.budget.time_left {
+    timetable.hold_back_below(rival.worth / 2.0)
+  }
+
+  end
+}
+
+fn ignore_start(_flight: Int, _start: Duration) {}
+
+fn Contest.ends(self, order: [Part]) -> List<Duration> {
   var timetable = copy @ahead
-  order.map(group => @rivals[group].add_to(edit timetable))
+  order.map(part => @add(part, edit timetable))
 }
 
 // Returns an order in which every group ends in time, and none that's at risk is behind one that's
 // worth under half as much. A pass can put other groups at risk, but this ends, since a pass only
 // drops groups or moves them behind richer ones.
-fn Contest.made_safe(self, take order: List<Int>) -> List<Int> {
+fn Contest.made_safe(self, take order: List<Part>) -> List<Part> {
   loop {
     previous = replace(edit order, @those_in_time(@protected(order)))
     if order == previous { return order }
@@ -121,34 +217,36 @@ fn Contest.made_safe(self, take order: List<Int>) -> List<Int> {
 }
 
 // Leaves out each group that would end too late, so that it takes no time from those behind it.
-fn Contest.those_in_time(self, order: [Int]) -> List<Int> {
-  var timetable = copy @ahead, kept = List<Int>()
-  for group in order {
-    var with_group = copy timetable
-    if @rivals[group].add_to(edit with_group) <= timetable.budget.time_left {
-      timetable = with_group
-      kept.push(group)
+fn Contest.those_in_time(self, order: [Part]) -> List<Part> {
+  var timetable = copy @ahead, late = Set<Int>()
+  for part in order {
+    if late.has(part.group) { continue }
+    var with_part = copy timetable
+    if @add(part, edit with_part) <= timetable.budget.time_left {
+      timetable = with_part
+    } else {
+      late.add(part.group)
     }
   }
 
-  kept
+  order.filter(part => not late.has(part.group))
 }
 
-// Moves each group to just behind the last one that's at risk and is worth over twice as much.
+// Moves each part to just behind the last one that's at risk and is worth over twice as much.
 // Those that move to one place go richest first, since the move may put them at risk themselves.
-fn Contest.protected(self, order: [Int]) -> List<Int> {
-  // The most that a group at risk is worth, at each position or a later one.
+fn Contest.protected(self, order: [Part]) -> List<Part> {
+  // The most that a part at risk is worth, at each position or a later one.
   var at_stake = List.filled(order.size + 1, 0.0)
   for position, end in reverse @ends(order) {
-    worth = if @ahead.budget.is_at_risk(end) { @rivals[order[position]].worth } else { 0.0 }
+    worth = if @ahead.budget.is_at_risk(end) { @rivals[order[position].group].worth } else { 0.0 }
     at_stake[position] = max(worth, at_stake[position + 1])
   }
 
-  var places = List<(Int, F64, Int)>()
-  for position, group in order {
-    worth = @rivals[group].worth
+  var places = List<(Int, F64, Part)>()
+  for position, part in order {
+    worth = @rivals[part.group].worth
     last_richer = at_stake.partition_point(stake => stake > 2.0 * worth) - 1
-    places.push((max(position, last_richer), -worth, group))
+    places.push((max(position, last_richer), -worth, part))
   }
 
   places.sorted_by(place => (place.0, place.1)).map(place => place.2)

@@ -425,12 +425,14 @@ test "nothing starts beside a suspect, and the other flights still share the job
   })
 }
 
-test "a suspect waits for the flights that are running to end" with scenarios {
+test "a suspect goes first if it may, and otherwise waits for the running flights to end"
+    with scenarios {
   with_airline("first,A,100\nsecond,B,50", () => {
     crash_after(5s, "--jobs 2")
     Started.clear()
     set_itineraries("first,A,100\nsecond,B,50\nnew,C,900")
-    expect night(options: "--jobs 2").exit_code == 0 and timeline() == "C@0 A@10 B@20"
+    (first, expected) = each(("--first C", "C@0 A@10 B@20"), ("", "A@0 B@10 C@20"))
+    expect night(options: "--jobs 2 {first}").exit_code == 0 and timeline() == expected
   })
 }
 

@@ -3,7 +3,7 @@
 import time
 import ./ledger { Job, Ledger, Run }
 import ./night { Night }
-import ./ranking { Candidate, Ranked }
+import ./ranking { Candidate, Ranking }
 import ./timetable { Budget, Flight, Timetable }
 
 pub data Situation {
@@ -121,7 +121,7 @@ spec fn are_all_needed(jobs: [Job], night: Night, ledger: Ledger) -> Bool {
   }
 }
 
-// Returns every job that's needed, in the order of their groups' ranks, and a line for the log.
+// Returns every job that's needed, in the order to attempt them, and a line for the log.
 fn work_in_order(night: Night, ledger: Ledger, situation: Situation) -> (List<Job>, Text) {
   proved require ledger.run == night.run
   claim has_stale_first(result.0, night, ledger)
@@ -133,10 +133,12 @@ fn work_in_order(night: Night, ledger: Ledger, situation: Situation) -> (List<Jo
 
   typical = ledger.mean_duration() else first_guess
   places = night.places()
-  var candidates = List<Candidate>(), lacking = Map<Text, List<Job>>()
+  var candidates = List<Candidate>(), lacking = List<List<Job>>()
   for name, group in night.groups {
-    invariant every candidate in candidates {
-      lacking.get(candidate.group) is some(jobs)
+    invariant lacking.size == candidates.size
+    invariant every position, candidate in candidates {
+      jobs = lacking[position]
+      jobs.size == candidate.flights.size
         and are_needed(jobs, candidate.group, night, ledger)
         and candidate.is_stale(night.policy.stale_after) == is_stale(candidate.group, night, ledger)
         and candidate.place == night.place_of(candidate.group)
@@ -148,7 +150,7 @@ fn work_in_order(night: Night, ledger: Ledger, situation: Situation) -> (List<Jo
       }
     }
 
-    jobs = needed_jobs(name, night, ledger, typical, situation.budget)
+    jobs = needed_jobs(name, night, ledger, typical)
     if jobs.is_empty() { continue }
 
     candidates.push(Candidate {
@@ -159,7 +161,7 @@ fn work_in_order(night: Night, ledger: Ledger, situation: Situation) -> (List<Jo
       place: places.get(name),
     })
 
-    lacking[name] = jobs
+    lacking.push(jobs)
   }
 
   // A flight that's running takes a job's time, even if its group has been stopped since.
@@ -169,38 +171,24 @@ fn work_in_order(night: Night, ledger: Ledger, situation: Situation) -> (List<Jo
 
   ranked =
     ranking.rank(candidates, night.policy.stale_after, Timetable.new(situation.budget, running))
-  var all = List<Job>()
-  for done, entry in ranked {
-    invariant has_stale_first(all, night, ledger)
-    invariant has_named_first(all, night, ledger)
-    invariant every job in all, later in done..ranked.size {
-      night.network.group_of.get(job.flight) is some(group)
-        and may_go_before(group, ranked[later].candidate.group, night, ledger)
-    }
-
-    invariant are_all_needed(all, night, ledger)
-    invariant every earlier in ranked[..done], job: Job {
-      if is_needed(job, earlier.candidate.group, night, ledger) { all.has(job) }
-    }
-
-    invariant if every earlier in ranked[..done] {
-      earlier.candidate.is_stale(night.policy.stale_after)
-    } {
-      every job in all { is_in_stale_group(job, night, ledger) }
-    }
-
-    jobs = lacking[entry.candidate.group]
-    proof needed_are_in_group(jobs, entry.candidate.group, night, ledger)
-    prove entry.candidate.is_stale(night.policy.stale_after)
-      == is_stale(entry.candidate.group, night, ledger)
-    prove every job in jobs {
-      is_in_stale_group(job, night, ledger) == entry.candidate.is_stale(night.policy.stale_after)
-    }
-
-    all.extend(jobs)
+  all = ranked.turns.map(turn => lacking[turn.candidate][turn.flight])
+  prove every at, turn in ranked.turns {
+    group = candidates[turn.candidate].group
+    is_needed(all[at], group, night, ledger) and night.network.group_of.get(all[at].flight) == group
+  } by {
+    needed_are_in_group(lacking[turn.candidate], candidates[turn.candidate].group, night, ledger)
   }
 
-  (all, summary_of(ranked, night.policy.stale_after))
+  prove every at, turn in ranked.turns {
+    is_in_stale_group(all[at], night, ledger)
+      == candidates[turn.candidate].is_stale(night.policy.stale_after)
+  }
+
+  prove every position in 0..candidates.size, flight in 0..lacking[position].size {
+    all.has(lacking[position][flight])
+  }
+
+  (all, summary_of(candidates, ranked, night.policy.stale_after))
 }
 
 spec fn are_needed(jobs: [Job], group: Text, night: Night, ledger: Ledger) -> Bool {
@@ -212,52 +200,36 @@ proof fn needed_are_in_group(jobs: [Job], group: Text, night: Night, ledger: Led
   claim every job in jobs { night.network.group_of.get(job.flight) == group }
 }
 
-fn needed_jobs(
-  group: Text,
-  night: Night,
-  ledger: Ledger,
-  typical: Duration,
-  budget: Budget,
-) -> List<Job> {
+fn needed_jobs(group: Text, night: Night, ledger: Ledger, typical: Duration) -> List<Job> {
   proved require night.groups.has(group)
   claim are_needed(result, group, night, ledger)
 
   var jobs = night.jobs_to_commit(group, ledger) else return []
   jobs.retain(job => ledger.saved_fare(job) is none)
 
-  // Flights that run alone go together, so that the jobs are only emptied for them once. A flight
-  // that has crashed goes next, since the rest may be wasted if it's set aside. Then the slowest
-  // do, so that the group doesn't end by waiting for one of them.
-  jobs.sort_by(job => {
-    (
-      not runs_alone(job, ledger, budget),
-      -ledger.trouble(job).crashes,
-      -ledger.estimate(job.flight, typical),
-    )
-  })
-
+  // A flight that has crashed goes first, since the rest may be wasted if it's set aside. Then the
+  // slowest do, so that the group doesn't end by waiting for one of them.
+  jobs.sort_by(job => (-ledger.trouble(job).crashes, -ledger.estimate(job.flight, typical)))
   jobs
-}
-
-// With one job, a suspect is no different from any other flight.
-fn runs_alone(job: Job, ledger: Ledger, budget: Budget) -> Bool {
-  budget.max_jobs > 1 and ledger.trouble(job).is_suspect
 }
 
 fn flight_for(job: Job, ledger: Ledger, typical: Duration, situation: Situation) -> Flight {
   elapsed = situation.running.get(job.flight)
+  left = ledger.estimate(job.flight, typical) - (elapsed else 0s)
   Flight {
-    time: max(ledger.estimate(job.flight, typical) - (elapsed else 0s), 0s),
+    time: max(left, 0s),
     wait: situation.resting.get(job.flight) else 0s,
-    runs_alone: runs_alone(job, ledger, situation.budget),
+    // With one job, a suspect is no different from any other flight.
+    runs_alone: situation.budget.max_jobs > 1 and ledger.trouble(job).is_suspect,
     is_running: elapsed is not none,
+    overrun: max(-left, 0s),
   }
 }
 
-fn summary_of(ranked: [Ranked], stale_after: Int) -> Text {
-  stale = ranked.count(entry => entry.candidate.is_stale(stale_after))
-  unlikely = ranked.count(entry => entry.outlook is :unlikely)
-  groups = ranked.size.with_noun("group", "groups")
+fn summary_of(candidates: [Candidate], ranked: Ranking, stale_after: Int) -> Text {
+  stale = candidates.count(candidate => candidate.is_stale(stale_after))
+  unlikely = ranked.is_likely.count(is_likely => not is_likely)
+  groups = candidates.size.with_noun("group", "groups")
   "{groups} left, {stale.with_commas()} stale, {unlikely.with_commas()} unlikely to finish"
 }
 

@@ -1,5 +1,5 @@
-// Decides the order in which the unfinished groups are attempted.
-import ./contest { Rival }
+// Decides the order in which the unfinished groups' flights are attempted.
+import ./contest { Placing, Rival }
 import ./knapsack { Item }
 import ./timetable { Budget, Flight, Timetable }
 
@@ -8,17 +8,16 @@ pub data Candidate {
   revenue: F64,
   // How many days old its figures will be if it isn't finished, or none if a flight has no figure.
   age: Int?,
-  flights: List<Flight>,  // Those that it still needs, in the order to attempt them.
+  flights: List<Flight>,  // Those that it still needs, in its own order.
   // Where it comes among the groups that were named with --first, if it's one of them.
   place: Size? = none,
 }
 
-// A group that's unlikely to finish still gets any time that's left, since the estimates may be
-// wrong.
-pub type Outlook = fits | unlikely
+// The position of a candidate, and of one of its flights.
+pub data Turn { candidate: Size, flight: Size }
 
-// `turn` orders the groups that neither staleness nor a name sets apart.
-pub data Ranked { candidate: Candidate, outlook: Outlook, turn: Int }
+// `is_likely` says of each candidate whether it's expected to finish.
+pub data Ranking { turns: List<Turn>, is_likely: List<Bool> }
 
 pub fn Candidate.is_stale(self, stale_after: Int) -> Bool {
   claim result == (@age is none or (@age is some(days) and days >= stale_after))
@@ -32,39 +31,43 @@ pub spec fn is_ahead(place: Int?, other: Int?) -> Bool {
 }
 
 // `running` has the flights that are running now.
-pub fn rank(candidates: [Candidate], stale_after: Int, running: Timetable) -> List<Ranked> {
+pub fn rank(candidates: [Candidate], stale_after: Int, running: Timetable) -> Ranking {
+  // Every flight of every group has a turn, however little the group is worth, and no other has.
+  claim every turn in result.turns {
+    candidates.get(turn.candidate) is some(candidate) and turn.flight < candidate.flights.size
+  }
+
+  claim every position in 0..candidates.size, flight in 0..candidates[position].flights.size {
+    any turn in result.turns { turn.candidate == position and turn.flight == flight }
+  }
+
   // Groups that have reached the staleness limit come before all others, whatever their revenue.
-  claim every later in 0..result.size, earlier in 0..later {
-    if result[later].candidate.is_stale(stale_after) {
-      result[earlier].candidate.is_stale(stale_after)
+  claim every later in 0..result.turns.size, earlier in 0..later {
+    if candidates[result.turns[later].candidate].is_stale(stale_after) {
+      candidates[result.turns[earlier].candidate].is_stale(stale_after)
     }
   }
 
   // Apart from that, named groups come first, in the order of their places.
-  claim every later in 0..result.size, earlier in 0..later {
-    if is_ahead(result[later].candidate.place, result[earlier].candidate.place) {
-      result[earlier].candidate.is_stale(stale_after)
-        and not result[later].candidate.is_stale(stale_after)
+  claim every later in 0..result.turns.size, earlier in 0..later {
+    behind = candidates[result.turns[later].candidate]
+    ahead = candidates[result.turns[earlier].candidate]
+    if is_ahead(behind.place, ahead.place) {
+      ahead.is_stale(stale_after) and not behind.is_stale(stale_after)
     }
   }
 
-  // No group is dropped or altered, however little it's worth.
-  claim result.size == candidates.size
-  claim every candidate in candidates {
-    result.any(ranked => identical(ranked.candidate, candidate))
+  placings = placings_of(candidates, stale_after, running)
+  var turns = List<Turn>()
+  for position, candidate in candidates {
+    for flight in 0..candidate.flights.size { turns.push(Turn { candidate: position, flight }) }
   }
 
-  claim every ranked in result {
-    candidates.any(candidate => identical(ranked.candidate, candidate))
-  }
-
-  turns = turns_of(candidates, stale_after, running)
-  var all = List.filled_by(candidates.size, i => {
-    Ranked { candidate: candidates[i], outlook: turns[i].0, turn: turns[i].1 }
+  turns.sort_by(turn => {
+    (candidates[turn.candidate].standing(stale_after), placings[turn.candidate].slots[turn.flight])
   })
 
-  all.sort_by(ranked => (ranked.candidate.standing(stale_after), ranked.turn))
-  all
+  Ranking { turns, is_likely: placings.map(placing => placing.is_chosen) }
 }
 
 // A group with a lower standing always goes first.
@@ -77,24 +80,22 @@ fn Candidate.worth(self, stale_after: Int) -> F64 { @revenue * F64(max(@age else
 
 // The stale groups have all of the time, and the others what they leave. Of each kind, the named
 // ones take what they need in turn, and the rest compete.
-fn turns_of(candidates: [Candidate], stale_after: Int, running: Timetable) -> List<(Outlook, Int)> {
+fn placings_of(candidates: [Candidate], stale_after: Int, running: Timetable) -> List<Placing> {
   budget = running.budget
-  var timetable = copy running, turns = List.filled(candidates.size, (Outlook.unlikely, 0))
-  for positions in tiers_of(candidates, stale_after, budget) {
+  tiers = tiers_of(candidates, stale_after, budget)
+  var timetable = copy running
+  var placings = List.filled(candidates.size, Placing { is_chosen: false, slots: [] })
+  for tier, positions in tiers {
     rivals = positions.map(position => {
       Rival.new(candidates[position].worth(stale_after), candidates[position].flights, budget)
     })
 
-    chosen = contest.choose(rivals, timetable)
-    is_chosen = Set.of(chosen)
-    others = List.filled_by(rivals.size, group => group).filter(group => not is_chosen.has(group))
-    for turn, group in chosen + others {
-      _ = rivals[group].add_to(edit timetable)
-      turns[positions[group]] = (if is_chosen.has(group) { :fits } else { :unlikely }, turn)
+    for rival, placing in take contest.settle(rivals, edit timetable, tier == tiers.size - 1) {
+      placings[positions[rival]] = placing
     }
   }
 
-  turns
+  placings
 }
 
 // Returns the positions of the groups that compete with each other, which for a named one is just

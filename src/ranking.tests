@@ -1,16 +1,18 @@
-// A group whose flights take a second each.
+// A group whose flights take a second each, or that has one which takes no time.
 fn group(name: Str, revenue: Int, seconds: Size, age: Int? = 1) -> Candidate {
-  Candidate {
-    group: name,
-    revenue: F64(revenue),
-    age,
-    flights: List.filled(seconds, Flight { time: 1s }),
-  }
+  flights = List.filled(max(seconds, 1), Flight { time: 1s * min(seconds, 1) })
+  Candidate { group: name, revenue: F64(revenue), age, flights }
 }
 
 fn order(candidates: [Candidate], seconds: Int, max_jobs: Size = 1) -> Text {
   ranked = rank(candidates, 3, Timetable.new(Budget { time_left: 1s * seconds, max_jobs }, []))
-  ranked.map(each_one => "{each_one.candidate.group}:{each_one.outlook}").join(" ")
+  var positions = ranked.turns.map(turn => turn.candidate)
+  positions.dedup()
+  positions
+    .map(position => {
+      "{candidates[position].group}:{if ranked.is_likely[position] { "fits" } else { "unlikely" }}"
+    })
+    .join(" ")
 }
 
 test "a stale group goes first, even if it earns nothing and can't finish" {
@@ -104,6 +106,50 @@ test "the others compete for the time that a named group leaves" {
   expect order(candidates, 160) == "sale:fits hub:fits spoke:fits"
   expect order(candidates, 155) == "sale:fits hub:fits spoke:unlikely"
   expect order(candidates, 105) == "sale:fits spoke:fits hub:unlikely"
+}
+
+// Each word is a flight's seconds, with a star if it has to run alone.
+fn group_of(name: Str, revenue: Int, flights: Str, age: Int = 1) -> Candidate {
+  Candidate {
+    group: name,
+    revenue: F64(revenue),
+    age,
+    flights: flights.words().map(word => {
+      seconds = word.trim_suffix("*").to_int() else panic("it's a number")
+      Flight { time: 1s * seconds, runs_alone: word.ends_with("*") }
+    }),
+  }
+}
+
+// Returns the group of each flight in turn, with two jobs.
+fn turns(candidates: [Candidate], time_left: Duration, running: [Flight] = []) -> Text {
+  ranked = rank(candidates, 3, Timetable.new(Budget { time_left, max_jobs: 2 }, running))
+  ranked.turns.map(turn => candidates[turn.candidate].group).join(" ")
+}
+
+test "others use the wait for a flight that runs alone, unless its far richer group is at risk" {
+  (long, killed) = (group_of("L", 1, "8", age: 3), group_of("K", 900, "2*"))
+  candidates = [long, killed, group_of("a", 9, "4 4"), group_of("b", 1, "1")]
+  expect turns(candidates, 1h) == "L a a b K"
+  expect turns(candidates, 11500ms) == "L a a K b"
+  expect turns(candidates, 10500ms) == "L K a a b"
+}
+
+test "the longer a flight overruns, the more goes on while another waits to run alone" {
+  candidates = [group_of("K", 900, "2*"), group_of("a", 9, "20"), group_of("b", 1, "5")]
+  (overrun, expected) = each((0s, "K a b"), (5s, "b K a"), (22s, "a b K"))
+  hanging = Flight { time: 0s, is_running: true, overrun }
+  expect turns(candidates, 23s, [hanging]) == expected
+}
+
+test "a hopeless stale group's flight that runs alone goes first, unless that's a risk" {
+  candidates = [
+    group_of("L", 9, "8", age: 3),
+    group_of("K", 1, "1* 99", age: 3),
+    group_of("a", 9, "1"),
+  ]
+  expect turns(candidates, 10s) == "K L K a"
+  expect turns(candidates, 9s) == "L K K a"
 }
 
 type Small = Int where 0 <= it <= 9

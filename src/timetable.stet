@@ -10,6 +10,7 @@ pub data Flight {
   wait: Duration = 0s,  // How long it has to wait for its retry.
   runs_alone: Bool = false,
   is_running: Bool = false,
+  overrun: Duration = 0s,  // How long it has been running beyond its estimate.
 }
 
 // The flights that share the jobs from `since` on, with the end of each job's latest one.
@@ -17,52 +18,78 @@ type Stretch { since: Duration, ends: Heap<Duration> = Heap(), last_end: Duratio
 
 fn Stretch.new(since: Duration) -> Stretch { Stretch { since, last_end: since } }
 
+fn Stretch.next_start(self, max_jobs: Int) -> Duration {
+  if @ends.size >= max_jobs and @ends.peek() is some(end) { end } else { @since }
+}
+
 // Gives a flight to the job that's free first, and returns when it starts.
 fn Stretch.add(edit self, time: Duration, max_jobs: Int) -> Duration {
-  require max_jobs >= 1
-
-  var start = @since
-  if @ends.size >= max_jobs {
-    start = @ends.pop((a, b) => a < b) else panic("a job has a flight")
-  }
-
+  start = @next_start(max_jobs)
+  if @ends.size >= max_jobs { @ends.pop((a, b) => a < b) }
   @ends.push(start + time, (a, b) => a < b)
   @last_end = max(@last_end, start + time)
   start
 }
 
-pub type Timetable { pub readonly budget: Budget, shared: Stretch }
+// A stretch whose end a flight is waiting for, in order to run alone. Later flights may use its
+// idle jobs, but only those of groups that are worth enough.
+data Gap { stretch: Stretch, min_worth: F64 = 0.0 }
+
+pub type Timetable { pub readonly budget: Budget, shared: Stretch, gap: Gap? = none }
 
 pub fn Timetable.new(budget: Budget, running: [Flight]) -> Timetable {
   var timetable = Timetable { budget, shared: Stretch.new(0s) }
-  for flight in running { _ = timetable.add(flight) }
+  for flight in running {
+    _ = timetable.add(flight, 0.0)
+
+    // It may be hanging. So the more it has overrun, the longer a wait for it is taken to be.
+    if not flight.runs_alone {
+      timetable.shared.last_end = max(timetable.shared.last_end, flight.overrun)
+    }
+  }
+
   timetable
 }
 
-// Returns when the flight starts. Others go on while it waits for a retry, so its wait holds up no
-// job, and it only takes the time that it could use before the deadline.
-fn Timetable.add(edit self, flight: Flight) -> Duration {
-  var time = flight.time
-  if flight.wait > 0s {
-    if flight.wait >= @budget.time_left { return flight.wait }
-    time = min(time, @budget.time_left - flight.wait)
-  }
+// Returns when the flight starts. `worth` is its group's.
+pub fn Timetable.add(edit self, flight: Flight, worth: F64) -> Duration {
+  if flight.wait <= 0s { return @take_time(flight.time, flight.runs_alone, worth) }
 
-  if not flight.runs_alone { return max(@shared.add(time, @budget.max_jobs), flight.wait) }
-  start = @shared.last_end
-  @shared = Stretch.new(start + time)
-  max(start, flight.wait)
+  // Others go on while it waits for its retry, so it only takes the time that it could use before
+  // the deadline.
+  usable = @budget.time_left - flight.wait
+  if usable <= 0s { return flight.wait }
+  max(@take_time(min(flight.time, usable), flight.runs_alone, worth), flight.wait)
 }
 
-// Adds those of the flights that aren't running yet, and returns when the last of those ends.
-pub fn Timetable.add_all(edit self, flights: [Flight]) -> Duration {
-  var end = 0s
-  for flight in flights {
-    if not flight.is_running { end = max(end, @add(flight) + flight.time) }
+fn Timetable.take_time(edit self, time: Duration, runs_alone: Bool, worth: F64) -> Duration {
+  jobs = @budget.max_jobs
+  if runs_alone {
+    start = @shared.last_end
+    stretch = replace(edit @shared, Stretch.new(start + time))
+    if not stretch.ends.is_empty() { @gap = Gap { stretch } }
+    return start
   }
 
-  end
+  if edit @gap is some(gap)
+      and worth >= gap.min_worth
+      and gap.stretch.next_start(jobs) + time <= gap.stretch.last_end {
+    return gap.stretch.add(time, jobs)
+  }
+
+  @shared.add(time, jobs)
 }
+
+// From now on, no group that's worth less starts ahead of the flights that have been added so far.
+pub fn Timetable.hold_back_below(edit self, worth: F64) {
+  if edit @gap is some(gap) { gap.min_worth = max(gap.min_worth, worth) }
+}
+
+// From now on, no group at all does.
+pub fn Timetable.hold_back_all(edit self) { @gap = none }
+
+// Whether a flight that runs alone would have to wait for ones that don't.
+pub fn Timetable.is_shared(self) -> Bool { not @shared.ends.is_empty() }
 
 // Returns how much of the jobs' time is free before the deadline.
 pub fn Timetable.room(self) -> Duration {
