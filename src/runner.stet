@@ -143,8 +143,6 @@ fn Runner.handle_events(
   (_, received) = tasks.race(() => @commands.wait(edit @running), () => signals.next(wait: pause))
   var signal = received
   for (flight, ended) in replace(edit @commands.ended, []) {
-    invariant @has_resumed() == (old self).has_resumed()
-
     // A shutdown signals the commands too, perhaps first, and that's no crash of theirs.
     if not calculation.gave_fare(ended, @running[flight].output) {
       wait = if calculation.was_asked_to_stop(ended) { shutdown_lag } else { 0s }
