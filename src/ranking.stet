@@ -32,7 +32,8 @@ pub spec fn is_ahead(place: Int?, other: Int?) -> Bool {
 
 // `running` has the flights that are running now.
 pub fn rank(candidates: [Candidate], stale_after: Int, running: Timetable) -> Ranking {
-  // Every flight of every group has a turn, however little the group is worth, and no other has.
+  // Every flight of every group has one turn, however little the group is worth, and no other has.
+  claim result.turns.size == candidates.sum(candidate => candidate.flights.size)
   claim every turn in result.turns {
     candidates.get(turn.candidate) is some(candidate) and turn.flight < candidate.flights.size
   }
