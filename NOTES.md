@@ -1,17 +1,15 @@
 # Notes
 
 ## Open questions about the spec
-Should `--first` outrank the staleness limit? Its ticket puts a named group ahead of all that weren't
-named, but SPEC.md puts stale groups before all others, and the ticket doesn't mention them. So rule 3
-is kept: a named group that isn't stale waits for every stale one, named or not. On a short night they
-may leave it no time. A restart with a larger `--stale-after` gets round that, except for groups with a
-flight that has no figure.
+Should a killed flight go first on a restart, if it may be the one that hangs? Nothing tells it from a
+healthy one, and a flight that starts ahead of it may hang too, so it does. With no `--timeout`, it then
+runs alone until the deadline.
 
 ## Rules that must always hold
 1. No connecting itinerary ever combines figures from different runs.
 2. A saved result is reused only if its inputs are unchanged, including everything in an input folder.
 3. Groups that have reached the staleness limit are attempted before all others, however small their
-   revenue.
+   revenue. Named groups come next, since `--first` doesn't outrank staleness.
 4. A group's flights that aren't withheld become fresh all together, or not at all, through any crash.
 5. A crash loses no result that was saved, and never leaves half of the morning's output.
 6. A flight that keeps crashing is set aside, and doesn't take other groups down with it.
@@ -21,6 +19,7 @@ flight that has no figure.
    the limit.
 10. Naming a flight with `--first` changes only the order of the work. It never drops a group, or has a
     saved result calculated again.
+11. The plan drops no group, and a flight that was killed with the program runs alone.
 
 ## Other rules
 - A run is one night's work, with all of its restarts. Two starts with the same date are one run however
@@ -56,7 +55,8 @@ flight that has no figure.
 - A group is named after its first flight in order of name.
 - Age is counted in days up to tonight's morning. A group is stale if any of its flights has no figure.
 - A chosen group is *at risk* if it would miss the deadline with flights a tenth slower, going by the
-  time that's left. Groups worth under half as much then move to just behind it, richest first.
+  time that's left. Groups worth under half as much then move to just behind it, richest first. They stay
+  there even if jobs stand idle while one of its flights waits to run alone.
 - A group that isn't named and looks too long to finish still gets any time that's left at the end.
 - A flight that crashed waits `--retry-after` before its next try, and other groups go on meanwhile,
   even if its own is stale or named. No running flight is stopped for it, so a long one can cost it its

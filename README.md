@@ -45,9 +45,14 @@ any change ends it with exit code 3, even if it's undone, so the command mustn't
 a broken link, a pipe or a device beneath it is refused, and so is a folder that is or holds `--folder`.
 
 **The plan** begins with the groups whose figures have reached `--stale-after` days. The rest compete
-for the time that's left: a group is worth its revenue times the age of its figures, and costs what
-its unfinished flights took last time, allowing for any that wait for a retry or run alone. A flight
-that crashes `--max-crashes` times is set aside.
+for the time that those can't use before the deadline. A group is worth its revenue times the age of its
+figures. What fits is judged by whole flights at last time's speed, allowing for any that wait for a
+retry or run alone. A flight that crashes `--max-crashes` times is set aside.
+- With plenty of time, the groups that are worth the most for their work go first.
+- If a chosen group would miss the deadline with flights a tenth slower, no group worth under half as
+  much goes ahead of it, unless staleness or `--first` requires that.
+- Flights that were running when the program was killed then run alone. They go first if they may.
+  While one waits for running flights to end, others go on, as far as the other rules allow.
 
 **`--first FLIGHT`,** which can be repeated, has that flight's whole group attempted ahead of those that
 weren't named, whatever their revenue, and even if it looks too long to finish. The others compete for
@@ -146,8 +151,9 @@ which figures a commit removes, to keep the last seven runs'.
   journal has accepted it.
 
 Saving and committing are proved of the one function that does each. These are only tested: that they
-happen at all, collecting the command's output, that the fingerprint covers every input, that the check
-notices a changed file, and reading the journal back after a crash.
+happen at all, collecting the command's output, that the fingerprint covers every input but no stream,
+that the check notices a changed file and doesn't count against `--timeout`, and reading the journal
+back after a crash.
 
 **The plan,** which is a queue of flights
 - Stale groups come before all others. A group is stale unless one run, less than `--stale-after` days
@@ -162,8 +168,9 @@ notices a changed file, and reading the journal back after a crash.
 
 It isn't proved that the plan picks the groups that are most worth finishing, or that any group
 finishes. These are only tested:
-- what a group costs and the choice of what fits (both against brute force), the time that stale and
-  named groups leave to the others, and the order within a group;
+- the choice of what fits (against brute force, for four groups), the time that stale and named groups
+  leave to the others, the rule about a tenth, and the order within a group;
+- that other flights go on while one waits to run alone;
 - that a new plan follows each crash, and that the queue is worked to its end;
 - which flights wait for a retry, are set aside or have to run alone.
 
@@ -173,12 +180,48 @@ signals and forgetting flights. src/nights.tests takes drawn airlines, with one 
 kills, power failures, a failing disk and changes of input on a simulated machine. It traces every
 published fare back to what it was calculated from, and checks the order of stale and named groups.
 src/withheld_nights.tests compares nights with crashing flights and changing limits with a plain model.
+src/choices.tests follows drawn nights' queues as the jobs would, and looks at which groups end in time.
 The scripts in test/ use real processes and signals. With a trivial command, 40,000 flights and 810,000
 itineraries took about a minute and 340 MB, or two minutes if 100 flights of the hub were withheld,
 since a new plan follows each crash.
 
 ## Limits
-The command's files are checked at run time, each time that a flight ends, by what the system records
+**The plan is a search on guesses,** so it can miss the best choice.
+- Timings are last time's, and include the check of the command's files. A flight that has never
+  finished is taken to be average. The tenth is the only margin, and a new plan is made every 10 s.
+- It combines the ten most valuable groups in every way, fills up with the others by worth for their
+  work, and tries only the best of those sets: as few as four, on a large airline. Each is tried in a
+  few orders, or in every order if it has up to four groups.
+- It doesn't interleave groups, except around flights that run alone, or look for a better order within
+  a group than its slowest flights first. So it may give up a group that some schedule could finish.
+- A wait for a retry is only roughly allowed for, and no running flight is ever stopped to make room.
+- A stale or named group that can't finish still takes all the time that it can use.
+- Without `--timeout`, a flight that hangs holds its job until the deadline, and no flight that has to
+  run alone can start. Nor can any that staleness or `--first` puts behind such a flight. If the one
+  that hangs is itself running alone, nothing else can.
+
+**A short outage can cost the whole night.** With the default retries, a command that fails for a little
+over a minute can have every flight set aside. The program then exits with 1, and a restart doesn't try
+them again unless their inputs change or `--max-crashes` is raised. Set that and `--retry-after` to
+outlast the outages that you expect.
+
+**A group can be `fresh` from two models,** if a change between starts isn't noticed. In `env RATE=10 calc`
+the program is `env`, so a `calc` that's found in PATH doesn't count: give its path. An update to a SQLite
+database in WAL mode may touch only its `-wal` file, which `--input rates.db` doesn't cover: give the
+command a copy that nothing is writing to.
+
+**Exit code 3 asks for a restart even if the fault will last,** as when fares.csv is a link to a file
+outside `--folder`, or `--jobs` needs more open files than `ulimit -n` allows. So limit the restarts, and
+have someone told.
+
+**A log reader that stalls holds up the program,** and its deadline too, once the pipe for standard error
+is full. Log to a file.
+
+**A lost or truncated journal loses the older figures,** and tonight's results. The program takes it for
+a new or a shorter one, says so at most on standard error, and replaces the report. Flights whose figures
+have gone are `missing` until they're calculated again, so back up `--folder`.
+
+**The command's files are checked at run time,** each time that a flight ends, by what the system records
 of them, of input folders and those beneath them, and of the links that lead to any of these. That
 misses a change that's undone within one flight and touches none of them: another folder on the way to
 an input that's renamed away and back, or a program that hides the command's in PATH and goes again.
