@@ -221,10 +221,10 @@ is full. Log to a file.
 a new or a shorter one, says so at most on standard error, and replaces the report. Flights whose figures
 have gone are `missing` until they're calculated again, so back up `--folder`.
 
-**The command's files are checked at run time,** each time that a flight ends, by what the system records
-of them, of input folders and those beneath them, and of the links that lead to any of these. That
-misses a change that's undone within one flight and touches none of them: another folder on the way to
-an input that's renamed away and back, or a program that hides the command's in PATH and goes again.
+**The command's files are checked at run time,** each time that a flight ends, by what the system
+records of them, of input folders and those beneath them, and of the links that lead to any of these.
+That misses a change that's undone within one flight and touches none of them: another folder on the way
+to an input that's renamed away and back, or a program that hides the command's in PATH and goes again.
 It may also miss a write through a memory mapping, or from another machine.
 
 Each check takes about 0.25 s for 100,000 files in input folders. Other flights' results, signals and
