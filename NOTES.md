@@ -1,10 +1,5 @@
 # Notes
 
-## Open questions about the spec
-Should a killed flight go first on a restart, if it may be the one that hangs? Nothing tells it from a
-healthy one, and a flight that starts ahead of it may hang too, so it does. With no `--timeout`, it then
-runs alone until the deadline.
-
 ## Rules that must always hold
 1. No connecting itinerary ever combines figures from different runs.
 2. A saved result is reused only if its inputs are unchanged, including everything in an input folder.
@@ -87,3 +82,5 @@ runs alone until the deadline.
   are over 30 days old.
 - A run is refused if its deadline has passed and the run that began last has a later date. Figures
   that are dated after tonight's morning aren't used, however far ahead they are.
+- A killed flight goes first even if it may be the one that hangs. `--timeout` is the remedy.
+- A restart is refused, with exit code 2, until the killed process has really ended.
