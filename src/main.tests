@@ -1,14 +1,16 @@
-// These tests run the real main on a simulated machine. test/ has the ones with real processes.
-import csv
+// These tests run the real main on a simulated machine.
 import file_details
 import sim
 import sockets
 import tasks
 import unix
 import server/scenarios {
-  CommandResult, checkpoint, main_host, read_file, run_command, start_command, write_file,
+  CommandResult, main_host, read_file, run_command, start_command, write_file,
 }
-import ./samples
+import ./machine {
+  command, go_to, morning, own_flight, own_run, reason_for, report, set_demand, set_itineraries,
+  with_machine,
+}
 
 data Start { flight: Text, at: Moment, pid: Int }
 
@@ -28,13 +30,11 @@ with Started = Starts {}
 // night. The fare is the run's day of the month, and then the
 // number of bytes that it was sent.
 fn calculator() -> u8 {
-  flight = "{Env.get("FARES_FLIGHT") else ""}"
+  flight = own_flight()
   Started.add(Start { flight, at: Clock.now(), pid: Process.pid() })
   input = io.read_stdin() catch _ { return 9 }
   var duration = if flight == "L" { 1m } else { 1s * (flight.last_bytes(1).to_int() else 10) }
-  if flight.starts_with("W") and not (Env.get("FARES_RUN") else "").ends_with("-01") {
-    duration += duration / 20
-  }
+  if flight.starts_with("W") and not own_run().ends_with("-01") { duration += duration / 20 }
 
   (_, signal) = sockets.until_signal(if flight == "T" { [:term] } else { [] }, 1s, () => {
     tasks.sleep(duration)
@@ -45,32 +45,17 @@ fn calculator() -> u8 {
     return 7
   }
 
-  Console.print("{(Env.get("FARES_RUN") else "").last_bytes(2)}.{input.size}")
+  Console.print("{own_run().last_bytes(2)}.{input.size}")
   0
 }
 
 // The machine's clock starts at 05:00 on 1 January 2027.
 fn with_airline(rows: Str, scene: fn()) {
-  scenarios.run(main, autostart: false, other_programs: _ => calculator(), () => {
-    write_file("calc", "version 1")
-    main_host().run_function(() => samples.make_executable("calc") catch e { panic("{e}") })
+  with_machine(calculator, () => {
     set_itineraries(rows)
-    write_file("demand", "itinerary,change\n")
     go_to(1)
     scene()
   })
-}
-
-fn set_itineraries(rows: Str) { write_file("trips", "itinerary,flights,revenue\n{rows}\n") }
-
-fn go_to(day: Int) {
-  moment = time.parse("{samples.day(day)}T05:00:00Z") else panic("it's a time")
-  scenarios.move_clock(moment - Moment.from_ms(checkpoint().at))
-}
-
-fn command(day: Int = 1, until: Str = "06:00:00", options: Str = "") -> Text {
-  deadline = "{samples.day(day)}T{until}Z"
-  "--itineraries trips --demand demand --folder state --deadline {deadline} {options} ./calc"
 }
 
 fn night(day: Int = 1, until: Str = "06:00:00", options: Str = "") -> CommandResult {
@@ -85,20 +70,6 @@ fn started() -> Text { Started.all().map(start => start.flight).join(" ") }
 fn timeline() -> Text {
   all = Started.all()
   all.map(start => "{start.flight}@{(start.at - all[0].at).seconds()}").join(" ")
-}
-
-fn report_rows() -> List<List<Text>> {
-  text = read_file("state/fares.csv") else return []
-  copy (csv.rows(text, ',') catch e { panic("{e}") })[1..]
-}
-
-// Each flight's status and the day of its fare, as in "A:fresh:01".
-fn morning() -> Text {
-  report_rows().map(row => "{row[0]}:{row[4]}:{row[2].cut('.').0}").join(" ")
-}
-
-fn reason_for(flight: Str) -> Text {
-  (report_rows().first_where(row => row[0] == flight) else panic("it has a row"))[5]
 }
 
 test "a night with time enough makes every figure fresh" with scenarios {
@@ -142,7 +113,7 @@ test "a flight starts as soon as one of the jobs is free, and no sooner" with sc
 test "a restart calculates only the flights whose inputs have changed" with scenarios {
   with_airline("via,A B,100\ndirect,B,5\nother,C,1", () => {
     expect night().exit_code == 0 and night().exit_code == 0 and started() == "A B C"
-    write_file("demand", "itinerary,change\ndirect,1\n")
+    set_demand("direct,1\n")
     expect night().exit_code == 0 and started() == "A B C B"
     write_file("calc", "version 2")
     expect night().exit_code == 0 and started() == "A B C B A B C"
@@ -170,7 +141,7 @@ test "bad input is refused, and leaves the report alone" with scenarios {
     expect night(2, options: "--input model") == refused("model: no such file or folder")
     expect run_command(command(2).replace("state", "trips")) == refused("trips: it isn't a folder")
     expect night(2, "six").exit_code == 2 and night(2, options: "--jobs 0").exit_code == 2
-    write_file("demand", "itinerary,change\nother,1\n")
+    set_demand("other,1\n")
     expect night(2) == refused("demand: line 2: there's no itinerary named other")
     expect morning() == "A:fresh:02 B:fresh:02"
   })
@@ -178,8 +149,7 @@ test "bad input is refused, and leaves the report alone" with scenarios {
 
 // Just opening the journal changes its bytes, so this compares what it holds.
 fn report_and_ledger() -> (Text?, ledger.Ledger) {
-  saved = main_host().run_function(() => Journal.open("state").ledger catch e { panic("{e}") })
-  (read_file("state/fares.csv"), saved)
+  (read_file("state/fares.csv"), machine.saved_ledger())
 }
 
 test "a run is refused as soon as it's over, if a later one has begun" with scenarios {
@@ -217,14 +187,14 @@ test "the report can't also be an input, under any name" with scenarios {
   with_airline("direct,A,5", () => {
     contents = "itinerary,flights,revenue,change\ndirect,A,5,0\n"
     write_file("state/fares.csv", contents)
-    report = "./state/fares.csv"
+    name = "./state/fares.csv"
     line = each(
-      command().replace("trips", report),
-      command().replace("--demand demand", "--demand {report}"),
-      command(options: "--input {report}"),
-      "{command()} {report}",
+      command().replace("trips", name),
+      command().replace("--demand demand", "--demand {name}"),
+      command(options: "--input {name}"),
+      "{command()} {name}",
     )
-    expect run_command(line) == refused("{report} is an input, and the report would replace it")
+    expect run_command(line) == refused("{name} is an input, and the report would replace it")
     expect read_file("state/fares.csv") == contents
   })
 }
@@ -450,7 +420,7 @@ test "after a kill, no jobs stand idle behind a long flight" with scenarios {
     Started.clear()
     (until, first) = (each("05:00:14.5", "06:00:00"), each("", "--first M8"))
     expect night(2, until, "--jobs 4 {first}").exit_code == 0
-    expect Moment.from_ms(checkpoint().at) - Started.all()[0].at < 12500ms
+    expect machine.now() - Started.all()[0].at < 12500ms
   })
 }
 
@@ -778,8 +748,8 @@ test "whatever fails, a group changes as a whole, and a restart finishes the nig
     _ = simulate(() => run_command(command(2)))
 
     published = morning()
-    expect report_rows().size == 3
-    expect report_rows()[0][2..5] == report_rows()[1][2..5]
+    figures = report().map(row => (row.fare, row.run, row.status))
+    expect figures.size == 3 and figures[0] == figures[1]
 
     // What was published as fresh is safe from a power failure, so it's not calculated again.
     scenarios.power_loss()
@@ -858,7 +828,7 @@ test "whichever one write fails, no flight is blamed for it" with scenarios {
 
     // With no time to work, a restart only reads the journal and says who was set aside.
     _ = night(1, "05:00:00", "--max-crashes 1")
-    expect report_rows().all(row => not row[5].contains("went down with it"))
+    expect report().all(row => not row.reason.contains("went down with it"))
   })
 }
 

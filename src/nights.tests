@@ -1,11 +1,10 @@
 // Takes drawn airlines through restarts, changes of input and faults, with the real main on a
 // simulated machine. Each fare is the serial number of the calculation that printed it, so the
 // tests know what any figure was really calculated from.
-import csv
 import io
 import tasks
-import server/scenarios { checkpoint, main_host, read_file, run_command, start_command, write_file }
-import ./main
+import server/scenarios { run_command, start_command, write_file }
+import ./machine { go_to, own_flight, own_run, report, set_demand, set_itineraries, with_machine }
 import ./samples { Flight, Route, day }
 
 // All that a calculation is given.
@@ -34,8 +33,8 @@ fn duration_of(flight: Str) -> Duration {
 // Flight b crashes the first time that it's given anything.
 fn calculator() -> u8 {
   given = Given {
-    flight: "{Env.get("FARES_FLIGHT") else ""}",
-    run: "{Env.get("FARES_RUN") else ""}",
+    flight: own_flight(),
+    run: own_run(),
     model: io.read_text("model") catch _ { return 9 },
     rate: io.read_text("rates/winter/base") catch _ { return 9 },
     itineraries: (io.read_stdin() catch _ { return 9 }).utf8_lossy(),
@@ -150,16 +149,15 @@ fn World.prepare(edit self, change: Change) -> Text {
   }
 
   trips = [0, 1, 2]
-  write_file("trips", "itinerary,flights,revenue\n" + trips.map(i => @row_for(i)).join("\n"))
-  write_file("demand", "itinerary,change\n" + trips.map(i => "trip{i},{@demand[i]}").join("\n"))
+  set_itineraries(trips.map(i => @row_for(i)).join("\n"))
+  set_demand(trips.map(i => "trip{i},{@demand[i]}").join("\n"))
   write_file("model", "{@model}")
   write_file("rates/winter/base", "{@rate}")
-  scenarios.move_clock(day(@tonight).start_of_day() - Moment.from_ms(checkpoint().at))
+  go_to(@tonight, time_left: 6h)
 
-  files = "--itineraries trips --demand demand --input model --input rates --folder state"
   policy = "--stale-after 2 --max-crashes 99 --retry-after 0s --jobs {@airline.jobs}"
   names = @named.map(flight => "--first {flight}").join(" ")
-  "{files} {policy} {names} --deadline {day(@tonight)}T06:00:00Z ./calc"
+  machine.command(@tonight, options: "--input model --input rates {policy} {names}")
 }
 
 // Calculations end on whole seconds, so it's certain which of them were done in time.
@@ -235,15 +233,6 @@ fn World.check_starts(self, calculations: [Calculated]) {
   }
 }
 
-data Row { flight: Text, fare: Text, run: Text, status: Text, reason: Text }
-
-fn report() -> List<Row> {
-  cells = csv.rows(read_file("state/fares.csv") else return [], ',') catch e { panic("{e}") }
-  cells[1..].map(row => {
-    Row { flight: row[0], fare: row[2], run: row[3], status: row[4], reason: row[5] }
-  })
-}
-
 // These hold of any report that was written for the present inputs, however the run ended.
 fn World.check_report(self) {
   rows = report()
@@ -264,20 +253,12 @@ fn World.check_report(self) {
   }
 }
 
-fn with_calculator(scene: fn()) {
-  scenarios.run(main.main, autostart: false, other_programs: _ => calculator(), () => {
-    write_file("calc", "")
-    main_host().run_function(() => samples.make_executable("calc") catch e { panic("{e}") })
-    scene()
-  })
-}
-
 test "through restarts and changes of input, the program agrees with a plain model" (
   airline: Airline,
   restarts: Restarts,
 ) with scenarios {
   set_time_limit(120s)
-  with_calculator(() => {
+  with_machine(calculator, () => {
     var world = World { airline }
     for restart in restarts { world.restart(restart) }
     world.restart(Restart { change: :nothing, ending: :finishes })
@@ -297,7 +278,7 @@ test "groups of different ages agree with the model, whichever are named" (
     Route { first: :a, second: :d, third: none },
   ]
 
-  with_calculator(() => {
+  with_machine(calculator, () => {
     var world = World { airline: Airline { routes, jobs } }
     world.restart(Restart { change: :nothing, ending: :finishes })
     world.restart(Restart { change: :next_night, ending: :signaled(2) })
@@ -312,7 +293,7 @@ test "whatever fails, the report is whole, and a restart with any change finishe
   changes: [Change; 2],
 ) with scenarios {
   set_time_limit(120s)
-  with_calculator(() => {
+  with_machine(calculator, () => {
     var world = World { airline }
     world.restart(earlier)
     before = report()

@@ -5,9 +5,9 @@ import sim
 import system
 import tasks
 import unix
-import server/scenarios { main_host, read_file, run_command, write_file }
+import server/scenarios { run_command, write_file }
+import ./machine { command, go_to, own_flight, report, set_itineraries, with_program }
 import ./main
-import ./samples
 
 type SlowLookups {}
 
@@ -28,7 +28,7 @@ fn main_with_slow_lookups() -> u8 {
 
 // Works for as many seconds as the digit that ends the flight's name.
 fn calculator() -> u8 {
-  seconds = (Env.get("FARES_FLIGHT") else "").last_bytes(1).to_int() else return 9
+  seconds = own_flight().last_bytes(1).to_int() else return 9
   if tasks.sleep(1s * seconds) is not :woke { return 9 }
   Console.print("1")
   0
@@ -39,22 +39,20 @@ type Jobs = Int where 2 <= it <= 4
 
 // Each check takes over 3 s, and the limit is 4.5 s.
 fn expect_only_overruns_to_crash(works: [Seconds], jobs: Int) {
-  scenarios.run(main_with_slow_lookups, autostart: false, other_programs: _ => calculator(), () => {
-    write_file("calc", "")
-    main_host().run_function(() => samples.make_executable("calc") catch e { panic("{e}") })
+  with_program(main_with_slow_lookups, calculator, () => {
     for number in 0..150 { write_file("model/{number}", "") }
-    write_file("demand", "itinerary,change\n")
-
-    var trips = "itinerary,flights,revenue\n"
+    var trips = ""
     for index, work in works { trips.add("trip{index},F{index}-{work},1\n") }
-    write_file("trips", trips)
-    files = "--itineraries trips --demand demand --input model --folder state"
-    limits = "--jobs {jobs} --timeout 4500ms --max-crashes 1 --deadline 2099-01-01T06:00:00Z"
-    _ = run_command("{files} {limits} ./calc")
+    set_itineraries(trips.trim())
+    go_to(1)
+    _ = run_command(
+      command(options: "--input model --jobs {jobs} --timeout 4500ms --max-crashes 1")
+    )
 
-    rows = (read_file("state/fares.csv") else "").lines()
+    rows = report()
     for index, work in works {
-      expect rows[index + 1].contains(if work <= 4 { ",fresh," } else { "it took too long" })
+      row = rows[index]
+      expect if work <= 4 { row.status == "fresh" } else { row.reason.contains("it took too long") }
     }
   })
 }

@@ -1,11 +1,9 @@
 // Takes drawn airlines whose flights crash through restarts with different limits, and compares
 // each report with a plain model of withholding. A fare is the serial number of its calculation.
-import csv
 import io
 import tasks
-import server/scenarios { checkpoint, main_host, read_file, run_command, start_command, write_file }
-import ./journal { Journal }
-import ./main
+import server/scenarios { run_command, start_command, write_file }
+import ./machine { go_to, own_flight, own_run, report, set_demand, set_itineraries, with_machine }
 import ./samples { Flight, Route, day }
 
 type End = printed_fare | crashed | cut_short
@@ -29,10 +27,10 @@ with Attempts = History {}
 
 // Takes a second, and crashes if the file "bad" lists the flight.
 fn calculator() -> u8 {
-  flight = "{Env.get("FARES_FLIGHT") else ""}"
+  flight = own_flight()
   bad = io.read_text("bad") catch _ { return 9 }
   input = (io.read_stdin() catch _ { return 9 }).utf8_lossy()
-  serial = Attempts.begin(Attempt { flight, given: "{Env.get("FARES_RUN") else ""} {input}" })
+  serial = Attempts.begin(Attempt { flight, given: "{own_run()} {input}" })
   if tasks.sleep(1s) is not :woke { return 9 }
   Attempts.finish(serial, if bad.words().has(flight) { :crashed } else { :printed_fare })
   Console.print("{serial}")
@@ -169,20 +167,18 @@ fn World.prepare(edit self, start: Start) -> Text {
     :reroute(trip, route) => @airline.routes[trip] = route
   }
 
-  write_file("trips", "itinerary,flights,revenue\n" + trips.map(i => @row_for(i)).join("\n"))
-  write_file("demand", "itinerary,change\n" + trips.map(i => "trip{i},{@demand[i]}").join("\n"))
+  set_itineraries(trips.map(i => @row_for(i)).join("\n"))
+  set_demand(trips.map(i => "trip{i},{@demand[i]}").join("\n"))
   write_file("bad", start.bad.filter_map(flight => flight?.name).join(" "))
 
   // Calculations end on whole seconds, so it's certain which of them were done in time.
   time_left = if start.ending is :deadline(seconds) { 1s * seconds + 500ms } else { 1h }
-  now = day(@tonight).start_of_day() + 6h - time_left
-  scenarios.move_clock(now - Moment.from_ms(checkpoint().at))
+  go_to(@tonight, time_left)
 
   limit = if start.limit.percent is some(percent) { "--withhold-up-to {percent}" } else { "" }
   policy = "{limit} --max-crashes {start.max_crashes} --retry-after 0s --jobs {@airline.jobs}"
-  files = "--itineraries trips --demand demand --folder state"
   named = if start.first is some(flight) { "--first {flight.name}" } else { "" }
-  "{files} {policy} {named} --deadline {day(@tonight)}T06:00:00Z ./calc"
+  machine.command(@tonight, options: "{policy} {named}")
 }
 
 fn World.run(edit self, start: Start) {
@@ -228,15 +224,6 @@ fn World.follow_attempts(edit self, first: Int) {
   }
 }
 
-data Row { flight: Text, fare: Text, run: Text, status: Text, reason: Text }
-
-fn report() -> List<Row> {
-  cells = csv.rows(read_file("state/fares.csv") else "", ',') catch e { panic("{e}") }
-  cells[1..].map(row => {
-    Row { flight: row[0], fare: row[2], run: row[3], status: row[4], reason: row[5] }
-  })
-}
-
 fn World.check_report(self, exit_code: Int) {
   rows = report()
   expect rows.map(row => row.flight) == @flights()
@@ -269,16 +256,8 @@ fn World.check_report(self, exit_code: Int) {
   }
 }
 
-fn with_calculator(scene: fn()) {
-  scenarios.run(main.main, autostart: false, other_programs: _ => calculator(), () => {
-    write_file("calc", "")
-    main_host().run_function(() => samples.make_executable("calc") catch e { panic("{e}") })
-    scene()
-  })
-}
-
 fn follow_model(airline: Airline, starts: [Start]) {
-  with_calculator(() => {
+  with_machine(calculator, () => {
     var world = World { airline }
     for start in starts { world.run(start) }
   })
@@ -310,7 +289,7 @@ test "a hub that has withheld a flight agrees with the model" (jobs: OneOrTwo, s
 
 test "whatever fails, a group is committed and its flight withheld in one step" with scenarios {
   set_time_limit(120s)
-  with_calculator(() => {
+  with_machine(calculator, () => {
     var world = World { airline: hub(jobs: 1) }
     world.run(Start {})
     before = report()
@@ -319,9 +298,10 @@ test "whatever fails, a group is committed and its flight withheld in one step" 
     command = world.prepare(Start { change: :demand(2), bad: [:c, none] })
     _ = simulate(() => run_command(command))
     published = report()
+    expect published.size == before.size
     scenarios.power_loss()
 
-    ledger = main_host().run_function(() => Journal.open("state").ledger catch e { panic("{e}") })
+    ledger = machine.saved_ledger()
     fares = before.map(row => Text(ledger.figure(row.flight, day(1))?.fare else ""))
     expect (fares[0], fares[3]) == (before[0].fare, before[3].fare)
     expect not fares[1].is_empty()

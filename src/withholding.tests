@@ -1,47 +1,37 @@
 // Tests --withhold-up-to, with the real main on a simulated machine.
-import csv
 import io
 import tasks
-import server/scenarios {
-  CommandResult, checkpoint, main_host, read_file, run_command, start_command, write_file,
+import server/scenarios { run_command, start_command, write_file }
+import ./machine {
+  Row, command, go_to, morning, own_flight, own_run, reason_for, report, row_of, set_demand,
+  set_itineraries, with_machine,
 }
-import ./main
-import ./samples { day }
 
 // X's share is 8, Y's is 3, and together they have 10.
 const hub = "A,A,450\nB,B,300\nAB,A B,150\nAX,A X,40\nX,X,30\nXY,X Y,10\nBY,B Y,20\nC,C,50"
 
 // Takes a second, and crashes if the file "bad" lists the flight. A fare is its run's day.
 fn calculator() -> u8 {
-  flight = "{Env.get("FARES_FLIGHT") else ""}"
   bad = io.read_text("bad") catch _ { return 9 }
   _ = tasks.sleep(1s)
-  if bad.words().has(flight) { return 1 }
-  Console.print((Env.get("FARES_RUN") else "").last_bytes(2))
+  if bad.words().has(own_flight()) { return 1 }
+  Console.print(own_run().last_bytes(2))
   0
 }
 
 fn with_airline(rows: Str, scene: fn()) {
-  scenarios.run(main.main, autostart: false, other_programs: _ => calculator(), () => {
-    write_file("calc", "")
-    main_host().run_function(() => samples.make_executable("calc") catch e { panic("{e}") })
-    write_file("trips", "itinerary,flights,revenue\n{rows}\n")
-    set_demand("")
+  with_machine(calculator, () => {
+    set_itineraries(rows)
     scene()
   })
 }
 
-fn set_demand(rows: Str) { write_file("demand", "itinerary,change\n{rows}") }
-
 // Sets the clock this long before the day's deadline, and returns the command line for a start.
 fn prepare(number: Int, options: Str, bad: Str, time_left: Duration = 1h) -> Text {
   write_file("bad", bad)
-  scenarios.move_clock(
-    day(number).start_of_day() + 6h - time_left - Moment.from_ms(checkpoint().at)
-  )
-  files = "--itineraries trips --demand demand --folder state"
+  go_to(number, time_left)
   retry = if options.contains("--retry-after") { "" } else { "--retry-after 0s" }
-  "{files} --deadline {day(number)}T06:00:00Z {retry} {options} ./calc"
+  command(number, options: "{retry} {options}")
 }
 
 // Returns the exit code and the summary.
@@ -49,22 +39,6 @@ fn night(number: Int, options: Str, bad: Str, time_left: Duration = 1h) -> (Int,
   result = run_command(prepare(number, options, bad, time_left))
   (result.exit_code, copy result.stdout.trim())
 }
-
-fn report_rows() -> List<List<Text>> {
-  text = read_file("state/fares.csv") else return []
-  copy (csv.rows(text, ',') catch e { panic("{e}") })[1..]
-}
-
-// Each flight's status and fare, as in "A:fresh:10".
-fn morning() -> Text {
-  report_rows().map(row => "{row[0]}:{row[4]}:{row[2]}").join(" ")
-}
-
-fn row_of(flight: Str) -> List<Text> {
-  report_rows().first_where(row => row[0] == flight) else panic("it has a row")
-}
-
-fn reason_for(flight: Str) -> Text { row_of(flight)[5] }
 
 fn crashed(flight: Str) -> Text {
   "{flight} was set aside after 3 crashes (it exited with code 1)"
@@ -84,7 +58,8 @@ test "each start of a run goes by its own limit, crashes and inputs" with scenar
     expect morning() == "A:fresh:11 B:fresh:11 C:fresh:11 X:withheld: Y:withheld:"
     for flight in ["X", "Y"] {
       reason = "{crashed(flight)}; withheld so that the rest of its group is fresh"
-      expect row_of(flight) == [flight, "A", "", "", "withheld", reason]
+      expect row_of(flight)
+        == Row { flight, group: "A", fare: "", run: "", status: "withheld", reason }
     }
 
     // The other flights would crash now, so their saved results have to be reused.
@@ -120,7 +95,7 @@ test "the limit is a whole number from 1 to 99" with scenarios {
       expect night(10, "--withhold-up-to {wrong}", bad: "") == (2, "")
     }
 
-    expect report_rows().is_empty()
+    expect report().is_empty()
     for limit in [1, 99] { expect night(10, "--withhold-up-to {limit}", bad: "").0 == 0 }
   })
 }
