@@ -7,22 +7,13 @@ import unix
 import server/scenarios {
   CommandResult, main_host, read_file, run_command, start_command, write_file,
 }
+import ./history { Attempts, Given, History, begin_attempt }
 import ./machine {
   command, go_to, morning, own_flight, own_run, reason_for, report, set_demand, set_itineraries,
   with_machine,
 }
 
-data Start { flight: Text, at: Moment, pid: Int }
-
-type Starts { list: List<Start> = [] }
-
-fn Starts.add(edit self, start: Start) { @list.push(start) }
-fn Starts.clear(edit self) { @list.clear() }
-fn Starts.all(self) -> List<Start> { @list }
-
-shared port Started = Starts { add, clear, all }
-
-with Started = Starts {}
+with Attempts = History {}
 
 // Stands in for the calculation. It takes as many seconds as the digit that ends the flight's name,
 // or else 10, but L takes a minute. It crashes if the name begins with X, or for Y, only the first
@@ -31,7 +22,7 @@ with Started = Starts {}
 // number of bytes that it was sent.
 fn calculator() -> u8 {
   flight = own_flight()
-  Started.add(Start { flight, at: Clock.now(), pid: Process.pid() })
+  _ = begin_attempt(Given { flight, run: own_run() })
   input = io.read_stdin() catch _ { return 9 }
   var duration = if flight == "L" { 1m } else { 1s * (flight.last_bytes(1).to_int() else 10) }
   if flight.starts_with("W") and not own_run().ends_with("-01") { duration += duration / 20 }
@@ -64,12 +55,12 @@ fn night(day: Int = 1, until: Str = "06:00:00", options: Str = "") -> CommandRes
 }
 
 // Every flight that has been started so far, in order.
-fn started() -> Text { Started.all().map(start => start.flight).join(" ") }
+fn started() -> Text { Attempts.list().map(start => start.given.flight).join(" ") }
 
 // The same, with the whole seconds since the first start, as in "A@0 B@10".
 fn timeline() -> Text {
-  all = Started.all()
-  all.map(start => "{start.flight}@{(start.at - all[0].at).seconds()}").join(" ")
+  all = Attempts.list()
+  all.map(start => "{start.given.flight}@{(start.began - all[0].began).seconds()}").join(" ")
 }
 
 test "a night with time enough makes every figure fresh" with scenarios {
@@ -329,7 +320,7 @@ test "once a flight is set aside, no more of its group is started" with scenario
 test "after a flight crashes, the plan suits the time that's left" with scenarios {
   with_airline("hub,Y4 Z4,1000\nspoke,E4,10", () => {
     expect night(1).exit_code == 0
-    Started.clear()  // So Y4 will crash again.
+    Attempts.clear()  // So Y4 will crash again.
 
     // The hub goes first, until its crash leaves too little time for it.
     expect night(2, "05:00:10", "--retry-after 0s").exit_code == 1
@@ -390,7 +381,7 @@ test "flights that went down together are tried alone, and only the culprit is b
 test "nothing starts beside a suspect, and the other flights still share the jobs" with scenarios {
   with_airline("first,A,100\nsecond,B,50\nthird,C D,5", () => {
     crash_after(5s, "--jobs 2")
-    Started.clear()
+    Attempts.clear()
     expect night(options: "--jobs 2").exit_code == 0 and timeline() == "A@0 B@10 C@20 D@20"
   })
 }
@@ -399,7 +390,7 @@ test "a suspect goes first if it may, and otherwise waits for the running flight
     with scenarios {
   with_airline("first,A,100\nsecond,B,50", () => {
     crash_after(5s, "--jobs 2")
-    Started.clear()
+    Attempts.clear()
     set_itineraries("first,A,100\nsecond,B,50\nnew,C,900")
     (first, expected) = each(("--first C", "C@0 A@10 B@20"), ("", "A@0 B@10 C@20"))
     expect night(options: "--jobs 2 {first}").exit_code == 0 and timeline() == expected
@@ -417,10 +408,10 @@ test "after a kill, no jobs stand idle behind a long flight" with scenarios {
     expect started().last_bytes(11).words().list().sorted() == ["P1", "Q1", "R1", "S1"]
 
     // The killed flights need 4 s, and all the others 8 s side by side.
-    Started.clear()
+    Attempts.clear()
     (until, first) = (each("05:00:14.5", "06:00:00"), each("", "--first M8"))
     expect night(2, until, "--jobs 4 {first}").exit_code == 0
-    expect machine.now() - Started.all()[0].at < 12500ms
+    expect machine.now() - Attempts.list()[0].began < 12500ms
   })
 }
 
@@ -428,7 +419,7 @@ test "after a kill, a flight that hangs costs only the flights that have to wait
     with scenarios {
   with_airline("a,A1,400\nb,B1,400\nl,L,300\nc,C1,1\nd,D1,1\ne,E1,1", () => {
     crash_after(500ms, "--jobs 2")
-    Started.clear()
+    Attempts.clear()
     (first, expected) =
       each(("", "A1@0 B1@1 L@2 C1@2 D1@3 E1@4"), ("--first L", "L@0 C1@0 D1@1 E1@2"))
     expect night(1, "05:00:10", "--jobs 2 {first}").exit_code == 1 and timeline() == expected
@@ -472,12 +463,12 @@ test "a named group is fresh after a short night, though it earns nothing" with 
 test "a named group that's too long is attempted anyway, until another is stale" with scenarios {
   with_airline("rich,A,1000000\nsale,L,0", () => {
     expect night(1).exit_code == 0
-    Started.clear()
+    Attempts.clear()
     expect night(3, "05:00:15", "--first L").exit_code == 1 and started() == "L"
 
     // With more time L is finished, so only A is stale on the next night.
     expect night(3, "05:01:05", "--first L").exit_code == 1 and morning() == "A:older:01 L:fresh:03"
-    Started.clear()
+    Attempts.clear()
     expect night(4, "05:00:15", "--first L").exit_code == 1 and started() == "A L"
   })
 }
@@ -553,7 +544,7 @@ test "the plan knows that flights which went down together will run one at a tim
 test "the plan gives up on a group whose crashed flight can't be retried in time" with scenarios {
   with_airline("hub,Y4 Z4,1000\nspoke,E9,10", () => {
     expect night(1).exit_code == 0
-    Started.clear()  // So Y4 will crash again, and then wait for 30 s.
+    Attempts.clear()  // So Y4 will crash again, and then wait for 30 s.
     expect night(2, "05:00:15").exit_code == 1
     expect morning() == "E9:fresh:02 Y4:older:01 Z4:older:01"
   })
@@ -573,7 +564,7 @@ test "a stale flight that can't finish leaves the hub the time that it can't use
     (stale, until, jobs) = each(("L", "05:00:08.8", 2), ("X0", "05:00:08.7", 1))
     set_itineraries("{others}\nnew,{stale},1")
     if stale == "L" { expect night(2, "05:00:12").exit_code == 1 }
-    Started.clear()
+    Attempts.clear()
     expect night(2, until, "--jobs {jobs}").stdout == "8 fresh, 2 older, 1 missing\n"
     expect started().starts_with(stale)
   })
@@ -635,7 +626,7 @@ test "the plan is made again when time runs short, though nothing has crashed" w
   with_airline("hub,A9 B9 C9 D9,1000\nspoke,E9,10", () => {
     expect night(1).exit_code == 0
     go_to(2)
-    Started.clear()
+    Attempts.clear()
     process = start_command(command(2, "05:01:00"))
     scenarios.wait(2s)
     scenarios.move_clock(30s)
@@ -662,7 +653,7 @@ test "a shutdown that signals the command too is no crash, whichever gets it fir
     options = "--max-crashes 1"
     program = start_command(command(options: options))
     scenarios.wait(2500ms)
-    var processes = [program, scenarios.process_with_pid(Started.all()[0].pid)]
+    var processes = [program, scenarios.process_with_pid(Attempts.list()[0].pid)]
     if is_command_first { processes.reverse() }
 
     // The simulator would otherwise pause a process for seconds, which is more than any gap here.
@@ -695,7 +686,7 @@ test "a signal to the command alone is a crash" with scenarios {
   with_airline("direct,A,5", () => {
     program = start_command(command(options: "--max-crashes 1"))
     scenarios.wait(2500ms)
-    scenarios.process_with_pid(Started.all()[0].pid).signal(:term)
+    scenarios.process_with_pid(Attempts.list()[0].pid).signal(:term)
     expect program.wait_for_exit(5s) == 1
     expect reason_for("A").starts_with("A was set aside after 1 crash (it was killed by signal 15)")
   })

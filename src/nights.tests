@@ -4,27 +4,11 @@
 import io
 import tasks
 import server/scenarios { run_command, start_command, write_file }
+import ./history { Attempt, Attempts, Given, History, begin_attempt }
 import ./machine { go_to, own_flight, own_run, report, set_demand, set_itineraries, with_machine }
 import ./samples { Flight, Route, day }
 
-// All that a calculation is given.
-data Given { flight: Text, run: Text, model: Text, rate: Text, itineraries: Text }
-
-data Calculated { given: Given, began: Moment, printed_fare: Bool = false }
-
-type History { all: List<Calculated> = [] }
-
-fn History.list(self) -> List<Calculated> { @all }
-fn History.finish(edit self, serial: Int) { @all[serial].printed_fare = true }
-
-fn History.begin(edit self, calculated: Calculated) -> Int {
-  @all.push(calculated)
-  @all.size - 1
-}
-
-shared port Calculations = History { list, begin, finish }
-
-with Calculations = History {}
+with Attempts = History {}
 
 fn duration_of(flight: Str) -> Duration {
   if flight is "a" | "d" { 1s } else { 2s }
@@ -32,19 +16,16 @@ fn duration_of(flight: Str) -> Duration {
 
 // Flight b crashes the first time that it's given anything.
 fn calculator() -> u8 {
-  given = Given {
-    flight: own_flight(),
-    run: own_run(),
-    model: io.read_text("model") catch _ { return 9 },
-    rate: io.read_text("rates/winter/base") catch _ { return 9 },
-    itineraries: (io.read_stdin() catch _ { return 9 }).utf8_lossy(),
-  }
-
-  is_first_try = not Calculations.list().any(earlier => earlier.given == given)
-  serial = Calculations.begin(Calculated { given, began: Clock.now() })
+  model = io.read_text("model") catch _ { return 9 }
+  rate = io.read_text("rates/winter/base") catch _ { return 9 }
+  itineraries = (io.read_stdin() catch _ { return 9 }).utf8_lossy()
+  given = Given { flight: own_flight(), run: own_run(), itineraries, files: [model, rate] }
+  is_first_try = not Attempts.list().any(earlier => earlier.given == given)
+  serial = begin_attempt(given)
   _ = tasks.sleep(duration_of(given.flight))
-  if given.flight == "b" and is_first_try { return 7 }
-  Calculations.finish(serial)
+  crashes = given.flight == "b" and is_first_try
+  Attempts.finish(serial, if crashes { :crashed } else { :printed_fare })
+  if crashes { return 7 }
   Console.print("{serial}")
   0
 }
@@ -96,7 +77,7 @@ fn World.given(self, flight: Text) -> Given {
     if route.flights().has(flight) { itineraries.add("{@row_for(trip)},{@demand[trip]}\n") }
   }
 
-  Given { flight, run: "{day(@tonight)}", model: "{@model}", rate: "{@rate}", itineraries }
+  Given { flight, run: "{day(@tonight)}", itineraries, files: ["{@model}", "{@rate}"] }
 }
 
 fn World.row_for(self, trip: Int) -> Text {
@@ -104,7 +85,7 @@ fn World.row_for(self, trip: Int) -> Text {
 }
 
 fn World.has_result(self, flight: Text) -> Bool {
-  @saved.get(flight) is some(serial) and Calculations.list()[serial].given == @given(flight)
+  @saved.get(flight) is some(serial) and Attempts.list()[serial].given == @given(flight)
 }
 
 // Returns the latest night that has a figure for every flight of this one's group.
@@ -184,13 +165,13 @@ fn run_until(ending: Ending, command: Str) {
 fn World.restart(edit self, restart: Restart) {
   @named = restart.first.filter_map(flight => flight.map(its => Text(its.name)))
   command = @prepare(restart.change)
-  first = Calculations.list().size
+  first = Attempts.list().size
   run_until(restart.ending, command)
-  calculations = Calculations.list()[first..]
-  @check_starts(calculations)
+  attempts = Attempts.list()[first..]
+  @check_starts(attempts)
 
-  for index, calculated in calculations {
-    if calculated.printed_fare { @saved[calculated.given.flight] = first + index }
+  for index, attempt in attempts {
+    if attempt.end is :printed_fare { @saved[attempt.given.flight] = first + index }
   }
 
   finished = @flights().filter(flight => @group_of(flight).all(other => @has_result(other)))
@@ -207,27 +188,27 @@ fn World.restart(edit self, restart: Restart) {
   }
 }
 
-fn World.check_starts(self, calculations: [Calculated]) {
-  for index, calculated in calculations {
-    flight = calculated.given.flight
-    expect calculated.given == @given(flight)
+fn World.check_starts(self, attempts: [Attempt]) {
+  for index, attempt in attempts {
+    flight = attempt.given.flight
+    expect attempt.given == @given(flight)
 
     // No work is done twice.
     expect not @has_result(flight)
-    earlier = calculations[..index]
-    expect not earlier.any(other => other.given.flight == flight and other.printed_fare)
+    earlier = attempts[..index]
+    expect not earlier.any(other => other.given.flight == flight and other.end is :printed_fare)
 
     // The 100 ms allow for the time that starting a command takes.
     running = earlier.count(other => {
-      other.began + duration_of(other.given.flight) > calculated.began + 100ms
+      other.began + duration_of(other.given.flight) > attempt.began + 100ms
     })
 
     expect running < @airline.jobs
 
     for ahead in @flights()
         .filter(other => @goes_before(other, flight) and not @has_result(other)) {
-      expect calculations.any(other => {
-        other.given.flight == ahead and other.began <= calculated.began + 100ms
+      expect attempts.any(other => {
+        other.given.flight == ahead and other.began <= attempt.began + 100ms
       })
     }
   }
@@ -240,10 +221,10 @@ fn World.check_report(self) {
   for row in rows {
     expect row.reason.is_empty() == (row.status == "fresh")
     expect row.fare.is_empty() == (row.status == "missing")
-    calculated = Calculations.list()[row.fare.to_int() else continue]
-    expect calculated.printed_fare
-    expect calculated.given.flight == row.flight and calculated.given.run == row.run
-    if row.status == "fresh" { expect calculated.given == @given(row.flight) }
+    attempt = Attempts.list()[row.fare.to_int() else continue]
+    expect attempt.end is :printed_fare
+    expect attempt.given.flight == row.flight and attempt.given.run == row.run
+    if row.status == "fresh" { expect attempt.given == @given(row.flight) }
   }
 
   for route in @airline.routes {
@@ -312,7 +293,7 @@ test "whatever fails, the report is whole, and a restart with any change finishe
     world.check_report()
     expect report().all(row => row.status == "fresh")
     for row in published {
-      given = Calculations.list()[row.fare.to_int() else panic("a fresh row has a fare")].given
+      given = Attempts.list()[row.fare.to_int() else panic("a fresh row has a fare")].given
       if given == previous.given(row.flight) and given == world.given(row.flight) {
         expect report().has(row)
       }

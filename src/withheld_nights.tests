@@ -3,25 +3,9 @@
 import io
 import tasks
 import server/scenarios { run_command, start_command, write_file }
+import ./history { Attempts, Given, History, begin_attempt }
 import ./machine { go_to, own_flight, own_run, report, set_demand, set_itineraries, with_machine }
 import ./samples { Flight, Route, day }
-
-type End = printed_fare | crashed | cut_short
-
-// `given` is the run and the itineraries that the flight was calculated from.
-data Attempt { flight: Text, given: Text, end: End = :cut_short }
-
-type History { all: List<Attempt> = [] }
-
-fn History.list(self) -> List<Attempt> { @all }
-fn History.finish(edit self, serial: Int, end: End) { @all[serial].end = end }
-
-fn History.begin(edit self, attempt: Attempt) -> Int {
-  @all.push(attempt)
-  @all.size - 1
-}
-
-shared port Attempts = History { list, begin, finish }
 
 with Attempts = History {}
 
@@ -29,8 +13,8 @@ with Attempts = History {}
 fn calculator() -> u8 {
   flight = own_flight()
   bad = io.read_text("bad") catch _ { return 9 }
-  input = (io.read_stdin() catch _ { return 9 }).utf8_lossy()
-  serial = Attempts.begin(Attempt { flight, given: "{own_run()} {input}" })
+  itineraries = (io.read_stdin() catch _ { return 9 }).utf8_lossy()
+  serial = begin_attempt(Given { flight, run: own_run(), itineraries })
   if tasks.sleep(1s) is not :woke { return 9 }
   Attempts.finish(serial, if bad.words().has(flight) { :crashed } else { :printed_fare })
   Console.print("{serial}")
@@ -65,7 +49,7 @@ type Starts = List<Start> where it.size <= 6
 
 data Airline { routes: [Route; 4], revenues: [Revenue; 4], jobs: OneOrTwo }
 
-data Crashes { given: Text, count: Int }
+data Crashes { given: Given, count: Int }
 
 type World {
   airline: Airline,
@@ -96,9 +80,10 @@ fn World.row_for(self, trip: Int) -> Text {
   "trip{trip},{@airline.routes[trip].flights().join(" ")},{@airline.revenues[trip]}"
 }
 
-fn World.given(self, flight: Text) -> Text {
+fn World.given(self, flight: Text) -> Given {
   rows = @trips_over([flight]).map(trip => Text("{@row_for(trip)},{@demand[trip]}\n"))
-  "{day(@tonight)} itinerary,flights,revenue,demand_change\n{rows.join("")}"
+  itineraries = "itinerary,flights,revenue,demand_change\n{rows.join("")}"
+  Given { flight, run: "{day(@tonight)}", itineraries }
 }
 
 fn World.share(self, flights: [Text], group: [Text]) -> Int {
@@ -193,7 +178,7 @@ fn World.run(edit self, start: Start) {
     // A flight is blamed only if it was running alone.
     interrupted = Attempts.list()[first..].filter(attempt => attempt.end is :cut_short)
     for attempt in interrupted {
-      @add_crashes(attempt.flight, if interrupted.size == 1 { 1 } else { 0 })
+      @add_crashes(attempt.given.flight, if interrupted.size == 1 { 1 } else { 0 })
     }
 
     return
@@ -207,7 +192,7 @@ fn World.run(edit self, start: Start) {
 fn World.follow_attempts(edit self, first: Int) {
   before = copy self
   for index, attempt in Attempts.list()[first..] {
-    flight = attempt.flight
+    flight = attempt.given.flight
     expect attempt.given == @given(flight)
     expect not @has_result(flight) and not @is_set_aside(flight)
     expect not (if @airline.jobs == 1 { self } else { before }).is_stopped(@group_of(flight))
