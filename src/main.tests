@@ -1,11 +1,14 @@
 // These tests run the real main on a simulated machine.
 import file_details
 import sim
-import sockets
 import tasks
 import unix
 import server/scenarios {
   CommandResult, main_host, read_file, run_command, start_command, write_file,
+}
+import ./airline {
+  Behaviors, Script, cut_power_after, night, numbered, set_crashes, set_time, started, timeline,
+  trap_term, with_airline,
 }
 import ./history { Attempts, Given, History, begin_attempt }
 import ./machine {
@@ -13,55 +16,7 @@ import ./machine {
   with_machine,
 }
 
-with Attempts = History {}
-
-// Stands in for the calculation. It takes as many seconds as the digit that ends the flight's name,
-// or else 10, but L takes a minute. It crashes if the name begins with X, or for Y, only the first
-// time. T traps SIGTERM, and exits with 0. Names that begin with W take 5% longer after the first
-// night. The fare is the run's day of the month, and then the
-// number of bytes that it was sent.
-fn calculator() -> u8 {
-  flight = own_flight()
-  _ = begin_attempt(Given { flight, run: own_run() })
-  input = io.read_stdin() catch _ { return 9 }
-  var duration = if flight == "L" { 1m } else { 1s * (flight.last_bytes(1).to_int() else 10) }
-  if flight.starts_with("W") and not own_run().ends_with("-01") { duration += duration / 20 }
-
-  (_, signal) = sockets.until_signal(if flight == "T" { [:term] } else { [] }, 1s, () => {
-    tasks.sleep(duration)
-  })
-
-  if signal is not none { return 0 }
-  if flight.starts_with("X") or (flight.starts_with("Y") and started().count(flight) == 1) {
-    return 7
-  }
-
-  Console.print("{own_run().last_bytes(2)}.{input.size}")
-  0
-}
-
-// The machine's clock starts at 05:00 on 1 January 2027.
-fn with_airline(rows: Str, scene: fn()) {
-  with_machine(calculator, () => {
-    set_itineraries(rows)
-    go_to(1)
-    scene()
-  })
-}
-
-fn night(day: Int = 1, until: Str = "06:00:00", options: Str = "") -> CommandResult {
-  go_to(day)
-  run_command(command(day, until, options))
-}
-
-// Every flight that has been started so far, in order.
-fn started() -> Text { Attempts.list().map(start => start.given.flight).join(" ") }
-
-// The same, with the whole seconds since the first start, as in "A@0 B@10".
-fn timeline() -> Text {
-  all = Attempts.list()
-  all.map(start => "{start.given.flight}@{(start.began - all[0].began).seconds()}").join(" ")
-}
+with Attempts = History {}, Behaviors = Script {}
 
 test "a night with time enough makes every figure fresh" with scenarios {
   with_airline("via,A B,100\ndirect,C,5", () => {
@@ -91,12 +46,13 @@ test "several flights are calculated at once" with scenarios {
 }
 
 test "a flight starts as soon as one of the jobs is free, and no sooner" with scenarios {
-  with_airline("via,A2 B5 C4 D3 E3,100", () => {
-    (jobs, expected) = each(
-      (1, "A2@0 B5@2 C4@7 D3@11 E3@14"),
-      (2, "A2@0 B5@0 C4@2 D3@5 E3@6"),
-      (3, "A2@0 B5@0 C4@0 D3@2 E3@4"),
-    )
+  with_airline("via,A B C D E,100", () => {
+    for (flights, time) in [("A", 2s), ("B", 5s), ("C", 4s), ("D E", 3s)] {
+      set_time(flights, time)
+    }
+
+    (jobs, expected) =
+      each((1, "A@0 B@2 C@7 D@11 E@14"), (2, "A@0 B@0 C@2 D@5 E@6"), (3, "A@0 B@0 C@0 D@2 E@4"))
     expect night(options: "--jobs {jobs}").exit_code == 0 and timeline() == expected
   })
 }
@@ -285,6 +241,7 @@ test "of two copies that start together, one works and the other gives way" with
 
 test "a flight that keeps crashing is set aside, and only its own group suffers" with scenarios {
   with_airline("via,A X,100\ndirect,C,5", () => {
+    set_crashes("X", :every_time)
     expect night().exit_code == 1 and started().count("X") == 3
     expect morning() == "A:missing: C:fresh:01 X:missing:"
     expect reason_for("A")
@@ -300,32 +257,40 @@ test "a flight that keeps crashing is set aside, and only its own group suffers"
 
 test "a flight that crashed is tried again after a pause, while others go on" with scenarios {
   with_airline("first,Y,100\nsecond,Z,5", () => {
+    set_crashes("Y", :next_time)
     expect night().exit_code == 0 and started() == "Y Z Y"
   })
 }
 
 // The next three crashes come well before the plan that's made every 10 s anyway.
 test "a crash of the last flight doesn't end the night" with scenarios {
-  with_airline("direct,Y1,5", () => {
-    expect night(options: "--retry-after 2s").exit_code == 0 and timeline() == "Y1@0 Y1@3"
+  with_airline("direct,Y,5", () => {
+    set_time("Y", 1s)
+    set_crashes("Y", :next_time)
+    expect night(options: "--retry-after 2s").exit_code == 0 and timeline() == "Y@0 Y@3"
   })
 }
 
 test "once a flight is set aside, no more of its group is started" with scenarios {
-  with_airline("via,X1 Z1,100\ndirect,C1,5", () => {
-    expect night(options: "--max-crashes 1").exit_code == 1 and timeline() == "X1@0 C1@1"
+  with_airline("via,X Z,100\ndirect,C,5", () => {
+    set_time("C X Z", 1s)
+    set_crashes("X", :every_time)
+    expect night(options: "--max-crashes 1").exit_code == 1 and timeline() == "X@0 C@1"
   })
 }
 
 test "after a flight crashes, the plan suits the time that's left" with scenarios {
-  with_airline("hub,Y4 Z4,1000\nspoke,E4,10", () => {
+  with_airline("hub,Y Z,1000\nspoke,E,10", () => {
+    set_time("E Y Z", 4s)
+    set_crashes("Y", :next_time)
     expect night(1).exit_code == 0
-    Attempts.clear()  // So Y4 will crash again.
+    Attempts.clear()
+    set_crashes("Y", :next_time)
 
     // The hub goes first, until its crash leaves too little time for it.
     expect night(2, "05:00:10", "--retry-after 0s").exit_code == 1
-    expect timeline() == "Y4@0 E4@4 Y4@8"
-    expect morning() == "E4:fresh:02 Y4:older:01 Z4:older:01"
+    expect timeline() == "Y@0 E@4 Y@8"
+    expect morning() == "E:fresh:02 Y:older:01 Z:older:01"
   })
 }
 
@@ -351,16 +316,9 @@ test "a flight that the deadline stopped isn't blamed" with scenarios {
   })
 }
 
-// Starts the first night's run, and cuts the power after this long.
-fn crash_after(time: Duration, options: Str = "") {
-  _ = start_command(command(options: options))
-  scenarios.wait(time)
-  scenarios.power_loss()
-}
-
 test "a flight that keeps bringing the machine down is set aside" with scenarios {
   with_airline("first,A,100\nsecond,B,5", () => {
-    for _ in 0..3 { crash_after(5s) }
+    for _ in 0..3 { cut_power_after(5s) }
     expect night().exit_code == 1 and started() == "A A A B"
     expect reason_for("A").contains("after 3 crashes (the whole run went down with it)")
   })
@@ -370,8 +328,8 @@ test "flights that went down together are tried alone, and only the culprit is b
     with scenarios {
   with_airline("first,A,100\nsecond,B,50\nthird,C,5", () => {
     options = "--jobs 2 --max-crashes 1"
-    crash_after(5s, options)
-    crash_after(5s, options)
+    cut_power_after(5s, options)
+    cut_power_after(5s, options)
     expect started().count("A") == 2 and started().count("B") == 1
     expect night(options: options).exit_code == 1
     expect morning() == "A:missing: B:fresh:01 C:fresh:01"
@@ -380,7 +338,7 @@ test "flights that went down together are tried alone, and only the culprit is b
 
 test "nothing starts beside a suspect, and the other flights still share the jobs" with scenarios {
   with_airline("first,A,100\nsecond,B,50\nthird,C D,5", () => {
-    crash_after(5s, "--jobs 2")
+    cut_power_after(5s, "--jobs 2")
     Attempts.clear()
     expect night(options: "--jobs 2").exit_code == 0 and timeline() == "A@0 B@10 C@20 D@20"
   })
@@ -389,7 +347,7 @@ test "nothing starts beside a suspect, and the other flights still share the job
 test "a suspect goes first if it may, and otherwise waits for the running flights to end"
     with scenarios {
   with_airline("first,A,100\nsecond,B,50", () => {
-    crash_after(5s, "--jobs 2")
+    cut_power_after(5s, "--jobs 2")
     Attempts.clear()
     set_itineraries("first,A,100\nsecond,B,50\nnew,C,900")
     (first, expected) = each(("--first C", "C@0 A@10 B@20"), ("", "A@0 B@10 C@20"))
@@ -398,18 +356,21 @@ test "a suspect goes first if it may, and otherwise waits for the running flight
 }
 
 test "after a kill, no jobs stand idle behind a long flight" with scenarios {
-  killed = "s1,P1,400\ns2,Q1,400\ns3,R1,400\ns4,S1,400"
-  with_airline("{killed}\nlong,M8,2400\nhub,{one_second_flights("H", 18)},1700", () => {
+  hub = numbered("H", 18)
+  killed = "s1,P,400\ns2,Q,400\ns3,R,400\ns4,S,400"
+  with_airline("{killed}\nlong,M,2400\nhub,{hub},1700", () => {
+    set_time("P Q R S {hub}", 1s)
+    set_time("M", 8s)
     expect night(1).exit_code == 0
     go_to(2)
     _ = start_command(command(2, options: "--jobs 4"))
     scenarios.wait(500ms)
     scenarios.kill()
-    expect started().last_bytes(11).words().list().sorted() == ["P1", "Q1", "R1", "S1"]
+    expect started().last_bytes(7).words().list().sorted() == ["P", "Q", "R", "S"]
 
     // The killed flights need 4 s, and all the others 8 s side by side.
     Attempts.clear()
-    (until, first) = (each("05:00:14.5", "06:00:00"), each("", "--first M8"))
+    (until, first) = (each("05:00:14.5", "06:00:00"), each("", "--first M"))
     expect night(2, until, "--jobs 4 {first}").exit_code == 0
     expect machine.now() - Attempts.list()[0].began < 12500ms
   })
@@ -417,11 +378,12 @@ test "after a kill, no jobs stand idle behind a long flight" with scenarios {
 
 test "after a kill, a flight that hangs costs only the flights that have to wait for it"
     with scenarios {
-  with_airline("a,A1,400\nb,B1,400\nl,L,300\nc,C1,1\nd,D1,1\ne,E1,1", () => {
-    crash_after(500ms, "--jobs 2")
+  with_airline("a,A,400\nb,B,400\nl,L,300\nc,C,1\nd,D,1\ne,E,1", () => {
+    set_time("A B C D E", 1s)
+    set_time("L", 1m)
+    cut_power_after(500ms, "--jobs 2")
     Attempts.clear()
-    (first, expected) =
-      each(("", "A1@0 B1@1 L@2 C1@2 D1@3 E1@4"), ("--first L", "L@0 C1@0 D1@1 E1@2"))
+    (first, expected) = each(("", "A@0 B@1 L@2 C@2 D@3 E@4"), ("--first L", "L@0 C@0 D@1 E@2"))
     expect night(1, "05:00:10", "--jobs 2 {first}").exit_code == 1 and timeline() == expected
   })
 }
@@ -462,6 +424,7 @@ test "a named group is fresh after a short night, though it earns nothing" with 
 
 test "a named group that's too long is attempted anyway, until another is stale" with scenarios {
   with_airline("rich,A,1000000\nsale,L,0", () => {
+    set_time("L", 1m)
     expect night(1).exit_code == 0
     Attempts.clear()
     expect night(3, "05:00:15", "--first L").exit_code == 1 and started() == "L"
@@ -474,9 +437,12 @@ test "a named group that's too long is attempted anyway, until another is stale"
 }
 
 test "others go on while a named flight waits for a retry, and then it's next" with scenarios {
-  with_airline("rich,A4 B4 C4,1000\nsale,Y1,0", () => {
-    expect night(options: "--first Y1 --retry-after 6s").exit_code == 0
-    expect timeline() == "Y1@0 A4@1 B4@5 Y1@9 C4@10"
+  with_airline("rich,A B C,1000\nsale,Y,0", () => {
+    set_time("A B C", 4s)
+    set_time("Y", 1s)
+    set_crashes("Y", :next_time)
+    expect night(options: "--first Y --retry-after 6s").exit_code == 0
+    expect timeline() == "Y@0 A@1 B@5 Y@9 C@10"
   })
 }
 
@@ -527,7 +493,8 @@ test "after a restart, the plan suits the time that's left" with scenarios {
 }
 
 test "the plan knows that flights which went down together will run one at a time" with scenarios {
-  with_airline("hub,A9 B9 C9 D9,1000\nspoke,E9,10", () => {
+  with_airline("hub,A B C D,1000\nspoke,E,10", () => {
+    set_time("A B C D E", 9s)
     expect night(1).exit_code == 0
     go_to(2)
     restart = command(2, "05:00:24", "--jobs 4")
@@ -537,31 +504,34 @@ test "the plan knows that flights which went down together will run one at a tim
 
     // The hub now needs 36 s, so the time that's left should go to the spoke.
     expect run_command(restart).exit_code == 1
-    expect morning() == "A9:older:01 B9:older:01 C9:older:01 D9:older:01 E9:fresh:02"
+    expect morning() == "A:older:01 B:older:01 C:older:01 D:older:01 E:fresh:02"
   })
 }
 
 test "the plan gives up on a group whose crashed flight can't be retried in time" with scenarios {
-  with_airline("hub,Y4 Z4,1000\nspoke,E9,10", () => {
+  with_airline("hub,Y Z,1000\nspoke,E,10", () => {
+    set_time("Y Z", 4s)
+    set_time("E", 9s)
+    set_crashes("Y", :next_time)
     expect night(1).exit_code == 0
-    Attempts.clear()  // So Y4 will crash again, and then wait for 30 s.
+    set_crashes("Y", :next_time)  // It will then wait for 30 s.
     expect night(2, "05:00:15").exit_code == 1
-    expect morning() == "E9:fresh:02 Y4:older:01 Z4:older:01"
+    expect morning() == "E:fresh:02 Y:older:01 Z:older:01"
   })
 }
 
-// Returns names for that many one-second flights, such as "H0-1 H1-1".
-fn one_second_flights(prefix: Str, count: Size) -> Text {
-  List.filled_by(count, i => Text("{prefix}{i}-1")).join(" ")
-}
-
 test "a stale flight that can't finish leaves the hub the time that it can't use" with scenarios {
-  others = "hub,{one_second_flights("H", 8)},8000\nsmall,{one_second_flights("S", 2)},2200"
+  (hub, small) = (numbered("H", 8), numbered("S", 2))
+  others = "hub,{hub},8000\nsmall,{small},2200"
   with_airline(others, () => {
+    set_time("{hub} {small}", 1s)
+    set_time("L", 1m)
+    set_time("X", 0s)
+    set_crashes("X", :every_time)
     expect night(1).exit_code == 0
 
-    // L is too long for tonight, and X0 crashes at once, and then has to wait for 30 s.
-    (stale, until, jobs) = each(("L", "05:00:08.8", 2), ("X0", "05:00:08.7", 1))
+    // L is too long for tonight, and X crashes at once, and then has to wait for 30 s.
+    (stale, until, jobs) = each(("L", "05:00:08.8", 2), ("X", "05:00:08.7", 1))
     set_itineraries("{others}\nnew,{stale},1")
     if stale == "L" { expect night(2, "05:00:12").exit_code == 1 }
     Attempts.clear()
@@ -571,30 +541,37 @@ test "a stale flight that can't finish leaves the hub the time that it can't use
 }
 
 test "a hub that barely fits goes ahead of far smaller groups, in case it's slower" with scenarios {
-  pairs = List.filled_by(7, i => Text("pair{i},{one_second_flights("WP{i}.", 2)},6000"))
-  with_airline("hub,{one_second_flights("WH", 32)},288000\n{pairs.join("\n")}", () => {
+  hub = numbered("H", 32)
+  pairs = List.filled_by(7, i => Text("pair{i},P{i} Q{i},6000"))
+  flights = "{hub} {numbered("P", 7)} {numbered("Q", 7)}"
+  with_airline("hub,{hub},288000\n{pairs.join("\n")}", () => {
+    set_time(flights, 1s)
     expect night(1).exit_code == 0
+    set_time(flights, 1050ms)
 
     // Starting and saving flights takes time too, which leaves two pairs time to finish.
     expect night(2, "05:00:10.7", "--jobs 4").stdout == "36 fresh, 10 older, 0 missing\n"
-    expect morning().starts_with("WH0-1:fresh:02")
+    expect morning().starts_with("H0:fresh:02")
   })
 }
 
 test "the plan judges what fits by whole flights" with scenarios {
-  (others, until, expected) = each(
-    ("x,P2,1600\ny,Q2,1600", "05:00:09", "5 fresh, 0 older, 0 missing\n"),
-    ("x,P4,2000\ny,Q4,2000", "05:00:07", "2 fresh, 3 older, 0 missing\n"),
+  (time, revenue, until, expected) = each(
+    (2s, 1600, "05:00:09", "5 fresh, 0 older, 0 missing\n"),
+    (4s, 2000, "05:00:07", "2 fresh, 3 older, 0 missing\n"),
   )
-  with_airline("hub,A4 B4 C4,9000\n{others}", () => {
+  with_airline("hub,A B C,9000\nx,P,{revenue}\ny,Q,{revenue}", () => {
+    set_time("A B C", 4s)
+    set_time("P Q", time)
     expect night(1).exit_code == 0 and night(2, until, "--jobs 2").stdout == expected
   })
 }
 
 test "with plenty of time, a small group with a better rate still goes before the hub"
     with scenarios {
-  with_airline("hub,A1 B1 C1,9000\nsmall,Z1,4000", () => {
-    expect night().exit_code == 0 and started() == "Z1 A1 B1 C1"
+  with_airline("hub,A B C,9000\nsmall,Z,4000", () => {
+    set_time("A B C Z", 1s)
+    expect night().exit_code == 0 and started() == "Z A B C"
   })
 }
 
@@ -607,6 +584,7 @@ test "the plan counts the time of all of the jobs" with scenarios {
 
 test "the plan counts the time that a running flight has already had" with scenarios {
   with_airline("hub,L A B C D E F,1000\nspoke,Z,10", () => {
+    set_time("L", 1m)
     expect night(1).exit_code == 0
 
     // L needs nearly all of the time, so the hub only fits while its progress is counted.
@@ -616,21 +594,23 @@ test "the plan counts the time that a running flight has already had" with scena
 }
 
 test "the plan remembers how long a flight had run when it was stopped" with scenarios {
-  with_airline("first,A,100\nsecond,B1,5", () => {
+  with_airline("first,A,100\nsecond,B,5", () => {
+    set_time("B", 1s)
     expect night(1, "05:00:08").exit_code == 1 and night(2, "05:00:05").exit_code == 1
-    expect started() == "A B1 A"
+    expect started() == "A B A"
   })
 }
 
 test "the plan is made again when time runs short, though nothing has crashed" with scenarios {
-  with_airline("hub,A9 B9 C9 D9,1000\nspoke,E9,10", () => {
+  with_airline("hub,A B C D,1000\nspoke,E,10", () => {
+    set_time("A B C D E", 9s)
     expect night(1).exit_code == 0
     go_to(2)
     Attempts.clear()
     process = start_command(command(2, "05:01:00"))
     scenarios.wait(2s)
     scenarios.move_clock(30s)
-    expect process.wait_for_exit(1m) == 1 and started() == "A9 B9 E9 C9"
+    expect process.wait_for_exit(1m) == 1 and started() == "A B E C"
   })
 }
 
@@ -647,9 +627,10 @@ test "a signal publishes what's finished, and blames no flight" with scenarios {
 }
 
 test "a shutdown that signals the command too is no crash, whichever gets it first" with scenarios {
-  (flight, gap) = each(("A", 0s), ("A", 50ms), ("T", 0s))
+  (traps, gap) = each((false, 0s), (false, 50ms), (true, 0s))
   is_command_first = each(false, true)
-  with_airline("direct,{flight},5", () => {
+  with_airline("direct,A,5", () => {
+    if traps { trap_term("A") }
     options = "--max-crashes 1"
     program = start_command(command(options: options))
     scenarios.wait(2500ms)
@@ -665,20 +646,21 @@ test "a shutdown that signals the command too is no crash, whichever gets it fir
       program.wait_for_exit(5s)
     })
 
-    expect exit_code == 143 and reason_for(flight).starts_with("the run was stopped by a signal")
+    expect exit_code == 143 and reason_for("A").starts_with("the run was stopped by a signal")
     expect night(options: options).exit_code == 0
   })
 }
 
 test "a fare that arrives together with a signal is saved" with scenarios {
-  with_airline("direct,A3,5", () => {
+  with_airline("direct,A,5", () => {
+    set_time("A", 3s)
     program = start_command(command())
     scenarios.wait(2500ms)
     program.signal(:stop)
     scenarios.wait(2s)
     program.signal(:term)
     program.signal(:cont)
-    expect program.wait_for_exit(5s) == 143 and morning() == "A3:fresh:01"
+    expect program.wait_for_exit(5s) == 143 and morning() == "A:fresh:01"
   })
 }
 
@@ -716,7 +698,8 @@ test "a result from a command that changed meanwhile isn't saved" with scenarios
 
 test "a file that leaves an input folder during a start is a change, and no refusal"
     with scenarios {
-  with_airline("direct,A1,5", () => {
+  with_airline("direct,A,5", () => {
+    set_time("A", 1s)
     for file in ["model/a/first", "model/b", "table"] { write_file(file, "10") }
     options = "--input table --input model"
 
@@ -753,7 +736,8 @@ test "whatever fails, a group changes as a whole, and a restart finishes the nig
 
 test "whatever fails, good arguments and inputs aren't refused" with scenarios {
   set_time_limit(120s)
-  with_airline("direct,A1,5", () => {
+  with_airline("direct,A,5", () => {
+    set_time("A", 1s)
     for file in ["model", "rates/winter/base"] { write_file(file, "version 1") }
     result = simulate(() => run_command(command(options: "--input model --input rates")))
     expect result.exit_code != 2
@@ -762,14 +746,14 @@ test "whatever fails, good arguments and inputs aren't refused" with scenarios {
 
 test "a power failure loses only the flight that was being calculated" with scenarios {
   with_airline("via,A B C,100", () => {
-    crash_after(25s)
+    cut_power_after(25s)
     expect night().exit_code == 0 and started() == "A B C C"
   })
 }
 
 test "the report has the finished groups even if nothing restarts the program" with scenarios {
   with_airline("first,A,100\nvia,B C,5", () => {
-    crash_after(25s)
+    cut_power_after(25s)
     expect morning() == "A:fresh:01 B:missing: C:missing:"
     expect reason_for("B").starts_with("the run hasn't finished with 1 of 2 flights done")
   })
@@ -778,6 +762,7 @@ test "the report has the finished groups even if nothing restarts the program" w
 test "a report that couldn't be written is tried again, though no result has come since"
     with scenarios {
   with_airline("direct,L,5", () => {
+    set_time("L", 1m)
     write_file("state/fares.csv/in the way", "")
     _ = start_command(command())
     scenarios.wait(5s)
@@ -789,7 +774,7 @@ test "a report that couldn't be written is tried again, though no result has com
 
 test "a restart after the deadline only publishes" with scenarios {
   with_airline("via,A B,100", () => {
-    crash_after(15s)
+    cut_power_after(15s)
     scenarios.wait(2h)
     expect run_command(command()).exit_code == 1 and started() == "A B"
     expect reason_for("A").starts_with("the deadline came with 1 of 2 flights done")
@@ -808,7 +793,10 @@ test "a flight isn't blamed when the disk fails to save its result" with scenari
 
 test "whichever one write fails, no flight is blamed for it" with scenarios {
   (jobs, writes_before) = (each(1, 2), each(0..=80))
-  with_airline("via,A1 B2,100\ndirect,Y1,5", () => {
+  with_airline("via,A B,100\ndirect,Y,5", () => {
+    set_time("A Y", 1s)
+    set_time("B", 2s)
+    set_crashes("Y", :next_time)
     options = "--jobs {jobs} --retry-after 0s"
     main_host().edit_disk(disk => disk.failing_changes = [writes_before])
     expect run_command(command(options: options)).exit_code is 0 | 3

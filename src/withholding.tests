@@ -1,34 +1,22 @@
 // Tests --withhold-up-to, with the real main on a simulated machine.
-import io
-import tasks
-import server/scenarios { run_command, start_command, write_file }
-import ./machine {
-  Row, command, go_to, morning, own_flight, own_run, reason_for, report, row_of, set_demand,
-  set_itineraries, with_machine,
-}
+import server/scenarios { run_command, start_command }
+import ./airline { Behaviors, Script, set_crashes, set_time, with_airline }
+import ./history { Attempts, History }
+import ./machine { Row, command, go_to, morning, reason_for, report, row_of, set_demand }
+
+with Attempts = History {}, Behaviors = Script {}
 
 // X's share is 8, Y's is 3, and together they have 10.
 const hub = "A,A,450\nB,B,300\nAB,A B,150\nAX,A X,40\nX,X,30\nXY,X Y,10\nBY,B Y,20\nC,C,50"
 
-// Takes a second, and crashes if the file "bad" lists the flight. A fare is its run's day.
-fn calculator() -> u8 {
-  bad = io.read_text("bad") catch _ { return 9 }
-  _ = tasks.sleep(1s)
-  if bad.words().has(own_flight()) { return 1 }
-  Console.print(own_run().last_bytes(2))
-  0
-}
-
-fn with_airline(rows: Str, scene: fn()) {
-  with_machine(calculator, () => {
-    set_itineraries(rows)
-    scene()
-  })
-}
+const every_flight = "A B C X Y"
 
 // Sets the clock this long before the day's deadline, and returns the command line for a start.
+// Each flight takes a second, and those in `bad` crash.
 fn prepare(number: Int, options: Str, bad: Str, time_left: Duration = 1h) -> Text {
-  write_file("bad", bad)
+  set_time(every_flight, 1s)
+  set_crashes(every_flight, :not_at_all)
+  set_crashes(bad, :every_time)
   go_to(number, time_left)
   retry = if options.contains("--retry-after") { "" } else { "--retry-after 0s" }
   command(number, options: "{retry} {options}")
@@ -41,7 +29,7 @@ fn night(number: Int, options: Str, bad: Str, time_left: Duration = 1h) -> (Int,
 }
 
 fn crashed(flight: Str) -> Text {
-  "{flight} was set aside after 3 crashes (it exited with code 1)"
+  "{flight} was set aside after 3 crashes (it exited with code 7)"
 }
 
 const up_to_10 = "--withhold-up-to 10"
