@@ -42,27 +42,27 @@ data Part { group: Int, runs_alone: Bool }
 // When a flight starts, and its part's position, which settles a tie.
 pub type Slot = (Duration, Int)
 
-pub data Placing { is_chosen: Bool, slots: List<Slot> }
+pub data Decision { is_chosen: Bool, slots: List<Slot> }
 
-// Adds all of the rivals' flights to the timetable, and returns each rival's placing. They come in
+// Adds all of the rivals' flights to the timetable, and returns each rival's decision. They come in
 // their usual order, which is kept if it leaves none at risk and no flight has to run alone.
-pub fn settle(rivals: [Rival], edit timetable: Timetable, is_last: Bool) -> List<Placing> {
+pub fn settle(rivals: [Rival], edit timetable: Timetable, is_last: Bool) -> List<Decision> {
   ahead = copy timetable
   contest = Contest { rivals, ahead, is_last }
   chosen = contest.choose()
-  var placings = rivals.map(rival => {
-    Placing { is_chosen: false, slots: List.filled(rival.flights.size, (0s, 0)) }
+  var decisions = rivals.map(rival => {
+    Decision { is_chosen: false, slots: List.filled(rival.flights.size, (0s, 0)) }
   })
 
-  for part in chosen { placings[part.group].is_chosen = true }
-  others = contest.groups().filter(group => not placings[group].is_chosen)
+  for part in chosen { decisions[part.group].is_chosen = true }
+  others = contest.groups().filter(group => not decisions[group].is_chosen)
   for position, part in contest.followed_by(chosen, others) {
-    edit slots = placings[part.group].slots
+    edit slots = decisions[part.group].slots
     _ = contest.add(part, edit timetable, (flight, start) => { slots[flight] = (start, position) })
   }
 
   timetable.hold_back_all()
-  placings
+  decisions
 }
 
 fn Contest.groups(self) -> List<Int> { List.filled_by(@rivals.size, group => group) }
@@ -233,7 +233,7 @@ fn Contest.those_in_time(self, order: [Part]) -> List<Part> {
 }
 
 // Moves each part to just behind the last one that's at risk and is worth over twice as much.
-// Those that move to one place go richest first, since the move may put them at risk themselves.
+// Those that move to one position go richest first, since the move may put them at risk themselves.
 fn Contest.protected(self, order: [Part]) -> List<Part> {
   // The most that a part at risk is worth, at each position or a later one.
   var at_stake = List.filled(order.size + 1, 0.0)
@@ -242,12 +242,12 @@ fn Contest.protected(self, order: [Part]) -> List<Part> {
     at_stake[position] = max(worth, at_stake[position + 1])
   }
 
-  var places = List<(Int, F64, Part)>()
+  var moved = List<(Int, F64, Part)>()
   for position, part in order {
     worth = @rivals[part.group].worth
     last_richer = at_stake.partition_point(stake => stake > 2.0 * worth) - 1
-    places.push((max(position, last_richer), -worth, part))
+    moved.push((max(position, last_richer), -worth, part))
   }
 
-  places.sorted_by(place => (place.0, place.1)).map(place => place.2)
+  moved.sorted_by(((position, worth, _)) => (position, worth)).map(((_, _, part)) => part)
 }

@@ -99,7 +99,7 @@ test "flights that went down together are tried alone, and only the culprit is b
   })
 }
 
-test "nothing starts beside a suspect, and the other flights still share the jobs" with scenarios {
+test "nothing starts beside a killed flight, and the others still share the jobs" with scenarios {
   with_airline("first,A,100\nsecond,B,50\nthird,C D,5", () => {
     cut_power_after(5s, "--jobs 2")
     Attempts.clear()
@@ -107,7 +107,7 @@ test "nothing starts beside a suspect, and the other flights still share the job
   })
 }
 
-test "a suspect goes first if it may, and otherwise waits for the running flights to end"
+test "a killed flight goes first if it may, and otherwise waits for the running flights to end"
     with scenarios {
   with_airline("first,A,100\nsecond,B,50", () => {
     cut_power_after(5s, "--jobs 2")

@@ -45,6 +45,23 @@ test "a snapshot from before dates were doubted still opens" {
   expect bytes.try_decode<Record>(saved) == Record.snapshot(ledger)
 }
 
+test "an existing journal still says which flights run alone" {
+  saved = codec.from_hex(
+    "c12ea187ba26ac3c0764bc73f28232a3f3c9606019535160606062414184122306"
+      + "39888e08f201581f7468652077686f6c652072756e2077656e7420646f776e2077"
+      + "697468206974018289022e9e414158200000000000000000000000000000000000"
+      + "000000000000000000000000000000"
+  ) else panic("it's hex")
+
+  var ledger = Ledger.new()
+  ledger.apply(:began(day(1)))
+  ledger.apply(:started(job("A")))
+  ledger.apply(:began(day(1)))
+  expect ledger.trouble(job("A")).runs_alone
+  expect bytes.try_decode<Record>(saved) == Record.snapshot(ledger)
+  expect bytes.encode(Record.snapshot(ledger)) == saved
+}
+
 test "a doubted date outlasts a checkpoint" {
   var journal = Journal.open("state")
   journal.log.set_checkpoint_size(100)

@@ -22,8 +22,11 @@ pub data Trouble {
   crashes: Int = 0,
   last_crash: Text = "",
   // It was running when the whole program died, so it may have been the cause.
-  is_suspect: Bool = false,
+  runs_alone: Bool = false,
 }
+
+// Existing journals have the field under this name.
+pub Trouble is Bytes { runs_alone as "is_suspect" }
 
 // How long a flight's calculation last took, or how long it had run when it was stopped.
 type Timing = took(Duration) | at_least(Duration)
@@ -239,12 +242,12 @@ fn Ledger.doubt_week_after(edit self, run: Run) {
 }
 
 // A calculation can take the whole machine down, as by using all of its memory. If several were
-// running, nobody can tell which, so each is only suspected, and will be tried again alone.
+// running, nobody can tell which, so none is blamed, and each will be tried again alone.
 fn Ledger.blame_interrupted(edit self) {
   interrupted = @running.values()
   @running.clear()
   for job in interrupted {
-    @troubles[job.flight] = Trouble { ..@trouble(job), is_suspect: true }
+    @troubles[job.flight] = Trouble { ..@trouble(job), runs_alone: true }
   }
 
   if interrupted is [job] { @count_crash(job, "the whole run went down with it") }

@@ -171,14 +171,14 @@ test "a restart blames only the flight that hadn't ended" {
   expect ledger.trouble(job("A")) == before and ledger.trouble(job("B")).crashes == 1
 }
 
-test "a suspect stays one for the rest of the night, and no longer" {
+test "a killed flight runs alone for the rest of the night, and no longer" {
   var ledger = Ledger.new()
   ledger.apply(:began(day(1)))
   ledger.apply(:started(job("A")))
   ledger.apply(:began(day(1)))
   ledger.apply(:crashed(job("A"), "it broke"))
   expect ledger.trouble(job("A"))
-    == Trouble { job: job("A"), crashes: 2, last_crash: "it broke", is_suspect: true }
+    == Trouble { job: job("A"), crashes: 2, last_crash: "it broke", runs_alone: true }
 
   ledger.apply(:began(day(2)))
   expect ledger.trouble(job("A")) == Trouble { job: job("A") }

@@ -219,8 +219,8 @@ fn flight_for(job: Job, ledger: Ledger, typical: Duration, situation: Situation)
   Flight {
     time: max(left, 0s),
     wait: situation.resting.get(job.flight) else 0s,
-    // With one job, a suspect is no different from any other flight.
-    runs_alone: situation.budget.max_jobs > 1 and ledger.trouble(job).is_suspect,
+    // With one job, every flight runs alone, so this one needs no special plan.
+    runs_alone: situation.budget.max_jobs > 1 and ledger.trouble(job).runs_alone,
     is_running: elapsed is not none,
     overrun: max(-left, 0s),
   }
@@ -228,7 +228,7 @@ fn flight_for(job: Job, ledger: Ledger, typical: Duration, situation: Situation)
 
 fn summary_of(candidates: [Candidate], ranked: Ranking, stale_after: Int) -> Text {
   stale = candidates.count(candidate => candidate.is_stale(stale_after))
-  unlikely = ranked.is_likely.count(is_likely => not is_likely)
+  unlikely = ranked.is_chosen.count(is_chosen => not is_chosen)
   groups = candidates.size.with_noun("group", "groups")
   "{groups} left, {stale.with_commas()} stale, {unlikely.with_commas()} unlikely to finish"
 }

@@ -1,5 +1,5 @@
 // Decides the order in which the unfinished groups' flights are attempted.
-import ./contest { Placing, Rival }
+import ./contest { Decision, Rival }
 import ./knapsack { Item }
 import ./timetable { Budget, Flight, Timetable }
 
@@ -16,8 +16,8 @@ pub data Candidate {
 // The position of a candidate, and of one of its flights.
 pub data Turn { candidate: Size, flight: Size }
 
-// `is_likely` says of each candidate whether it's expected to finish.
-pub data Ranking { turns: List<Turn>, is_likely: List<Bool> }
+// `is_chosen` says of each candidate whether the plan counts on finishing it.
+pub data Ranking { turns: List<Turn>, is_chosen: List<Bool> }
 
 pub fn Candidate.is_stale(self, stale_after: Int) -> Bool {
   claim result == (@age is none or (@age is some(days) and days >= stale_after))
@@ -58,17 +58,17 @@ pub fn rank(candidates: [Candidate], stale_after: Int, running: Timetable) -> Ra
     }
   }
 
-  placings = placings_of(candidates, stale_after, running)
+  decisions = decisions_for(candidates, stale_after, running)
   var turns = List<Turn>()
   for position, candidate in candidates {
     for flight in 0..candidate.flights.size { turns.push(Turn { candidate: position, flight }) }
   }
 
   turns.sort_by(turn => {
-    (candidates[turn.candidate].standing(stale_after), placings[turn.candidate].slots[turn.flight])
+    (candidates[turn.candidate].standing(stale_after), decisions[turn.candidate].slots[turn.flight])
   })
 
-  Ranking { turns, is_likely: placings.map(placing => placing.is_chosen) }
+  Ranking { turns, is_chosen: decisions.map(decision => decision.is_chosen) }
 }
 
 // A group with a lower standing always goes first.
@@ -81,22 +81,22 @@ fn Candidate.worth(self, stale_after: Int) -> F64 { @revenue * F64(max(@age else
 
 // The stale groups have all of the time, and the others what they leave. Of each kind, the named
 // ones take what they need in turn, and the rest compete.
-fn placings_of(candidates: [Candidate], stale_after: Int, running: Timetable) -> List<Placing> {
+fn decisions_for(candidates: [Candidate], stale_after: Int, running: Timetable) -> List<Decision> {
   budget = running.budget
   tiers = tiers_of(candidates, stale_after, budget)
   var timetable = copy running
-  var placings = List.filled(candidates.size, Placing { is_chosen: false, slots: [] })
+  var decisions = List.filled(candidates.size, Decision { is_chosen: false, slots: [] })
   for tier, positions in tiers {
     rivals = positions.map(position => {
       Rival.new(candidates[position].worth(stale_after), candidates[position].flights, budget)
     })
 
-    for rival, placing in take contest.settle(rivals, edit timetable, tier == tiers.size - 1) {
-      placings[positions[rival]] = placing
+    for rival, decision in take contest.settle(rivals, edit timetable, tier == tiers.size - 1) {
+      decisions[positions[rival]] = decision
     }
   }
 
-  placings
+  decisions
 }
 
 // Returns the positions of the groups that compete with each other, which for a named one is just

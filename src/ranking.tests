@@ -10,7 +10,7 @@ fn order(candidates: [Candidate], seconds: Int, max_jobs: Size = 1) -> Text {
   positions.dedup()
   positions
     .map(position => {
-      "{candidates[position].group}:{if ranked.is_likely[position] { "fits" } else { "unlikely" }}"
+      "{candidates[position].group}:{if ranked.is_chosen[position] { "fits" } else { "unlikely" }}"
     })
     .join(" ")
 }

@@ -234,22 +234,22 @@ fn Runner.start_jobs(edit self) {
   }
 }
 
-// A suspect runs alone, so that if the program dies again, no other flight shares the blame.
+// If the program dies again while a flight runs alone, no other flight shares the blame.
 fn Runner.has_room_for(self, job: Job) -> Bool {
   if @running.is_empty() { return true }
   @running.size < @options.max_jobs
-    and not @journal.ledger.trouble(job).is_suspect
-    and not @running.any((_, attempt) => @journal.ledger.trouble(attempt.job).is_suspect)
+    and not @journal.ledger.trouble(job).runs_alone
+    and not @running.any((_, attempt) => @journal.ledger.trouble(attempt.job).runs_alone)
 }
 
 fn Runner.start_next(edit self) {
   proved require not @plan.queue.is_empty()
 
-  // No more than --jobs flights run at once, and none runs beside a suspect.
+  // No more than --jobs flights run at once, and none runs beside one that has to run alone.
   proved require @running.size < @options.max_jobs
   proved require every _, attempt in @running {
-    not @journal.ledger.trouble(attempt.job).is_suspect
-      and not @journal.ledger.trouble(@plan.queue[0]).is_suspect
+    not @journal.ledger.trouble(attempt.job).runs_alone
+      and not @journal.ledger.trouble(@plan.queue[0]).runs_alone
   }
 
   // Flights start in the order of the queue, and none is skipped. The start is on disk first, so
