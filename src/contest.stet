@@ -2,27 +2,9 @@
 //
 // The knapsack proposes sets of groups, as if the jobs' time were one pool. Each set is then tried
 // on the timetable in a few orders, and only the groups that end in time there are counted.
-import ./knapsack { Item }
-import ./timetable { Budget, Flight, Timetable }
-
-pub type Rival {
-  worth: F64,
-  flights: List<Flight>,
-  earliest_end: Duration,
-  longest: Duration,
-  queued_work: Duration,  // What its flights would take, apart from those that are running.
-}
-
-pub fn Rival.new(worth: F64, take flights: List<Flight>, budget: Budget) -> Rival {
-  queued = flights.filter(flight => not flight.is_running)
-  Rival {
-    worth,
-    earliest_end: timetable.earliest_end(flights, budget),
-    longest: queued.map(flight => flight.time).max() else 0s,
-    queued_work: queued.sum(flight => flight.work(budget)),
-    flights,
-  }
-}
+import ./candidate { Candidate }
+import ./knapsack
+import ./timetable { Timetable }
 
 // The search stops at sets that hold this many flights between them, but not before this many sets.
 const flights_searched = 20_000
@@ -31,9 +13,9 @@ const min_sets_searched = 4
 // A set of up to this many groups is tried in every order.
 const max_permuted = 4
 
-// A group is known by its position in `rivals`. `ahead` has the flights that go before them all,
-// and `is_last` says that none has to go after them all.
-type Contest { rivals: [Rival], ahead: read Timetable, is_last: Bool }
+// A group is known by its position in `candidates`. `ahead` has the flights that go before them
+// all, and `is_last` says that none has to go after them all.
+type Contest { candidates: [Candidate], ahead: read Timetable, is_last: Bool }
 
 // A group's flights that run alone, or its others. The two needn't be next to each other in an
 // order.
@@ -44,14 +26,15 @@ pub type Slot = (Duration, Int)
 
 pub data Decision { is_chosen: Bool, slots: List<Slot> }
 
-// Adds all of the rivals' flights to the timetable, and returns each rival's decision. They come in
-// their usual order, which is kept if it leaves none at risk and no flight has to run alone.
-pub fn settle(rivals: [Rival], edit timetable: Timetable, is_last: Bool) -> List<Decision> {
+// Adds all of the candidates' flights to the timetable, and returns each candidate's decision. They
+// come in their usual order, which is kept if it leaves none at risk and no flight has to run
+// alone.
+pub fn settle(candidates: [Candidate], edit timetable: Timetable, is_last: Bool) -> List<Decision> {
   ahead = copy timetable
-  contest = Contest { rivals, ahead, is_last }
+  contest = Contest { candidates, ahead, is_last }
   chosen = contest.choose()
-  var decisions = rivals.map(rival => {
-    Decision { is_chosen: false, slots: List.filled(rival.flights.size, (0s, 0)) }
+  var decisions = candidates.map(candidate => {
+    Decision { is_chosen: false, slots: List.filled(candidate.flights.size, (0s, 0)) }
   })
 
   for part in chosen { decisions[part.group].is_chosen = true }
@@ -65,7 +48,7 @@ pub fn settle(rivals: [Rival], edit timetable: Timetable, is_last: Bool) -> List
   decisions
 }
 
-fn Contest.groups(self) -> List<Int> { List.filled_by(@rivals.size, group => group) }
+fn Contest.groups(self) -> List<Int> { List.filled_by(@candidates.size, group => group) }
 
 fn Contest.choose(self) -> List<Part> {
   hopeful =
@@ -73,13 +56,10 @@ fn Contest.choose(self) -> List<Part> {
   usual = @in_usual_way(hopeful)
   if not @ends(usual).any(end => @ahead.budget.is_at_risk(end)) { return usual }
 
-  items =
-    hopeful.map(group => Item { value: @rivals[group].worth, work: @rivals[group].queued_work })
-  flights = hopeful.sum(group => @rivals[group].flights.size)
+  flights = hopeful.sum(group => @candidates[group].flights.size)
   count = max(flights_searched / flights, min_sets_searched)
   var best = List<Part>()
-  for choice in knapsack.best_choices(items, @ahead.room(), count) {
-    set = choice.map(index => hopeful[index])
+  for set in knapsack.best_choices(@candidates, hopeful, @ahead.room(), count) {
     if @merit(set) <= @merit(groups_in(best)) { break }
 
     order = @best_order(set)
@@ -104,8 +84,8 @@ fn groups_in(order: [Part]) -> List<Int> {
 
 // Of equally valuable choices, prefer the one that finishes more, and then the quicker one.
 fn Contest.merit(self, groups: [Int]) -> (F64, Int, Duration) {
-  worth = groups.sum(group => @rivals[group].worth)
-  (worth, groups.size, -groups.sum(group => @rivals[group].queued_work))
+  worth = groups.sum(group => @candidates[group].worth)
+  (worth, groups.size, -groups.sum(group => @candidates[group].queued_work))
 }
 
 fn Contest.better(self, take order: List<Part>, take other: List<Part>) -> List<Part> {
@@ -116,7 +96,7 @@ fn Contest.better(self, take order: List<Part>, take other: List<Part>) -> List<
 fn Contest.whole(self, groups: [Int]) -> List<Part> {
   var parts = List<Part>()
   for group in groups {
-    flights = @rivals[group].flights
+    flights = @candidates[group].flights
     if flights.any(flight => flight.runs_alone) { parts.push(Part { group, runs_alone: true }) }
     if flights.any(flight => not flight.runs_alone) {
       parts.push(Part { group, runs_alone: false })
@@ -140,7 +120,7 @@ fn Contest.in_usual_way(self, groups: [Int]) -> List<Part> {
 
 // Returns as much of the set as can be made to end in time.
 fn Contest.best_order(self, set: [Int]) -> List<Part> {
-  longest_first = set.sorted_by(group => -@rivals[group].longest)
+  longest_first = set.sorted_by(group => -@candidates[group].longest_queued)
   var orders: List<List<Part>> = [@in_usual_way(set), @in_usual_way(longest_first)]
   orders.push_unique(@split(set, false))
   if set.size <= max_permuted {
@@ -183,17 +163,17 @@ fn Contest.add(
   edit timetable: Timetable,
   on_start: fn(Int, Duration) = ignore_start,
 ) -> Duration {
-  rival = @rivals[part.group]
-  var end = rival.earliest_end
-  for position, flight in rival.flights {
+  candidate = @candidates[part.group]
+  var end = candidate.earliest_end
+  for position, flight in candidate.flights {
     if flight.runs_alone != part.runs_alone or flight.is_running { continue }
-    start = timetable.add(flight, rival.worth)
+    start = timetable.add(flight, candidate.worth)
     on_start(position, start)
     end = max(end, start + flight.time)
   }
 
   if timetable.budget.is_at_risk(end) and end <= timetable.budget.time_left {
-    timetable.hold_back_below(rival.worth / 2.0)
+    timetable.hold_back_below(candidate.worth / 2.0)
   }
 
   end
@@ -238,13 +218,18 @@ fn Contest.protected(self, order: [Part]) -> List<Part> {
   // The most that a part at risk is worth, at each position or a later one.
   var at_stake = List.filled(order.size + 1, 0.0)
   for position, end in reverse @ends(order) {
-    worth = if @ahead.budget.is_at_risk(end) { @rivals[order[position].group].worth } else { 0.0 }
+    worth = if @ahead.budget.is_at_risk(end) {
+      @candidates[order[position].group].worth
+    } else {
+      0.0
+    }
+
     at_stake[position] = max(worth, at_stake[position + 1])
   }
 
   var moved = List<(Int, F64, Part)>()
   for position, part in order {
-    worth = @rivals[part.group].worth
+    worth = @candidates[part.group].worth
     last_richer = at_stake.partition_point(stake => stake > 2.0 * worth) - 1
     moved.push((max(position, last_richer), -worth, part))
   }

@@ -1,9 +1,10 @@
 // Turns the ledger into a queue of flights, by weighing each group's staleness and the work that
 // it has left against the time that remains.
 import time
+import ./candidate { Candidate }
 import ./ledger { Job, Ledger, Run }
 import ./night { Night }
-import ./ranking { Candidate, Ranking }
+import ./ranking { Ranking }
 import ./timetable { Budget, Flight, Timetable }
 
 pub data Situation {
@@ -140,7 +141,7 @@ fn work_in_order(night: Night, ledger: Ledger, situation: Situation) -> (List<Jo
       jobs = lacking[position]
       jobs.size == candidate.flights.size
         and are_needed(jobs, candidate.group, night, ledger)
-        and candidate.is_stale(night.policy.stale_after) == is_stale(candidate.group, night, ledger)
+        and candidate.is_stale == is_stale(candidate.group, night, ledger)
         and candidate.place == night.place_of(candidate.group)
     }
 
@@ -153,13 +154,17 @@ fn work_in_order(night: Night, ledger: Ledger, situation: Situation) -> (List<Jo
     jobs = needed_jobs(name, night, ledger, typical)
     if jobs.is_empty() { continue }
 
-    candidates.push(Candidate {
-      group: name,
-      revenue: group.revenue,
-      age: age_of(name, night, ledger),
-      flights: jobs.map(job => flight_for(job, ledger, typical, situation)),
-      place: places.get(name),
-    })
+    candidates.push(
+      Candidate.new(
+        group: name,
+        revenue: group.revenue,
+        age: age_of(name, night, ledger),
+        place: places.get(name),
+        flights: jobs.map(job => flight_for(job, ledger, typical, situation)),
+        stale_after: night.policy.stale_after,
+        budget: situation.budget,
+      )
+    )
 
     lacking.push(jobs)
   }
@@ -169,8 +174,7 @@ fn work_in_order(night: Night, ledger: Ledger, situation: Situation) -> (List<Jo
     flight_for(night.job_for(flight), ledger, typical, situation)
   })
 
-  ranked =
-    ranking.rank(candidates, night.policy.stale_after, Timetable.new(situation.budget, running))
+  ranked = ranking.rank(candidates, Timetable.new(situation.budget, running))
   all = ranked.turns.map(turn => lacking[turn.candidate][turn.flight])
   prove every at, turn in ranked.turns {
     group = candidates[turn.candidate].group
@@ -180,15 +184,14 @@ fn work_in_order(night: Night, ledger: Ledger, situation: Situation) -> (List<Jo
   }
 
   prove every at, turn in ranked.turns {
-    is_in_stale_group(all[at], night, ledger)
-      == candidates[turn.candidate].is_stale(night.policy.stale_after)
+    is_in_stale_group(all[at], night, ledger) == candidates[turn.candidate].is_stale
   }
 
   prove every position in 0..candidates.size, flight in 0..lacking[position].size {
     all.has(lacking[position][flight])
   }
 
-  (all, summary_of(candidates, ranked, night.policy.stale_after))
+  (all, summary_of(candidates, ranked))
 }
 
 spec fn are_needed(jobs: [Job], group: Text, night: Night, ledger: Ledger) -> Bool {
@@ -226,8 +229,8 @@ fn flight_for(job: Job, ledger: Ledger, typical: Duration, situation: Situation)
   }
 }
 
-fn summary_of(candidates: [Candidate], ranked: Ranking, stale_after: Int) -> Text {
-  stale = candidates.count(candidate => candidate.is_stale(stale_after))
+fn summary_of(candidates: [Candidate], ranked: Ranking) -> Text {
+  stale = candidates.count(candidate => candidate.is_stale)
   unlikely = ranked.is_chosen.count(is_chosen => not is_chosen)
   groups = candidates.size.with_noun("group", "groups")
   "{groups} left, {stale.with_commas()} stale, {unlikely.with_commas()} unlikely to finish"

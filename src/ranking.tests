@@ -1,16 +1,29 @@
-// A group whose flights take a second each, or that has one which takes no time.
-fn group(name: Str, revenue: Int, seconds: Size, age: Int? = 1) -> Candidate {
-  flights = List.filled(max(seconds, 1), Flight { time: 1s * min(seconds, 1) })
-  Candidate { group: name, revenue: F64(revenue), age, flights }
+import ./timetable { Budget, Flight }
+
+// What a candidate is made from, once the budget is known.
+data Group { name: Text, revenue: Int, age: Int?, flights: List<Flight>, place: Size? = none }
+
+fn ranking_of(groups: [Group], budget: Budget, running: [Flight] = []) -> Ranking {
+  candidates = groups.map(its => {
+    Candidate.new(its.name, F64(its.revenue), its.age, its.place, its.flights, 3, budget)
+  })
+
+  rank(candidates, Timetable.new(budget, running))
 }
 
-fn order(candidates: [Candidate], seconds: Int, max_jobs: Size = 1) -> Text {
-  ranked = rank(candidates, 3, Timetable.new(Budget { time_left: 1s * seconds, max_jobs }, []))
+// A group whose flights take a second each, or that has one which takes no time.
+fn group(name: Str, revenue: Int, seconds: Size, age: Int? = 1) -> Group {
+  flights = List.filled(max(seconds, 1), Flight { time: 1s * min(seconds, 1) })
+  Group { name, revenue, age, flights }
+}
+
+fn order(candidates: [Group], seconds: Int, max_jobs: Size = 1) -> Text {
+  ranked = ranking_of(candidates, Budget { time_left: 1s * seconds, max_jobs })
   var positions = ranked.turns.map(turn => turn.candidate)
   positions.dedup()
   positions
     .map(position => {
-      "{candidates[position].group}:{if ranked.is_chosen[position] { "fits" } else { "unlikely" }}"
+      "{candidates[position].name}:{if ranked.is_chosen[position] { "fits" } else { "unlikely" }}"
     })
     .join(" ")
 }
@@ -56,7 +69,7 @@ test "older figures outweigh a little more revenue" {
 }
 
 test "a slow flight is started early, unless that's a risk or no number of jobs could finish it" {
-  slow = Candidate { ..group("slow", 1, 1), flights: [Flight { time: 90s }] }
+  slow = Group { ..group("slow", 1, 1), flights: [Flight { time: 90s }] }
   expect order([group("quick", 900, 100), slow], 105, max_jobs: 2) == "slow:fits quick:fits"
   expect order([group("quick", 900, 100), slow], 100, max_jobs: 2) == "quick:fits slow:unlikely"
   expect order([group("quick", 900, 100), slow], 80, max_jobs: 9) == "quick:fits slow:unlikely"
@@ -68,7 +81,7 @@ test "ties keep their order, and nothing is lost when the time is up" {
   expect order([], 9) == ""
 }
 
-fn named(place: Size, take candidate: Candidate) -> Candidate { Candidate { ..candidate, place } }
+fn named(place: Size, take its: Group) -> Group { Group { ..its, place } }
 
 test "a named group goes first, even if it earns nothing and can't finish" {
   rich = group("rich", 1_000_000, 10, age: 2)
@@ -109,10 +122,10 @@ test "the others compete for the time that a named group leaves" {
 }
 
 // Each word is a flight's seconds, with a star if it has to run alone.
-fn group_of(name: Str, revenue: Int, flights: Str, age: Int = 1) -> Candidate {
-  Candidate {
-    group: name,
-    revenue: F64(revenue),
+fn group_of(name: Str, revenue: Int, flights: Str, age: Int = 1) -> Group {
+  Group {
+    name,
+    revenue,
     age,
     flights: flights.words().map(word => {
       seconds = word.trim_suffix("*").to_int() else panic("it's a number")
@@ -122,9 +135,9 @@ fn group_of(name: Str, revenue: Int, flights: Str, age: Int = 1) -> Candidate {
 }
 
 // Returns the group of each flight in turn, with two jobs.
-fn turns(candidates: [Candidate], time_left: Duration, running: [Flight] = []) -> Text {
-  ranked = rank(candidates, 3, Timetable.new(Budget { time_left, max_jobs: 2 }, running))
-  ranked.turns.map(turn => candidates[turn.candidate].group).join(" ")
+fn turns(candidates: [Group], time_left: Duration, running: [Flight] = []) -> Text {
+  ranked = ranking_of(candidates, Budget { time_left, max_jobs: 2 }, running)
+  ranked.turns.map(turn => candidates[turn.candidate].name).join(" ")
 }
 
 test "others use the wait for a flight that runs alone, unless its far richer group is at risk" {
@@ -160,7 +173,7 @@ test "behind a named group, the same others fit as on a night that's so much sho
   sale_seconds: Small,
   seconds_left: Small,
 ) {
-  var others = List<Candidate>()
+  var others = List<Group>()
   for index, its in drawn {
     others.push(group("{index}", its.revenue, its.seconds, age: if its.is_stale { 3 } else { 1 }))
   }
