@@ -2,6 +2,8 @@
 //
 // The knapsack proposes sets of groups, as if the jobs' time were one pool. Each set is then tried
 // on the timetable in a few orders, and only the groups that end in time there are counted.
+part risk
+
 import ./candidate { Candidate }
 import ./knapsack
 import ./timetable { Timetable }
@@ -51,10 +53,9 @@ pub fn settle(candidates: [Candidate], edit timetable: Timetable, is_last: Bool)
 fn Contest.groups(self) -> List<Int> { List.filled_by(@candidates.size, group => group) }
 
 fn Contest.choose(self) -> List<Part> {
-  hopeful =
-    @groups().filter(group => @ends(@whole([group])).all(end => end <= @ahead.budget.time_left))
+  hopeful = @groups().filter(group => @ends(@whole([group])).all(end => @is_in_time(end)))
   usual = @in_usual_way(hopeful)
-  if not @ends(usual).any(end => @ahead.budget.is_at_risk(end)) { return usual }
+  if not @has_risk(@ends(usual)) { return usual }
 
   flights = hopeful.sum(group => @candidates[group].flights.size)
   count = max(flights_searched / flights, min_sets_searched)
@@ -152,8 +153,7 @@ fn Contest.followed_by(self, chosen: [Part], others: [Int]) -> List<Part> {
   parts = @split(others, is_alone_last: false)
   alone = parts.count(part => part.runs_alone)
   early = parts[..alone] + chosen
-  is_safe = not @ends(early)[alone..].any(end => @ahead.budget.is_at_risk(end))
-  if is_safe { early + parts[alone..] } else { chosen + parts }
+  if @has_risk(@ends(early)[alone..]) { chosen + parts } else { early + parts[alone..] }
 }
 
 // Adds the part's flights that aren't running yet, and returns when the part ends.
@@ -172,10 +172,7 @@ fn Contest.add(
     end = max(end, start + flight.time)
   }
 
-  if timetable.budget.is_at_risk(end) and end <= timetable.budget.time_left {
-    timetable.hold_back_below(candidate.worth / 2.0)
-  }
-
+  @hold_back_if_at_risk(part.group, end, edit timetable)
   end
 }
 
@@ -186,15 +183,7 @@ fn Contest.ends(self, order: [Part]) -> List<Duration> {
   order.map(part => @add(part, edit timetable))
 }
 
-// Returns an order in which every group ends in time, and none that's at risk is behind one that's
-// worth under half as much. A pass can put other groups at risk, but this ends, since a pass only
-// drops groups or moves them behind richer ones.
-fn Contest.made_safe(self, take order: List<Part>) -> List<Part> {
-  loop {
-    previous = replace(edit order, @those_in_time(@protected(order)))
-    if order == previous { return order }
-  }
-}
+fn Contest.is_in_time(self, end: Duration) -> Bool { end <= @ahead.budget.time_left }
 
 // Leaves out each group that would end too late, so that it takes no time from those behind it.
 fn Contest.those_in_time(self, order: [Part]) -> List<Part> {
@@ -202,7 +191,7 @@ fn Contest.those_in_time(self, order: [Part]) -> List<Part> {
   for part in order {
     if late.has(part.group) { continue }
     var with_part = copy timetable
-    if @add(part, edit with_part) <= timetable.budget.time_left {
+    if @is_in_time(@add(part, edit with_part)) {
       timetable = with_part
     } else {
       late.add(part.group)
@@ -210,29 +199,4 @@ fn Contest.those_in_time(self, order: [Part]) -> List<Part> {
   }
 
   order.filter(part => not late.has(part.group))
-}
-
-// Moves each part to just behind the last one that's at risk and is worth over twice as much.
-// Those that move to one position go richest first, since the move may put them at risk themselves.
-fn Contest.protected(self, order: [Part]) -> List<Part> {
-  // The most that a part at risk is worth, at each position or a later one.
-  var at_stake = List.filled(order.size + 1, 0.0)
-  for position, end in reverse @ends(order) {
-    worth = if @ahead.budget.is_at_risk(end) {
-      @candidates[order[position].group].worth
-    } else {
-      0.0
-    }
-
-    at_stake[position] = max(worth, at_stake[position + 1])
-  }
-
-  var moved = List<(Int, F64, Part)>()
-  for position, part in order {
-    worth = @candidates[part.group].worth
-    last_richer = at_stake.partition_point(stake => stake > 2.0 * worth) - 1
-    moved.push((max(position, last_richer), -worth, part))
-  }
-
-  moved.sorted_by(((position, worth, _)) => (position, worth)).map(((_, _, part)) => part)
 }

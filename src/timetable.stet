@@ -2,9 +2,6 @@
 
 pub data Budget { time_left: Duration, max_jobs: Int } where max_jobs >= 1
 
-// Whether something that ends this late would miss the deadline if flights were a tenth slower.
-pub fn Budget.is_at_risk(self, end: Duration) -> Bool { end + end / 10 > @time_left }
-
 pub data Flight {
   time: Duration,       // How much longer it's likely to take.
   wait: Duration = 0s,  // How long it has to wait for its retry.
