@@ -7,4 +7,4 @@ limits src/main.stet
   may edit $--folder
   may run $1 *
   only src/calculation may use exec.any_program
-  only src/watch may use system.any_path
+  only src/links may use system.any_path

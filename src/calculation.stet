@@ -9,7 +9,8 @@ import system
 import unix
 import ./itineraries { Itinerary }
 import ./ledger { Fare, Fingerprint, Run }
-import ./watch { Changed, Entry, Watch }
+import ./listing { Entry, Listing }
+import ./watch { Changed, Watch }
 
 pub type Calculation {
   program: Setting,
@@ -39,23 +40,20 @@ pub fn Calculation.new(
   all: [Itinerary],
 ) -> Calculation {
   program_file = exec.which(program) else fail why_not_found(program)
-  var watch = Watch.new(), files = watch.add_input(program_file)
-  for path in inputs { files.append(watch.add_input(path)) }
+  var found = Listing.new()
+  found.add_input(program_file)
+  for path in inputs { found.add_input(path) }
   var file_positions = List<Int>()
   for position, argument in arguments {
-    path: Path = "{argument}"
-    if watch.add_word(path) {
-      files.push(Entry { path })
-      file_positions.push(position)
-    }
+    if found.add_word("{argument}") { file_positions.push(position) }
   }
 
   // JSON keeps the words apart, so that "a b" and "a", "b" don't get the same hash.
   words: List<Text> = arguments.map(argument => Text("{argument}"))
   var hash = sha256.Sha256.new()
   hash.add(json.encode(("{run}", Text("{program}"), words, file_positions)))
-  hash_files(files, edit hash) catch io.Error(e) {
-    watch.check_unchanged()  // If a change caused the failure, the next start may do better.
+  hash_files(found.entries, edit hash) catch io.Error(e) {
+    found.watch.check_unchanged()  // If a change caused the failure, the next start may do better.
     fail e
   }
 
@@ -70,8 +68,8 @@ pub fn Calculation.new(
     arguments: words,
     run,
     shared_inputs: hash.digest(),
-    files,
-    watch,
+    files: found.entries,
+    watch: found.watch,
     itineraries: all,
     users,
   }
