@@ -1,5 +1,4 @@
 // The night's event loop. It starts calculations, saves their results and publishes the report.
-import children
 import exec
 import io
 import sockets
@@ -7,6 +6,7 @@ import system
 import tasks
 import unix
 import ./calculation { Calculation }
+import ./commands { Commands }
 import ./journal { Journal }
 import ./ledger { Job, Result }
 import ./night { Night }
@@ -31,23 +31,8 @@ const plan_interval = 10s
 // The loop looks at the wall clock this often, since the clock may be set or the machine suspended.
 const tick = 1s
 
-// How long a command has to clean up, between SIGTERM and SIGKILL.
-const grace = 2s
-
 // How long after a command this program may get a shutdown's signal.
 const shutdown_lag = 200ms
-
-// How often the commands are attended to while this program is busy.
-const attention_interval = 1ms
-
-data Attempt { job: Job, began: MonotonicTime, output: List<u8> = [] }
-
-// The commands' processes. They get their input, and --timeout is enforced, only during a wait.
-unique type Commands {
-  children: children.Children<Text>,
-  ended: List<(Text, exec.RunResult)> = [],  // These flights are still to be settled.
-  attended_at: MonotonicTime,
-}
 
 unique type Runner {
   night: Night,
@@ -58,9 +43,9 @@ unique type Runner {
   has_news: Bool = false,
   plan: Plan = Plan.empty(),
   plan_at: MonotonicTime,
-  running: Map<Text, Attempt> = Map(),
   commands: Commands,
-  // How many flights each group still lacks, besides those that have been set aside.
+  // How many flights each group still lacks, besides those that have been set aside. The ledger
+  // could tell, but counting a hub's flights again after each result would take quadratic time.
   lacking: Map<Text, Int> = Map(),
   // When each flight that crashed may be tried again. Without this pause, a brief outage of
   // something that the command needs would set every flight aside.
@@ -92,7 +77,7 @@ pub fn run(
     journal,
     options,
     published_at: Clock.monotonic(),
-    commands: Commands { children: children.Children<Text>.new(0), attended_at: Clock.monotonic() },
+    commands: Commands.new(),
     plan_at: Clock.monotonic(),
   }
 
@@ -101,7 +86,7 @@ pub fn run(
     signal = runner.work(signals) catch e {
       runner.excuse_running() catch _ {}  // The first failure is the one to report.
       runner.publish_or_warn(:failed)
-      runner.commands.children.stop_all()
+      runner.commands.stop_all()
       fail e
     }
 
@@ -120,7 +105,7 @@ fn Runner.work(edit self, signals: sockets.SignalQueue) -> unix.SignalKind? {
 
     if @plan_at <= Clock.monotonic() { @replan() }
     @start_jobs()
-    if @running.is_empty() and not @plan.has_resting { break }
+    if @commands.running.is_empty() and not @plan.has_resting { break }
     if @has_news and Clock.monotonic() - @published_at >= publish_interval {
       @publish_or_warn(:working)
     }
@@ -140,11 +125,11 @@ fn Runner.handle_events(
 ) -> unix.SignalKind? {
   claim @has_resumed() == (old self).has_resumed()
 
-  (_, received) = tasks.race(() => @commands.wait(edit @running), () => signals.next(wait: pause))
+  (_, received) = tasks.race(() => @commands.wait(), () => signals.next(wait: pause))
   var signal = received
-  for (flight, ended) in replace(edit @commands.ended, []) {
+  for (flight, ended) in @commands.take_ended() {
     // A shutdown signals the commands too, perhaps first, and that's no crash of theirs.
-    if not calculation.gave_fare(ended, @running[flight].output) {
+    if not calculation.gave_fare(ended, @commands.running[flight].output) {
       wait = if calculation.was_asked_to_stop(ended) { shutdown_lag } else { 0s }
       if signal is none { signal = signals.next(wait) }
       if signal is not none { continue }
@@ -154,30 +139,6 @@ fn Runner.handle_events(
   }
 
   signal
-}
-
-// Waits for news, unless a flight has ended already, and collects what the commands have printed.
-fn Commands.wait(edit self, edit running: Map<Text, Attempt>) {
-  tasks.limit_waits(if @ended.is_empty() { forever } else { 0s }, () => @children.wait())
-  @attended_at = Clock.monotonic()
-  while @children.next() is some(event) {
-    match take event {
-      :output(flight, bytes) => {
-        edit output = running[flight].output
-        if output.size <= calculation.max_output_bytes { output.extend(bytes) }
-      }
-      :exited(flight, ended) => @ended.push((flight, ended))
-      :error(_, _) | :writable(_) => {}
-    }
-  }
-}
-
-// Work that may take long has to call this as it goes. A command would otherwise wait for its
-// input, with its --timeout running, and one that overran and then ended wouldn't be noticed.
-fn Commands.attend(edit self, edit running: Map<Text, Attempt>) {
-  if Clock.monotonic() - @attended_at >= attention_interval {
-    tasks.limit_waits(0s, () => @wait(edit running))
-  }
 }
 
 spec fn Runner.has_resumed(self) -> Bool { @journal.ledger.run == @night.run }
@@ -214,7 +175,10 @@ fn Runner.replan(edit self) {
   @retry_at.retain((_, due) => due > now)
   situation = Situation {
     budget: Budget { time_left: @options.deadline - Clock.now(), max_jobs: @options.max_jobs },
-    running: Map.of(@running.values(), attempt => (attempt.job.flight, now - attempt.began)),
+    running: Map.of(
+      @commands.running.values(),
+      attempt => (attempt.job.flight, now - attempt.began),
+    ),
     resting: Map.of_pairs(@retry_at.map((flight, due) => (flight, due - now))),
   }
 
@@ -230,24 +194,24 @@ fn Runner.start_jobs(edit self) {
 
   while @plan.queue.first() is some(job) and @has_room_for(job) {
     @start_next()
-    @commands.attend(edit @running)
+    @commands.attend()
   }
 }
 
 // If the program dies again while a flight runs alone, no other flight shares the blame.
 fn Runner.has_room_for(self, job: Job) -> Bool {
-  if @running.is_empty() { return true }
-  @running.size < @options.max_jobs
+  if @commands.running.is_empty() { return true }
+  @commands.running.size < @options.max_jobs
     and not @journal.ledger.trouble(job).runs_alone
-    and not @running.any((_, attempt) => @journal.ledger.trouble(attempt.job).runs_alone)
+    and not @commands.running.any((_, attempt) => @journal.ledger.trouble(attempt.job).runs_alone)
 }
 
 fn Runner.start_next(edit self) {
   proved require not @plan.queue.is_empty()
 
   // No more than --jobs flights run at once, and none runs beside one that has to run alone.
-  proved require @running.size < @options.max_jobs
-  proved require every _, attempt in @running {
+  proved require @commands.running.size < @options.max_jobs
+  proved require every _, attempt in @commands.running {
     not @journal.ledger.trouble(attempt.job).runs_alone
       and not @journal.ledger.trouble(@plan.queue[0]).runs_alone
   }
@@ -265,20 +229,15 @@ fn Runner.start_next(edit self) {
 
   // Its result will be saved under this very job, from nothing but its own output.
   claim if succeeds {
-    @running.get(next.flight) is some(attempt) and attempt.job == next and attempt.output.is_empty()
+    @commands.running.get(next.flight) is some(attempt)
+      and attempt.job == next
+      and attempt.output.is_empty()
   }
 
   job = @plan.take_next()
   @journal.record(:started(job))
   started = @calculation.start(job.flight)
-  if not @commands.children.add(job.flight, started, @options.timeout, exec.StopOptions { grace }) {
-    panic("a flight that's running isn't queued")
-  }
-
-  // If the command has gone or didn't start, its `exited` event says so.
-  _ = @commands.children.send(job.flight, @calculation.input_for(job.flight))
-  @commands.children.close(job.flight)
-  @running[job.flight] = Attempt { job, began: Clock.monotonic() }
+  @commands.add(job, started, @calculation.input_for(job.flight), @options.timeout)
 }
 
 fn Runner.settle(edit self, flight: Str, ended: exec.RunResult) {
@@ -289,15 +248,15 @@ fn Runner.settle(edit self, flight: Str, ended: exec.RunResult) {
   claim before Journal.record(_, event) {
     if event is :calculated(saved, _) {
       Calculation.check_unchanged returned _
-        and (old @running).get(flight) is some(attempt)
+        and (old @commands.running).get(flight) is some(attempt)
         and saved.job == attempt.job
         and calculation.answer_of(ended, attempt.output) returns :fare(fare)
         and saved.fare == fare
     }
   }
 
-  attempt = copy @running[flight]
-  @calculation.check_unchanged(() => @commands.attend(edit @running))
+  attempt = copy @commands.running[flight]
+  @calculation.check_unchanged(() => @commands.attend())
 
   // It counts as running until its end is on disk, so that it's excused if that fails.
   match calculation.answer_of(ended, attempt.output) {
@@ -305,12 +264,12 @@ fn Runner.settle(edit self, flight: Str, ended: exec.RunResult) {
       @journal.record(
         :calculated(Result { job: attempt.job, fare }, Clock.monotonic() - attempt.began)
       )
-      @running.swap_remove(flight)
+      @commands.remove(flight)
       @count_as_done(flight)
     }
     :crash(how) => {
       @journal.record(:crashed(attempt.job, how))
-      @running.swap_remove(flight)
+      @commands.remove(flight)
       Log.line("{flight} crashed: {system.unquoted_line(how)}")
       @retry_at[flight] = Clock.monotonic() + @options.retry_after
       @plan_at = Clock.monotonic()
@@ -355,7 +314,7 @@ fn Runner.commit_if_complete(edit self, group: Str) {
 
 // Keeps the next start from blaming the flights that are about to be stopped.
 fn Runner.excuse_running(edit self) {
-  for _, attempt in @running {
+  for _, attempt in @commands.running {
     @journal.record(:stopped(attempt.job, Clock.monotonic() - attempt.began))
   }
 }
@@ -368,7 +327,7 @@ fn Runner.finish(edit self, signal: unix.SignalKind?) -> Ending {
 
   rows = report.rows(@night, @journal.ledger, if signal is none { :ended } else { :interrupted })
   io.save(@options.report_file, report.to_csv(rows))
-  @commands.children.stop_all()
+  @commands.stop_all()
 
   // With Console.print, a summary that was lost would replace the night's exit code.
   io.write_stdout("{report.summary(rows, @night.policy)}\n") catch e {
