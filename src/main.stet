@@ -93,6 +93,38 @@ fn read_input(file: cli.File) -> Text {
   io.read_text(file.path()) catch cause { fail Unusable { cause } }
 }
 
+fn read_command(arguments: Arguments, run: Run, all: [Itinerary]) -> Calculation {
+  inputs = arguments.input.map(file => file.path())
+  Calculation.new(
+    arguments.program.setting(),
+    arguments.rest.settings(),
+    inputs,
+    run,
+    all,
+  ) catch io.Error(cause) {
+    fail Unusable { cause }
+  }
+}
+
+fn Arguments.policy(self) -> Policy {
+  Policy {
+    stale_after: @stale_after,
+    max_crashes: @max_crashes,
+    withhold_up_to: @withhold_up_to,
+    first: @first,
+  }
+}
+
+fn Arguments.options(self, deadline: Moment) -> runner.Options {
+  runner.Options {
+    report_file: "{@folder.path()}/fares.csv",
+    deadline,
+    max_jobs: @jobs,
+    retry_after: @retry_after,
+    timeout: @timeout else forever,
+  }
+}
+
 // The folder is made last, since making it in an input would change that input.
 fn prepare_folder(folder: Path, command: Calculation) {
   for input in command.files {
@@ -104,61 +136,51 @@ fn prepare_folder(folder: Path, command: Calculation) {
   io.make_folders(folder)
 }
 
-fn recalculate(arguments: Arguments) -> runner.Ending {
-  (run, deadline) = parse_deadline(arguments.deadline) else panic("its type has checked it")
-  all = read_itineraries(arguments)
-  command = Calculation.new(
-    arguments.program.setting(),
-    arguments.rest.settings(),
-    arguments.input.map(file => file.path()),
-    run,
-    all,
-  ) catch io.Error(cause) {
-    fail Unusable { cause }
-  }
-
-  policy = Policy {
-    stale_after: arguments.stale_after,
-    max_crashes: arguments.max_crashes,
-    withhold_up_to: arguments.withhold_up_to,
-    first: arguments.first,
-  }
-
-  tonight = Night.new(run, policy, Network.new(all), flight => command.fingerprint(flight))
-
-  folder = arguments.folder.path()
-  prepare_folder(folder, command) catch io.Error(cause) { fail Unusable { cause } }
-  report_file: Path = "{folder}/fares.csv"
+fn refuse_report_as_input(report_file: Path, arguments: Arguments, command: Calculation) {
   command_files = command.files.map(file => file.path)
   for input in [arguments.itineraries.path(), arguments.demand.path()] + command_files {
     if io.is_same_file(input, report_file) {
       fail Refusal { message: "{input.display()} is an input, and the report would replace it" }
     }
   }
+}
 
-  // The system releases the lock however this process ends, so it's never left stale.
-  _lock = io.lock("{folder}/", 0s) catch io.Error { reason: :busy, .. } {
+// The system releases the lock however this process ends, so it's never left stale.
+fn lock_folder(arguments: Arguments) -> io.Lock {
+  io.lock("{arguments.folder.path()}/", 0s) catch io.Error { reason: :busy, .. } {
     fail Refusal { message: "another run is using {arguments.folder.text()}" }
   }
+}
 
-  saved = Journal.open(folder)
+fn refuse_superseded_run(run: Run, deadline: Moment, saved: Journal) {
   if saved.ledger.run is some(latest) and run < latest and deadline <= Clock.now() {
     fail Refusal { message: "the run for {run} is over, and the one for {latest} has begun" }
   }
+}
 
-  for flight in Set.of(arguments.first) {
+fn warn_of_unknown_names(tonight: Night) {
+  for flight in Set.of(tonight.policy.first) {
     if not tonight.network.group_of.has(flight) {
       Log.line("--first {flight} is ignored, since it's in no itinerary")
     }
   }
+}
 
-  options = runner.Options {
-    report_file,
-    deadline,
-    max_jobs: arguments.jobs,
-    retry_after: arguments.retry_after,
-    timeout: arguments.timeout else forever,
-  }
+fn recalculate(arguments: Arguments) -> runner.Ending {
+  (run, deadline) = parse_deadline(arguments.deadline) else panic("its type has checked it")
+  all = read_itineraries(arguments)
+  command = read_command(arguments, run, all)
+  tonight =
+    Night.new(run, arguments.policy(), Network.new(all), flight => command.fingerprint(flight))
+  options = arguments.options(deadline)
+
+  folder = arguments.folder.path()
+  prepare_folder(folder, command) catch io.Error(cause) { fail Unusable { cause } }
+  refuse_report_as_input(options.report_file, arguments, command)
+  _lock = lock_folder(arguments)
+  saved = Journal.open(folder)
+  refuse_superseded_run(run, deadline, saved)
+  warn_of_unknown_names(tonight)
 
   runner.run(tonight, command, saved, options)
 }
