@@ -3,6 +3,11 @@ import csv
 
 pub type Amount = Decimal(4)
 
+// An amount is stored as a whole number of units, each of which is one in its last decimal place.
+const units_in_one = 10.pow(Amount.places)
+
+pub fn to_float(amount: Amount) -> F64 { F64(amount.units) / F64(units_in_one) }
+
 pub data Itinerary { name: Text, flights: List<Text>, revenue: Amount, demand_change: Amount = 0 }
 
 // What's wrong with an input file.

@@ -39,7 +39,9 @@ pub type Event =
   | stopped(Job, after: Duration)  // It ended through no fault of its own.
   | committed(List<Result>)        // One event holds a whole group, so a crash can't split it.
   | forgot(flights: List<Text>)
-  // The same as a commit, for a group that goes without some of its flights.
+  // The same as a commit, for a group that goes without some of its flights. It's a separate case
+  // so that `committed` keeps the form that journals already have, and so that a release from
+  // before --withhold-up-to can read a journal until something has been withheld.
   | committed_without(List<Result>, withheld: List<Text>)
 
 pub spec fn Event.committed_results(self) -> [Result] {

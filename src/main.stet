@@ -206,7 +206,7 @@ fn main() -> u8 {
 
   match ending {
     :all_fresh => 0
-    :some_older => 1
+    :not_all_fresh => 1
     :interrupted(signal) => {
       Signals.exit_with_signal(signal)
       signal.exit_code()

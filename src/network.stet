@@ -120,7 +120,7 @@ pub fn Network.groups(self) -> Map<Text, Group> {
     invariant every name, its in groups { its.itineraries == @positions_in(name, position) }
 
     edit group = groups[@group_of[itinerary.flights[0]]]
-    group.revenue += F64(itinerary.revenue.units) / 10_000.0
+    group.revenue += itineraries.to_float(itinerary.revenue)
     group.itineraries.push(position)
   }
 

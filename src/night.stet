@@ -77,18 +77,19 @@ pub fn Night.job_for(self, flight: Str) -> Job {
 
 // Returns the group's jobs that have been set aside.
 pub fn Night.set_aside(self, group: Str, ledger: Ledger) -> List<Job> {
-  claim result == @jobs[group].filter(job => @has_given_up_on(job, ledger))
+  claim result == @jobs[group].filter(job => @is_set_aside_spec(job, ledger))
 
   @jobs[group].filter(job => @is_set_aside(job, ledger))
 }
 
 pub fn Night.is_set_aside(self, job: Job, ledger: Ledger) -> Bool {
-  claim result == @has_given_up_on(job, ledger)
+  claim result == @is_set_aside_spec(job, ledger)
 
   ledger.saved_fare(job) is none and ledger.trouble(job).crashes >= @policy.max_crashes
 }
 
-pub spec fn Night.has_given_up_on(self, job: Job, ledger: Ledger) -> Bool {
+// A function that's named x_spec states, for the claims, what x has to compute.
+pub spec fn Night.is_set_aside_spec(self, job: Job, ledger: Ledger) -> Bool {
   ledger.trouble(job).crashes >= @policy.max_crashes and ledger.saved_fare(job) is none
 }
 
@@ -97,7 +98,7 @@ pub spec fn Night.has_given_up_on(self, job: Job, ledger: Ledger) -> Bool {
 pub fn Night.jobs_to_commit(self, group: Str, ledger: Ledger) -> List<Job>? {
   claim (result is not none) == @goes_on(group, ledger)
   claim if result is some(jobs) {
-    jobs == @jobs[group].filter(job => not @has_given_up_on(job, ledger))
+    jobs == @jobs[group].filter(job => not @is_set_aside_spec(job, ledger))
   }
 
   if not @can_go_without(group, @set_aside(group, ledger).map(job => job.flight)) { return none }
@@ -106,12 +107,12 @@ pub fn Night.jobs_to_commit(self, group: Str, ledger: Ledger) -> List<Job>? {
 
 // Whether none of the group's flights has been set aside, or all that have are within the limit.
 pub spec fn Night.goes_on(self, group: Str, ledger: Ledger) -> Bool {
-  flights = @flights_given_up_on(group, ledger)
+  flights = @set_aside_flights(group, ledger)
   flights.is_empty() or @is_within_limit(group, flights)
 }
 
-pub spec fn Night.flights_given_up_on(self, group: Str, ledger: Ledger) -> [Text] {
-  @jobs[group].filter(job => @has_given_up_on(job, ledger)).map(job => job.flight)
+pub spec fn Night.set_aside_flights(self, group: Str, ledger: Ledger) -> [Text] {
+  @jobs[group].filter(job => @is_set_aside_spec(job, ledger)).map(job => job.flight)
 }
 
 pub spec fn Night.is_within_limit(self, group: Str, flights: [Text]) -> Bool {
@@ -129,7 +130,7 @@ pub fn Night.can_go_without(self, group: Str, flights: [Text]) -> Bool {
 
 // Whether tonight's run has committed the group, and has withheld any flight that's set aside.
 pub fn Night.is_finished(self, group: Str, ledger: Ledger) -> Bool {
-  claim result == @has_finished(group, ledger)
+  claim result == @is_finished_spec(group, ledger)
 
   // The ledger is still on an earlier run if the journal couldn't record the start of tonight's.
   ledger.run == @run
@@ -138,12 +139,12 @@ pub fn Night.is_finished(self, group: Str, ledger: Ledger) -> Bool {
     and @set_aside(group, ledger).all(job => ledger.figure(job.flight, @run) is none)
 }
 
-pub spec fn Night.has_finished(self, group: Str, ledger: Ledger) -> Bool {
+pub spec fn Night.is_finished_spec(self, group: Str, ledger: Ledger) -> Bool {
   ledger.run == @run
     and @jobs.get(group) is some(jobs)
     and @goes_on(group, ledger)
     and every job in jobs {
-      if @has_given_up_on(job, ledger) {
+      if @is_set_aside_spec(job, ledger) {
         not ledger.has_figure(job.flight, @run)
       } else {
         ledger.has_committed(job, @run)

@@ -74,7 +74,7 @@ pub spec fn is_needed(job: Job, group: Text, night: Night, ledger: Ledger) -> Bo
     and night.jobs.get(group) is some(jobs)
     and jobs.has(job)
     and ledger.saved_fare(job) is none
-    and not night.has_given_up_on(job, ledger)
+    and not night.is_set_aside_spec(job, ledger)
     and night.goes_on(group, ledger)
 }
 
@@ -116,7 +116,8 @@ pub fn plan(night: Night, ledger: Ledger, situation: Situation) -> Plan {
   Plan { queue: Deque.of(ready), has_resting, summary }
 }
 
-spec fn are_all_needed(jobs: [Job], night: Night, ledger: Ledger) -> Bool {
+// Whether each of the jobs is needed by its own group. Others may be needed too.
+spec fn has_no_needless_job(jobs: [Job], night: Night, ledger: Ledger) -> Bool {
   every job in jobs {
     night.network.group_of.get(job.flight) is some(group) and is_needed(job, group, night, ledger)
   }
@@ -127,7 +128,7 @@ fn work_in_order(night: Night, ledger: Ledger, situation: Situation) -> (List<Jo
   proved require ledger.run == night.run
   claim has_stale_first(result.0, night, ledger)
   claim has_named_first(result.0, night, ledger)
-  claim are_all_needed(result.0, night, ledger)
+  claim has_no_needless_job(result.0, night, ledger)
   claim every group: Text, job: Job {
     if is_needed(job, group, night, ledger) { result.0.has(job) }
   }
@@ -140,7 +141,7 @@ fn work_in_order(night: Night, ledger: Ledger, situation: Situation) -> (List<Jo
     invariant every position, candidate in candidates {
       jobs = lacking[position]
       jobs.size == candidate.flights.size
-        and are_needed(jobs, candidate.group, night, ledger)
+        and are_exactly_needed_by(jobs, candidate.group, night, ledger)
         and candidate.is_stale == is_stale(candidate.group, night, ledger)
         and candidate.place == night.place_of(candidate.group)
     }
@@ -194,18 +195,19 @@ fn work_in_order(night: Night, ledger: Ledger, situation: Situation) -> (List<Jo
   (all, summary_of(candidates, ranked))
 }
 
-spec fn are_needed(jobs: [Job], group: Text, night: Night, ledger: Ledger) -> Bool {
+// Whether these are all of the jobs that the group needs, and no others.
+spec fn are_exactly_needed_by(jobs: [Job], group: Text, night: Night, ledger: Ledger) -> Bool {
   every job: Job { jobs.has(job) == is_needed(job, group, night, ledger) }
 }
 
 proof fn needed_are_in_group(jobs: [Job], group: Text, night: Night, ledger: Ledger) {
-  require are_needed(jobs, group, night, ledger)
+  require are_exactly_needed_by(jobs, group, night, ledger)
   claim every job in jobs { night.network.group_of.get(job.flight) == group }
 }
 
 fn needed_jobs(group: Text, night: Night, ledger: Ledger, typical: Duration) -> List<Job> {
   proved require night.groups.has(group)
-  claim are_needed(result, group, night, ledger)
+  claim are_exactly_needed_by(result, group, night, ledger)
 
   var jobs = night.jobs_to_commit(group, ledger) else return []
   jobs.retain(job => ledger.saved_fare(job) is none)

@@ -32,7 +32,7 @@ pub fn rows(night: Night, ledger: Ledger, stage: Stage) -> List<Row> {
 
   // A flight is fresh or withheld exactly when tonight's run has committed its group.
   claim every row in result {
-    (row.status is :fresh | :withheld) == night.has_finished(row.group, ledger)
+    (row.status is :fresh | :withheld) == night.is_finished_spec(row.group, ledger)
   }
 
   // It's then withheld exactly if it's set aside.
@@ -43,7 +43,7 @@ pub fn rows(night: Night, ledger: Ledger, stage: Stage) -> List<Row> {
   // A group never goes without more revenue than the limit allows, nor any if there's no limit.
   claim every row in result {
     if row.status is :withheld {
-      flights = night.flights_given_up_on(row.group, ledger)
+      flights = night.set_aside_flights(row.group, ledger)
       flights.has(row.flight) and night.is_within_limit(row.group, flights)
     }
   }
@@ -119,8 +119,9 @@ pub fn rows(night: Night, ledger: Ledger, stage: Stage) -> List<Row> {
 }
 
 spec fn is_withheld(flight: Text, group: Text, night: Night, ledger: Ledger) -> Bool {
-  night.has_finished(group, ledger)
-    and any job in night.jobs[group] { job.flight == flight and night.has_given_up_on(job, ledger) }
+  night.is_finished_spec(group, ledger) and any job in night.jobs[group] {
+    job.flight == flight and night.is_set_aside_spec(job, ledger)
+  }
 }
 
 spec fn is_whole(name: Text, run: Run, night: Night, ledger: Ledger) -> Bool {
@@ -136,10 +137,10 @@ spec fn can_fall_back(name: Text, run: Run, night: Night, ledger: Ledger) -> Boo
     and run <= night.run
     and night.groups.get(name) is some(group)
     and (any flight in group.flights { ledger.has_figure(flight, run) })
-    and lacks_little(group, run, night, ledger)
+    and has_enough_spec(group, run, night, ledger)
 }
 
-spec fn lacks_little(group: Group, run: Run, night: Night, ledger: Ledger) -> Bool {
+spec fn has_enough_spec(group: Group, run: Run, night: Night, ledger: Ledger) -> Bool {
   lacking = group.flights.filter(flight => not ledger.has_figure(flight, run))
   ledger.covers(group.flights, run) or night.is_within_limit(group.name, lacking)
 }
@@ -149,7 +150,7 @@ spec fn lacks_little(group: Group, run: Run, night: Night, ledger: Ledger) -> Bo
 data Outcome { run: Run?, reason: Text?, withheld: Map<Text, Job> = Map() }
 
 spec fn Outcome.suits(self, group: Group, night: Night, ledger: Ledger) -> Bool {
-  (@reason is none) == night.has_finished(group.name, ledger)
+  (@reason is none) == night.is_finished_spec(group.name, ledger)
     and (every flight: Text {
       @withheld.has(flight) == is_withheld(flight, group.name, night, ledger)
     })
@@ -201,7 +202,7 @@ fn run_to_fall_back_on(group: Group, night: Night, ledger: Ledger) -> Run? {
 }
 
 fn has_enough(group: Group, run: Run, night: Night, ledger: Ledger) -> Bool {
-  claim result == lacks_little(group, run, night, ledger)
+  claim result == has_enough_spec(group, run, night, ledger)
 
   lacking = group.flights.filter(flight => ledger.figure(flight, run) is none)
   night.can_go_without(group.name, lacking)

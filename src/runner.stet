@@ -52,7 +52,7 @@ unique type Runner {
   retry_at: Map<Text, MonotonicTime> = Map(),
 }
 
-pub type Ending = all_fresh | some_older | interrupted(unix.SignalKind)
+pub type Ending = all_fresh | not_all_fresh | interrupted(unix.SignalKind)
 
 // Works until the deadline or a signal comes, or nothing more can be done.
 pub fn run(
@@ -292,10 +292,10 @@ fn Runner.commit_if_complete(edit self, group: Str) {
   // others. It withholds just those that are, and only if they're within the limit.
   claim before Journal.record(journal, event) {
     jobs = (old @night).jobs[group]
-    others = jobs.filter(job => not (old @night).has_given_up_on(job, journal.ledger))
+    others = jobs.filter(job => not (old @night).is_set_aside_spec(job, journal.ledger))
     event is :committed(_) | :committed_without(_, _)
       and event.committed_results().map(saved => saved.job) == others
-      and event.withheld_flights() == (old @night).flights_given_up_on(group, journal.ledger)
+      and event.withheld_flights() == (old @night).set_aside_flights(group, journal.ledger)
       and (old @night).goes_on(group, journal.ledger)
       and every saved in event.committed_results() {
         journal.ledger.results.get(saved.job.flight) == saved
@@ -335,7 +335,7 @@ fn Runner.finish(edit self, signal: unix.SignalKind?) -> Ending {
   }
 
   if signal is some(received) { return :interrupted(received) }
-  if rows.all(row => row.status is :fresh) { :all_fresh } else { :some_older }
+  if rows.all(row => row.status is :fresh) { :all_fresh } else { :not_all_fresh }
 }
 
 // The results are safe in the journal, so the work can go on without this report.

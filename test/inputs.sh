@@ -1,5 +1,6 @@
 #!/bin/sh
-# Changes a command's file under the built program, $PROGRAM, and puts it back as `cp -p` does.
+# Tries the built program, $PROGRAM, with three kinds of command's file: one that's changed during the
+# run and put back as `cp -p` does, an argument that leads through /proc, and a named pipe.
 set -e
 
 printf 'itinerary,flights,revenue\ndirect,A,100\n' > itineraries.csv
