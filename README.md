@@ -232,8 +232,16 @@ the deadline wait for it. Running commands don't: they get their input meanwhile
 their `--timeout`. They may wait for their next 64 KB of input during one write to the journal, one
 plan or one report.
 
-A start whose deadline has passed is refused only if the run that began last has a later date. So after
-16 March's run, and then 9 March's under a wrong clock, a start for 15 March isn't refused, and removes
-the 15th's figures.
+**A flight that's flown weekly can set its connections back a week.** If its group doesn't finish on the
+day that it's flown, the whole group falls back on the last run that had that flight.
+
+**A wrong date can lose figures for good.** A start that's dated far ahead, such as next year, forgets
+every flight that isn't in its itineraries, however recent their figures really are. A start that's dated
+up to a week too early leads the next start for a later, finished date to remove that date's figures. It
+does so even past its deadline, when it can't replace them, since such a start is refused only if the run
+that began last has a later date.
+
+**Some usual ways to print a number count as a crash,** such as awk's `1.23457e+06` and `.50`. A fare has
+to be digits, which may be followed by a point and more digits, so use a format such as `%.2f`.
 
 A disk error during a search of PATH reads as "there's no such program", with exit code 2.
