@@ -53,7 +53,7 @@ morning a fare was calculated for.
 |-|-|
 | `fresh` | The flight's group was finished in this run. |
 | `older` | Its group wasn't finished, so it has a fare from before. |
-| `missing` | Its group wasn't finished, and it has no fare that the rest of the group could be used with. |
+| `missing` | Its group wasn't finished, and it has no fare from the run that the group falls back on. |
 | `withheld` | Its group is fresh without it. This only happens with `--withhold-up-to`. |
 
 When you load the report, drop the previous fare of a flight that's missing or withheld, and price no
@@ -263,9 +263,9 @@ again. It may also miss a write through a memory mapping, or from another machin
 - A run that finds figures dated one to seven days after it can't tell which date is wrong. It keeps them
   without using them, and they're removed when a run with their own date next begins. If none does, they
   count as that date's, even if they came from a mistyped deadline.
-- They're removed even by a start that's too late to replace them, since a start whose deadline has
-  passed is refused only if the run that began last has a later date. So after 16 March's run, and then
-  9 March's under a wrong clock, a start for 15 March removes the 15th's figures.
+- They're removed even by a start that's too late to replace them. A start whose deadline has passed is
+  refused if the run that began last has a later date, but not otherwise. So after 16 March's run, and
+  then 9 March's under a wrong clock, a start for 15 March removes the 15th's figures.
 - A start that's dated far ahead, such as next year, forgets every flight that isn't in its itineraries,
   however recent their figures really are.
 
