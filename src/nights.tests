@@ -5,7 +5,9 @@ import io
 import tasks
 import server/scenarios { run_command, start_command, write_file }
 import ./history { Attempt, Attempts, Given, History, begin_attempt }
-import ./machine { go_to, own_flight, own_run, report, set_demand, set_itineraries, with_machine }
+import ./machine {
+  Row, go_to, own_flight, own_run, report, set_demand, set_itineraries, with_machine,
+}
 import ./samples { Flight, Route, day }
 
 with Attempts = History {}
@@ -295,7 +297,8 @@ test "whatever fails, the report is whole, and a restart with any change finishe
     for row in published {
       given = Attempts.list()[row.fare.to_int() else panic("a fresh row has a fare")].given
       if given == previous.given(row.flight) and given == world.given(row.flight) {
-        expect report().has(row)
+        // A change to another flight's route may have put it in another group.
+        expect report().has(Row { ..row, group: world.group_of(row.flight)[0] })
       }
     }
   })
